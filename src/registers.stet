@@ -1,0 +1,100 @@
+// Replaces a function's private registers by variables. A variable is a set of writes together with
+// the reads that they can reach. So it makes no difference which register a compiler chose for
+// each, or which of them it made share one.
+
+import graph { UnionFind }
+import ./flow { Flow }
+import ./machine { Instruction, first_private, register_count }
+
+// An instruction's a, b and c. One below `first_private` is that register. The rest are variables,
+// numbered in the order that they first appear.
+pub type Operands = [u32; 3]
+
+const private_count = register_count - first_private
+
+// A value is what a register holds as a block begins, or what an instruction writes. The first kind
+// are numbered by their `slot`, and the second come after those.
+fn slot(block: Int, private: Int) -> Int { block * private_count + private }
+
+// Returns the operands of each instruction in `flow.order`.
+pub fn name_variables(code: [Instruction], flow: Flow) -> List<Operands> {
+  slot_count = slot(flow.blocks.size, 0)
+  var operands = List.filled(flow.order.size, [u32(0); 3])
+  var inputs = Inputs { is_read: List.filled(slot_count, false), pending: [] }
+
+  // The value that each register has at the end of each block.
+  var outputs = List.filled_by(slot_count, value => u32(value))
+  for number, block in flow.blocks {
+    for step in block.start..block.end {
+      instruction = code[flow.order[step]]
+
+      // Going backward puts the reads before the write, which can only be of a.
+      for k in reverse 0..instruction.op.registers {
+        register = instruction.registers[k]
+        if register < first_private { continue }
+        edit value = outputs[slot(number, register - first_private)]
+        if k == 0 and instruction.op.writes { value = u32(slot_count + step) }
+        inputs.note_read(value)
+        operands[step][k] = value
+      }
+    }
+  }
+
+  var same = join_across_blocks(flow, outputs, edit inputs)
+  var names = List.filled(slot_count + operands.size, u32(0)), next_name: u32 = first_private
+  for step, at in flow.order {
+    for k, register in code[at].registers {
+      if register < first_private {
+        operands[step][k] = register
+        continue
+      }
+
+      edit name = names[same.find(operands[step][k])]
+      if name == 0 {
+        name = next_name
+        next_name += 1
+      }
+
+      operands[step][k] = name
+    }
+  }
+
+  operands
+}
+
+// The values from before a block that are read in it or after it.
+type Inputs { is_read: List<Bool>, pending: List<u32> }
+
+fn Inputs.note_read(edit self, value: u32) {
+  if value < @is_read.size and not @is_read[value] {
+    @is_read[value] = true
+    @pending.push(value)
+  }
+}
+
+// Joins each input to what the register held at the end of every block that leads there. Each slot
+// is visited at most once, so tangled loops take no longer than straight code.
+fn join_across_blocks(flow: Flow, outputs: [u32], edit inputs: Inputs) -> UnionFind {
+  // The edges into each block are a linked list of (source, next), where `next` counts from 1.
+  var first_edge = List.filled(flow.blocks.size, u32(0)), edges = List<(u32, u32)>()
+  for source, block in flow.blocks {
+    block.exit.each_target(target => {
+      edges.push((u32(source), first_edge[target]))
+      first_edge[target] = u32(edges.size)
+    })
+  }
+
+  var same = UnionFind.new()
+  while inputs.pending.pop() is some(input) {
+    var edge = first_edge[input / private_count]
+    while edge != 0 {
+      (source, next) = edges[edge - 1]
+      output = outputs[slot(source, input % private_count)]
+      _ = same.union(input, output)
+      inputs.note_read(output)
+      edge = next
+    }
+  }
+
+  same
+}
