@@ -1,0 +1,48 @@
+import ./samples { file_of }
+
+fn body_of(lines: Str) -> Body {
+  file = file_of(lines)
+  build = executable.parse(file)
+  normalize(build.symbols[build.entry], build.symbols)
+}
+
+fn is_same(first: Str, second: Str) -> Bool {
+  body_of("function main/{first}").has_same_code(body_of("function main/{second}"))
+}
+
+test "calls and addresses become references, wherever their symbols are" {
+  main = "function main/call f/addr r8, d+1/addr r0, f/ret"
+  near = body_of("{main}/function f/ret/data d 1 2")
+  far = body_of("data d 1 2/pad 99/function f/ret/{main}")
+  expect near.has_same_code(far)
+  expect near.references.map(reference => reference.symbol) == [1, 2, 1]
+  expect far.references.map(reference => reference.symbol) == [1, 0, 1]
+}
+
+test is_same {
+  "set r8, 1/mov r0, r8/ret", "nop/set r30, 1/mov r0, r30/ret"       => true
+  "addi r0, r0, 1/ret", "addi r0, r0, 2/ret"                         => false
+  "addr r0, d/ret/data d 1 2", "addr r0, d+1/ret/data d 1 2"         => false
+  "blt r0, r1, a/set r0, 1/a:/ret", "bge r0, r1, a/set r0, 1/a:/ret" => false
+  "ret/set r8, 1/mov r0, r8", "ret/mov r0, r9/nop/set r9, 1"         => true
+  "ret/set r8, 1", "ret/set r8, 2"                                   => false
+}
+
+test "a constant that shifts along with an address is still a change" {
+  expect not is_same("set r0, 16/ret/function f/ret", "set r0, 24/ret/pad 8/function f/ret")
+}
+
+fn flaw_in(first: Instruction) -> Flaw? {
+  bytes = concat([first.word().le_bytes(), Instruction { op: :ret }.word().le_bytes()])
+  symbol = Symbol { kind: :function, name: "", address: 8, bytes }
+  _ = normalize(symbol, [symbol]) catch flaw { return flaw }
+  none
+}
+
+test flaw_in {
+  Instruction { op: :call, value: 0 }  => none
+  Instruction { op: :call, value: 8 }  => Flaw { at: 0, problem: :bad_call }
+  Instruction { op: :addr, value: 0 }  => Flaw { at: 0, problem: :bad_address }
+  Instruction { op: :addr, value: 16 } => Flaw { at: 0, problem: :bad_address }
+  Instruction { op: :ret, value: 1 }   => Flaw { at: 0, problem: :bad_instruction }
+}
