@@ -1,0 +1,86 @@
+// The record of what was matched with what. The things being matched are called nodes, and are
+// numbered from 0, with the old build's first. Each ends up in one entry, whatever the matcher
+// does.
+
+// The evidence for an entry, strongest first.
+pub table Basis | description: Str {
+  name          | "its name"
+  fingerprint   | "its fingerprint"
+  nothing       | "nothing"
+}
+
+// `members` is in ascending order.
+pub data Entry { members: List<Size>, basis: Basis }
+
+pub type Ledger { pub readonly entry_of: List<Size?>, pub readonly entries: List<Entry> }
+  // An entry lists a node only if it's that node's entry, so no node has two partners.
+  claim every number, entry in @entries {
+    every member in entry.members { member < @entry_of.size and @entry_of[member] == number }
+  }
+
+  // A node's entry lists it.
+  claim every node, place in @entry_of {
+    if place is some(number) {
+      number < @entries.size and @entries[number].members.has(node)
+    }
+  }
+
+  // No entry lists a node twice.
+  claim every entry in @entries { is_ascending(entry.members) }
+
+fn is_ascending(nodes: [Size]) -> Bool {
+  every i in 1..nodes.size { nodes[i - 1] < nodes[i] }
+}
+
+pub fn Ledger.new(node_count: Size) -> Ledger {
+  claim result.entry_of.size == node_count
+
+  Ledger { entry_of: List.filled(node_count, none), entries: [] }
+}
+
+// Whether the node is still without an entry.
+pub fn Ledger.is_open(self, node: Size) -> Bool { @entry_of[node] is none }
+
+pub fn Ledger.open_nodes(self) -> List<Size> {
+  var nodes = List<Size>()
+  for node, place in @entry_of {
+    if place is none { nodes.push(node) }
+  }
+
+  nodes
+}
+
+pub fn Ledger.record(edit self, take members: List<Size>, basis: Basis) {
+  require is_ascending(members)
+  require members.all(member => member < @entry_of.size and @entry_of[member] is none)
+
+  claim @entry_of.size == old @entry_of.size
+  claim every node, place in @entry_of {
+    place == if (old members).has(node) { old @entries.size } else { (old @entry_of)[node] }
+  }
+
+  for member in members { @entry_of[member] = @entries.size }
+  @entries.push(Entry { members, basis })
+}
+
+// Gives each node that's left an entry of its own.
+pub fn Ledger.close(edit self) {
+  claim @entry_of.size == old @entry_of.size
+  claim every place in @entry_of { place is not none }
+
+  for node in 0..@entry_of.size {
+    if @is_open(node) { @record([node], :nothing) }
+  }
+}
+
+// In a closed ledger, each node is listed in just one place.
+pub proof fn each_is_listed_once(ledger: Ledger, node: Size) {
+  require node < ledger.entry_of.size, not ledger.is_open(node)
+
+  claim any entry in ledger.entries { entry.members.has(node) }
+  claim every i, first in ledger.entries {
+    every j, second in ledger.entries {
+      if first.members.has(node) and second.members.has(node) { i == j }
+    }
+  }
+}
