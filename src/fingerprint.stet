@@ -1,0 +1,69 @@
+// Boils a function or some data down to a node for the matcher.
+
+import xxh
+import ./body { Body, Step }
+import ./build { Item }
+import ./flow { Exit }
+import ./nodes { Link, Node, combine }
+
+// Mixed into every hash of data, to keep it apart from functions.
+const data_seed: u64 = 0xda7a
+
+pub fn of_item(item: Item) -> Node {
+  symbol = item.symbol
+  var node = match symbol.kind {
+    :function => of_body(item.body)
+    :data => Node {
+      is_data: true,
+      code: xxh.xxh64(symbol.bytes, data_seed),
+      shape: combine(data_seed, u64(symbol.bytes.size)),
+    }
+  }
+
+  if not symbol.name.is_empty() { node.name = xxh.xxh64(symbol.name, u64(Int(symbol.kind))) }
+  node
+}
+
+fn of_body(body: Body) -> Node {
+  var shape: u64 = 0, constants: u64 = 0, links = List<Link>()
+  links.reserve_exact(body.references.size)
+  for block in body.blocks {
+    var lead_in: u64 = 0
+    for at in block.start..block.end {
+      step = body.steps[at]
+      shape = combine(shape, shape_bits(step))
+      constants = combine(constants, value_bits(step))
+      lead_in = combine(lead_in, token(step))
+      if body.references.get(links.size) is some(reference) and reference.step == at {
+        links.push(Link { target: reference.symbol, lead_in: u32.wrap(lead_in) })
+        lead_in = 0
+      }
+    }
+
+    shape = combine(shape, exit_bits(block.exit))
+  }
+
+  Node { code: combine(shape, constants), shape, links }
+}
+
+// Stands for a step in any version of its function.
+fn token(step: Step) -> u64 {
+  shape_bits(step.without_variables()) ^ (value_bits(step) << 32)
+}
+
+// Operands are hashed and not packed, since a long function can have any number of variables.
+fn shape_bits(step: Step) -> u64 {
+  [a, b, c] = step.operands
+  u64(Int(step.op))
+    +% u64(a) *% 0x9e37_79b9_7f4a_7c15
+    +% u64(b) *% 0xbf58_476d_1ce4_e5b9
+    +% u64(c) *% 0x94d0_49bb_1331_11eb
+}
+
+fn value_bits(step: Step) -> u64 { u32.wrap(step.value) }
+
+fn exit_bits(exit: Exit) -> u64 {
+  var bits = u64.max_value()
+  exit.each_target(target => bits = combine(bits, target))
+  bits
+}
