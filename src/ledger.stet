@@ -6,6 +6,9 @@
 pub table Basis | description: Str {
   name          | "its name"
   fingerprint   | "its fingerprint"
+  code          | "its code, by elimination"
+  shape         | "its shape"
+  conflict      | "evidence that points more than one way"
   nothing       | "nothing"
 }
 

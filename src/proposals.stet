@@ -1,0 +1,34 @@
+// Turns suggested pairs into entries, without ever breaking a tie.
+
+import graph { UnionFind }
+import ./ledger { Basis, Ledger }
+
+// Suggests that an old node and a new one are partners.
+pub data Proposal { before: Size, after: Size, score: Int }
+
+// Accepts the best proposals first. Those that have the same score and share a node become one
+// ambiguous entry. So the order of the list doesn't matter. It mustn't have a pair twice.
+pub fn decide(edit ledger: Ledger, take proposals: List<Proposal>, basis: Basis) {
+  proposals.sort_by_int(proposal => -proposal.score)
+  for level in proposals.chunks_by(proposal => proposal.score) {
+    live = level.filter(each => ledger.is_open(each.before) and ledger.is_open(each.after))
+    for members in take connected_groups(live) {
+      ledger.record(members, if members.size == 2 { basis } else { :conflict })
+    }
+  }
+}
+
+fn connected_groups(proposals: [Proposal]) -> List<List<Size>> {
+  var nodes = Map<Size, Size>(), joined = UnionFind.new()
+  for proposal in proposals {
+    first = nodes.get_or_insert(proposal.before, nodes.size)
+    second = nodes.get_or_insert(proposal.after, nodes.size)
+    _ = joined.union(first, second)
+  }
+
+  var groups = List.filled(nodes.size, List<Size>())
+  for node, number in nodes { groups[joined.find(number)].push(node) }
+  groups.retain(group => not group.is_empty())
+  for edit group in groups { group.sort() }
+  groups
+}
