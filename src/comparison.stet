@@ -1,0 +1,116 @@
+// Matches two builds, and judges each entry. The judging compares the code itself and trusts no
+// hash, so a poor match can make the report longer, but can't pass an edit off as unchanged.
+
+import parallel
+import ./build { Build, Item }
+import ./fingerprint
+import ./ledger { Entry, Ledger }
+import ./matcher
+import ./nodes { Graph }
+
+pub table Verdict     | is_change: Bool {
+  edited              | true
+  removed             | true
+  added               | true
+  ambiguous_changed   | true
+  ambiguous_identical | false
+  unchanged           | false
+}
+
+// `items` is the old build's and then the new one's, and the ledger's nodes are positions in it.
+pub type Comparison {
+  pub readonly items: List<Item>,
+  pub readonly old_count: Size,
+  pub readonly roots: (Size, Size),
+  pub readonly ledger: Ledger,
+}
+
+pub fn compare(take before: Build, take after: Build) -> Comparison {
+  // Every function and all the data of both builds have an entry.
+  claim result.items.size == (old before).items.size + (old after).items.size
+  claim result.ledger.entry_of.size == result.items.size
+  claim every place in result.ledger.entry_of { place is not none }
+
+  graph = Graph.new(
+    parallel.map(before.items, item => fingerprint.of_item(item)),
+    parallel.map(after.items, item => fingerprint.of_item(item)),
+    (before.entry, after.entry),
+  )
+  var items = take before.items
+  items.append(take after.items)
+  Comparison {
+    items,
+    old_count: graph.old_count,
+    roots: graph.roots,
+    ledger: matcher.match_up(graph),
+  }
+}
+
+// The node that one of this node's references leads to.
+pub fn Comparison.target(self, node: Size, slot: Size) -> Size {
+  @items[node].body.references[slot].symbol + if node < @old_count { 0 } else { @old_count }
+}
+
+// The entry of that node.
+pub fn Comparison.destination(self, node: Size, slot: Size) -> Size? {
+  @ledger.entry_of[@target(node, slot)]
+}
+
+// Whether two nodes have the same contents, and refer to the same entries in the same order.
+fn Comparison.are_alike(self, first: Size, second: Size) -> Bool {
+  one = @items[first]
+  other = @items[second]
+  one.symbol.kind == other.symbol.kind
+    and (one.symbol.kind is :function or one.symbol.bytes == other.symbol.bytes)
+    and one.body.has_same_code(other.body)
+    and one.body.references.size == other.body.references.size
+    and every slot in 0..one.body.references.size {
+      @destination(first, slot) == @destination(second, slot)
+    }
+}
+
+pub fn Comparison.verdict(self, entry: Entry) -> Verdict {
+  // A pair is called edited only if it differs, and an entry of several candidates is ambiguous.
+  claim if entry.members is [a, b] and a < @old_count <= b {
+    result == if @are_alike(a, b) { Verdict.unchanged } else { :edited }
+  }
+
+  claim if result is :unchanged | :edited { entry.members.size == 2 }
+
+  // Nothing passes as unchanged if a constant in any of its functions differs from the first's.
+  claim if not result.is_change {
+    every member in entry.members {
+      @items[member].body.steps == @items[entry.members[0]].body.steps
+    }
+  }
+
+  members = entry.members
+  olds = members.count(member => member < @old_count)
+  news = members.size - olds
+  if news == 0 { return :removed }
+  if olds == 0 { return :added }
+  all_alike = members[1..].all(member => @are_alike(members[0], member))
+  if members.size == 2 {
+    return if all_alike { :unchanged } else { :edited }
+  }
+
+  // Equal candidates that are in conflict are used in different ways by the two builds.
+  if all_alike and olds == news and entry.basis is not :conflict {
+    :ambiguous_identical
+  } else {
+    :ambiguous_changed
+  }
+}
+
+// The verdict on each of the ledger's entries.
+pub fn Comparison.verdicts(self) -> List<Verdict> {
+  parallel.map(@ledger.entries, entry => @verdict(entry))
+}
+
+pub fn Comparison.starts_alike(self) -> Bool {
+  @ledger.entry_of[@roots.0] == @ledger.entry_of[@roots.1]
+}
+
+pub fn Comparison.has_changes(self, verdicts: [Verdict]) -> Bool {
+  not @starts_alike() or verdicts.any(verdict => verdict.is_change)
+}

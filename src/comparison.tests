@@ -1,0 +1,42 @@
+import ./assembler
+import ./samples { file_of }
+
+fn verdicts_of(before: Str, after: Str) -> List<Verdict> {
+  (old_file, new_file) = (file_of(before), file_of(after))
+  compare(build.load(old_file), build.load(new_file)).verdicts().sorted_by(verdict => Int(verdict))
+}
+
+const main = "function main/call .f/addr r0, .d/ret"
+const f = "function .f/addi r8, r0, 1/mov r0, r8/ret"
+const d = "data .d 1 2"
+
+test "moving and renaming change nothing" {
+  expect verdicts_of("{main}/{f}/{d}", "{d}/pad 40/{f.replace("r8", "r20")}/{main}")
+    == [:unchanged, :unchanged, :unchanged]
+}
+
+test "a changed constant or byte is an edit, and its caller is unchanged" {
+  after = each("{main}/{f.replace("r0, 1", "r0, 2")}/{d}", "{main}/{f}/data .d 1 3")
+  expect verdicts_of("{main}/{f}/{d}", after) == [:edited, :unchanged, :unchanged]
+}
+
+test "calling a different function is an edit" {
+  rest = "{f}/{d}/function .g/ret"
+  expect verdicts_of("{main}/{rest}", "{main.replace(".f", ".g")}/{rest}")
+    == [:edited, :unchanged, :unchanged, :unchanged]
+}
+
+test "what has no partner was removed or added" {
+  expect verdicts_of("function main/ret/{f}", "function main/ret/{d}")
+    == [:removed, :added, :unchanged]
+}
+
+test "starting in a different function is a change" {
+  (old_file, new_file) = (
+    file_of("function main/ret/function .f/set r0, 1/ret"),
+    assembler.assemble("entry .f\nfunction main\nret\nfunction .f\nset r0, 1\nret"),
+  )
+  comparison = compare(build.load(old_file), build.load(new_file))
+  expect comparison.verdicts() == [:unchanged, :unchanged]
+  expect comparison.has_changes(comparison.verdicts())
+}
