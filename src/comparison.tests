@@ -40,3 +40,10 @@ test "starting in a different function is a change" {
   expect comparison.verdicts() == [:unchanged, :unchanged]
   expect comparison.has_changes(comparison.verdicts())
 }
+
+test "using the other of two equal variables is a change" {
+  data = "data .x 0/data .y 0"
+  before = "function main/addr r0, .x/addr r1, .x/addr r2, .y/addr r3, .y/ret/{data}"
+  after = "function main/addr r0, .x/addr r1, .y/addr r2, .x/addr r3, .y/ret/{data}"
+  expect verdicts_of(before, after) == [:ambiguous_changed, :unchanged]
+}

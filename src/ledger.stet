@@ -2,14 +2,22 @@
 // numbered from 0, with the old build's first. Each ends up in one entry, whatever the matcher
 // does.
 
-// The evidence for an entry, strongest first.
-pub table Basis | description: Str {
-  name          | "its name"
-  fingerprint   | "its fingerprint"
-  code          | "its code, by elimination"
-  shape         | "its shape"
-  conflict      | "evidence that points more than one way"
-  nothing       | "nothing"
+// The evidence for an entry, strongest first. A site is the place in a paired caller that calls it.
+pub table Basis     | description: Str {
+  name              | "its name"
+  fingerprint       | "its fingerprint"
+  site_and_code     | "its code and where it's used"
+  site_and_shape    | "its shape and where it's used"
+  callees_and_code  | "its code and what it uses"
+  caller_and_code   | "its code and what uses it"
+  code              | "its code, by elimination"
+  callees_and_shape | "its shape and what it uses"
+  caller_and_shape  | "its shape and what uses it"
+  shape             | "its shape"
+  site              | "where it's used"
+  sole_caller       | "what it alone uses"
+  conflict          | "evidence that points more than one way"
+  nothing           | "nothing"
 }
 
 // `members` is in ascending order.

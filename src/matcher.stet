@@ -6,10 +6,17 @@
 
 import ./clues { Clues }
 import ./ledger { Basis, Ledger }
-import ./nodes { Graph }
-import ./proposals
+import ./nodes { Graph, combine }
+import ./proposals { Proposal }
 
-type Matcher { ledger: Ledger, clues: Clues }
+type Matcher {
+  ledger: Ledger,
+  clues: Clues,
+  callees: List<u64>,  // for each node, a hash of its links that lead to paired nodes
+}
+
+// Each side's root is treated as if it were called from here.
+const root_site: u64 = 0
 
 pub fn match_up(graph: Graph) -> Ledger {
   claim result.entry_of.size == graph.nodes.size
@@ -18,10 +25,11 @@ pub fn match_up(graph: Graph) -> Ledger {
   var matcher = Matcher {
     ledger: Ledger.new(graph.nodes.size),
     clues: Clues.new(graph.nodes.size, graph.old_count),
+    callees: List.filled(graph.nodes.size, u64(0)),
   }
 
   matcher.give_own_clues(graph)
-  matcher.follow_clues(:shape)
+  matcher.follow_clues(graph, :sole_caller)
   matcher.ledger.close()
   matcher.ledger
 }
@@ -41,15 +49,91 @@ fn Matcher.give_own_clues(edit self, graph: Graph) {
     @clues.give(number, :code, node.code)
     @clues.give(number, :shape, node.shape)
   }
+
+  @give_site_clues(graph, graph.roots.0, root_site)
+  @give_site_clues(graph, graph.roots.1, root_site)
 }
 
 // Goes on until no clue that's at least as strong as `weakest` points anywhere.
-fn Matcher.follow_clues(edit self, weakest: Basis) {
+fn Matcher.follow_clues(edit self, graph: Graph, weakest: Basis) {
   while @clues.strongest() is some(basis) and Int(basis) <= Int(weakest) {
-    first_entry = @ledger.entries.size
-    proposals.decide(edit @ledger, @clues.propose(basis), basis)
-    for entry in @ledger.entries[first_entry..] {
-      for member in entry.members { @clues.retire(member) }
+    @accept(graph, @clues.propose(basis), basis)
+  }
+}
+
+// Decides one round, and spreads its pairs to their callers and callees.
+fn Matcher.accept(edit self, graph: Graph, take proposed: List<Proposal>, basis: Basis) {
+  // It takes the same code, or at least its shape, to overrule two different names.
+  if Int(basis) > Int(Basis.shape) {
+    proposed.retain(proposal => not have_different_names(graph, proposal))
+  }
+
+  first_entry = @ledger.entries.size
+  proposals.decide(edit @ledger, proposed, basis)
+  var callers = List<Size>()
+  for number in first_entry..@ledger.entries.size {
+    for member in @ledger.entries[number].members { @clues.retire(member) }
+    [before, after] = @ledger.entries[number].members else continue
+    keeps_slots = graph.nodes[before].links.size == graph.nodes[after].links.size
+    for node in [before, after] {
+      @tell_callees(graph, node, u64(number), keeps_slots)
+      @tell_callers(graph, node, u64(number), edit callers)
     }
+  }
+
+  // A caller's hash is only used once the whole round is in it.
+  callers.sort()
+  callers.dedup()
+  for caller in callers {
+    @clues.give(caller, :callees_and_code, combine(@callees[caller], graph.nodes[caller].code))
+    @clues.give(caller, :callees_and_shape, combine(@callees[caller], graph.nodes[caller].shape))
+  }
+}
+
+fn have_different_names(graph: Graph, proposal: Proposal) -> Bool {
+  graph.nodes[proposal.before].name is some(before)
+    and graph.nodes[proposal.after].name is some(after)
+    and before != after
+}
+
+// If the pair has gained or lost a link, positions say nothing, so a site is known by its lead-in.
+fn Matcher.tell_callees(edit self, graph: Graph, node: Size, pair: u64, keeps_slots: Bool) {
+  var sites = List<(u32, u32)>()
+  for slot, link in graph.nodes[node].links {
+    if @ledger.is_open(link.target) {
+      sites.push((link.target, if keeps_slots { u32(slot) } else { link.lead_in }))
+    }
+  }
+
+  sites.sort()
+  sites.dedup()
+  for at, (callee, site) in sites {
+    @give_site_clues(graph, callee, combine(pair, site))
+    if at == 0 or sites[at - 1].0 != callee {
+      @clues.give(callee, :caller_and_code, combine(pair, graph.nodes[callee].code))
+      @clues.give(callee, :caller_and_shape, combine(pair, graph.nodes[callee].shape))
+    }
+  }
+}
+
+fn Matcher.give_site_clues(edit self, graph: Graph, node: Size, site: u64) {
+  @clues.give(node, :site_and_code, combine(site, graph.nodes[node].code))
+  @clues.give(node, :site_and_shape, combine(site, graph.nodes[node].shape))
+  @clues.give(node, :site, combine(site, u64(Int(graph.nodes[node].is_data))))
+}
+
+// Adds the callers that are still open to `told`.
+fn Matcher.tell_callers(edit self, graph: Graph, node: Size, pair: u64, edit told: List<Size>) {
+  callers = graph.callers(node)
+  for caller in callers {
+    if not @ledger.is_open(caller.node) { continue }
+    @callees[caller.node] +%= combine(pair, caller.slot)
+    told.push(caller.node)
+  }
+
+  if callers.first() is some(first)
+      and @ledger.is_open(first.node)
+      and callers.all(caller => caller.node == first.node) {
+    @clues.give(first.node, :sole_caller, pair)
   }
 }

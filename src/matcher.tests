@@ -30,3 +30,46 @@ test "a changed constant is paired once its lookalikes are out of the way" {
   expect matched([node(90), node(11), node(12)], [node(90), node(13), node(11)])
     == ["0|0 fingerprint", "1|2 code", "2|1 shape"]
 }
+
+test "twins are told apart by where they're called, and so are their callees" {
+  before = [node(10, [1, 2]), node(20, [3]), node(20, [4]), node(30), node(30)]
+  after = [node(10, [2, 1]), node(20, [3]), node(20, [4]), node(30), node(30)]
+  expect matched(before, after) == [
+    "0|0 fingerprint",
+    "1|2 site_and_code",
+    "2|1 site_and_code",
+    "3|4 site_and_code",
+    "4|3 site_and_code",
+  ]
+}
+
+test "twins are told apart by what they call" {
+  before = [node(10), node(20), node(30, [0]), node(30, [1])]
+  after = [node(10), node(20), node(30, [1]), node(30, [0])]
+  expect matched(before, after)[2..] == ["2|3 callees_and_code", "3|2 callees_and_code"]
+}
+
+test "a constant that's changed to a neighbor's doesn't steal its partner" {
+  expect matched([node(10, [1, 2]), node(21), node(22)], [node(10, [1, 2]), node(22), node(23)])
+    == ["0|0 fingerprint", "1|1 site_and_shape", "2|2 site_and_shape"]
+}
+
+test "a caller that gained a call still vouches for its callees" {
+  before = [node(10, [1], name: 1), node(20), node(20)]
+  after = [node(30, [3, 2], name: 1), node(20), node(20), node(40)]
+  expect matched(before, after) == ["0|0 name", "1|2 site_and_code", "2|1 code", "|3 nothing"]
+}
+
+test "a rewritten function is paired by its caller or its callee, unless the names differ" {
+  expect matched([node(10, [1]), node(20)], [node(10, [1]), node(30)])[1] == "1|1 site"
+  expect matched([node(10), node(20, [0])], [node(10), node(30, [0])])[1] == "1|1 sole_caller"
+  expect matched([node(10, [1]), node(20, name: 1)], [node(10, [1]), node(30, name: 2)])[1..]
+    == ["1| nothing", "|1 nothing"]
+}
+
+test "most call sites win, and an even split is ambiguous" {
+  expect matched([node(10, [1, 1, 1]), node(20)], [node(10, [2, 1, 2]), node(20), node(20)])[1..]
+    == ["1|2 site_and_code", "|1 nothing"]
+  expect matched([node(10, [1, 1]), node(20)], [node(10, [2, 1]), node(20), node(20)])[1..]
+    == ["1|1 2 conflict"]
+}
