@@ -14,6 +14,7 @@ pub table Basis     | description: Str {
   callees_and_shape | "its shape and what it uses"
   caller_and_shape  | "its shape and what uses it"
   shape             | "its shape"
+  twins             | "its code and all that it leads to"
   site              | "where it's used"
   sole_caller       | "what it alone uses"
   conflict          | "evidence that points more than one way"

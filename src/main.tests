@@ -77,3 +77,29 @@ test "a file that can't be compared exits with 2" with scenarios {
     expect run_command("compare old").exit_code == 2
   })
 }
+
+test "twins are listed as ambiguous, and only count as a change if one of them changed"
+    with scenarios {
+  twins = "function main/ret/function .a/set r0, 1/ret/function .b/set r0, 1/ret"
+  (constant, outcome, exit_code, ending) = each(
+    ("1", "all identical", 0, "Nothing changed."),
+    ("2", "with a change among them", 1, "The builds differ."),
+  )
+  with_builds(twins, twins.replace_first("r0, 1", "r0, {constant}"), () => {
+    expect run_command("compare old new") == CommandResult {
+      exit_code,
+      stdout: """
+        ambiguous function candidates, {outcome}
+          old 0x0008
+          old 0x0018
+          new 0x0008
+          new 0x0018
+
+        old functions: 3 = 1 unchanged + 0 edited + 0 removed + 2 ambiguous
+        new functions: 3 = 1 unchanged + 0 edited + 0 added + 2 ambiguous
+        {ending}
+
+        """,
+    }
+  })
+}

@@ -8,6 +8,7 @@ import ./clues { Clues }
 import ./ledger { Basis, Ledger }
 import ./nodes { Graph, combine }
 import ./proposals { Proposal }
+import ./twins
 
 type Matcher {
   ledger: Ledger,
@@ -29,7 +30,10 @@ pub fn match_up(graph: Graph) -> Ledger {
   }
 
   matcher.give_own_clues(graph)
+  matcher.follow_clues(graph, :shape)
+  matcher.accept(graph, lone_twins(graph, matcher.ledger), :twins)
   matcher.follow_clues(graph, :sole_caller)
+  group_candidates(graph, edit matcher.ledger)
   matcher.ledger.close()
   matcher.ledger
 }
@@ -64,7 +68,7 @@ fn Matcher.follow_clues(edit self, graph: Graph, weakest: Basis) {
 // Decides one round, and spreads its pairs to their callers and callees.
 fn Matcher.accept(edit self, graph: Graph, take proposed: List<Proposal>, basis: Basis) {
   // It takes the same code, or at least its shape, to overrule two different names.
-  if Int(basis) > Int(Basis.shape) {
+  if basis is :site | :sole_caller {
     proposed.retain(proposal => not have_different_names(graph, proposal))
   }
 
@@ -135,5 +139,27 @@ fn Matcher.tell_callers(edit self, graph: Graph, node: Size, pair: u64, edit tol
       and @ledger.is_open(first.node)
       and callers.all(caller => caller.node == first.node) {
     @clues.give(first.node, :sole_caller, pair)
+  }
+}
+
+// Proposes the classes of twins that have just one node on each side.
+fn lone_twins(graph: Graph, ledger: Ledger) -> List<Proposal> {
+  twins.classes(graph, ledger).filter_map(class => {
+    [before, after] = class else return none
+    if graph.side(before) < graph.side(after) { Proposal { before, after, score: 1 } } else { none }
+  })
+}
+
+// Gives one entry to each set of nodes that could be one another's partners. Twins that are as many
+// as before come first, so that a change among their lookalikes doesn't cast doubt on them.
+fn group_candidates(graph: Graph, edit ledger: Ledger) {
+  claim ledger.entry_of.size == old ledger.entry_of.size
+
+  for class in take twins.classes(graph, ledger) {
+    if class.count(node => graph.side(node) == 0) * 2 == class.size { ledger.record(class, :twins) }
+  }
+
+  for _, group in ledger.open_nodes().group_by(node => graph.nodes[node].shape) {
+    if graph.side(group[0]) < graph.side(group[group.size - 1]) { ledger.record(group, :shape) }
   }
 }

@@ -73,3 +73,19 @@ test "most call sites win, and an even split is ambiguous" {
   expect matched([node(10, [1, 1]), node(20)], [node(10, [2, 1]), node(20), node(20)])[1..]
     == ["1|1 2 conflict"]
 }
+
+test "twins that nothing tells apart are ambiguous, and so is a copy of one" {
+  expect matched([node(10), node(20), node(20)], [node(10), node(20), node(20)])[1..]
+    == ["1 2|1 2 twins"]
+  expect matched([node(10), node(20)], [node(10), node(20), node(20)])[1..] == ["1|1 2 shape"]
+}
+
+test "callers are told apart by which twins they call, and then tell those apart" {
+  side = [node(10), node(20, [3]), node(20, [5]), node(30), node(30), node(40), node(40)]
+  expect matched(side, side)[1..4] == ["1|1 twins", "2|2 twins", "3|3 site_and_code"]
+}
+
+test "twins don't keep their edited lookalike from its partner" {
+  expect matched([node(10), node(21), node(21), node(22)], [node(10), node(23), node(21), node(21)])
+    == ["0|0 fingerprint", "1 2|2 3 twins", "3|1 shape"]
+}
