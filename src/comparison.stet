@@ -38,12 +38,8 @@ pub fn compare(take before: Build, take after: Build) -> Comparison {
   )
   var items = take before.items
   items.append(take after.items)
-  Comparison {
-    items,
-    old_count: graph.old_count,
-    roots: graph.roots,
-    ledger: matcher.match_up(graph),
-  }
+  ledger = matcher.match_up(graph, node => fingerprint.sketch_of_item(items[node]))
+  Comparison { items, old_count: graph.old_count, roots: graph.roots, ledger }
 }
 
 // The node that one of this node's references leads to.

@@ -47,3 +47,31 @@ test "using the other of two equal variables is a change" {
   after = "function main/addr r0, .x/addr r1, .y/addr r2, .x/addr r3, .y/ret/{data}"
   expect verdicts_of(before, after) == [:ambiguous_changed, :unchanged]
 }
+
+const sum = "set r8, 7/muli r9, r0, 31/add r8, r8, r9/shli r9, r1, 3/xor r0, r8, r9/ret"
+
+test "a function that nothing calls is still paired after it gains an instruction" {
+  expect verdicts_of(
+    "function main/ret/function .f/{sum}",
+    "function main/ret/function .f/mov r1, r2/{sum}",
+  ) == [:edited, :unchanged]
+}
+
+test "two equally close edits of one function are ambiguous" {
+  after = "function main/ret/function .f/mov r1, r2/{sum}/function .g/mov r1, r3/{sum}"
+  expect verdicts_of("function main/ret/function .f/{sum}", after)
+    == [:ambiguous_changed, :unchanged]
+}
+
+test "a new wrapper isn't mistaken for the edited function that it wraps" {
+  after = "function main/call .w/ret/function .w/set r1, 4/call .f/ret/function .f/mov r1, r2/{sum}"
+  expect verdicts_of("function main/call .f/ret/function .f/{sum}", after)
+    == [:edited, :edited, :added]
+}
+
+test "data that grew is paired by its bytes" {
+  expect verdicts_of(
+    "function main/ret/data .d 1 2 3 4 5 6",
+    "function main/ret/data .d 0 1 2 3 4 5 6",
+  ) == [:edited, :unchanged]
+}

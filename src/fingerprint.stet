@@ -5,6 +5,7 @@ import ./body { Body, Step }
 import ./build { Item }
 import ./flow { Exit }
 import ./nodes { Link, Node, combine }
+import ./resemblance { Sketch }
 
 // Mixed into every hash of data, to keep it apart from functions.
 const data_seed: u64 = 0xda7a
@@ -44,6 +45,29 @@ fn of_body(body: Body) -> Node {
   }
 
   Node { code: combine(shape, constants), shape, links }
+}
+
+// A function's features are its steps, alone and two in a row. Data's are every four bytes in a
+// row.
+pub fn sketch_of_item(item: Item) -> Sketch {
+  var sketch = Sketch.new()
+  for block in item.body.blocks {
+    add_features(edit sketch, item.body.steps[block.start..block.end])
+  }
+
+  if item.symbol.kind is :data {
+    bytes = item.symbol.bytes
+    for at in 0..bytes.size - 3 { sketch.add(combine(data_seed, bytes.load_le32(at))) }
+  }
+
+  sketch
+}
+
+fn add_features(edit sketch: Sketch, steps: [Step]) {
+  for at, step in steps {
+    sketch.add(token(step))
+    if at > 0 { sketch.add(combine(token(steps[at - 1]), token(step))) }
+  }
 }
 
 // Stands for a step in any version of its function.

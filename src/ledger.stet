@@ -15,6 +15,7 @@ pub table Basis     | description: Str {
   caller_and_shape  | "its shape and what uses it"
   shape             | "its shape"
   twins             | "its code and all that it leads to"
+  resemblance       | "resemblance"
   site              | "where it's used"
   sole_caller       | "what it alone uses"
   conflict          | "evidence that points more than one way"

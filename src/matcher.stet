@@ -8,6 +8,7 @@ import ./clues { Clues }
 import ./ledger { Basis, Ledger }
 import ./nodes { Graph, combine }
 import ./proposals { Proposal }
+import ./resemblance { Sketch }
 import ./twins
 
 type Matcher {
@@ -19,7 +20,11 @@ type Matcher {
 // Each side's root is treated as if it were called from here.
 const root_site: u64 = 0
 
-pub fn match_up(graph: Graph) -> Ledger {
+// A search looks at everything that's left, so their number has to be limited. Few are needed,
+// since each pair that one finds spreads by clues without another.
+const max_searches = 4
+
+pub fn match_up(graph: Graph, sketch_of: pure fn(Size) -> Sketch) -> Ledger {
   claim result.entry_of.size == graph.nodes.size
   claim every place in result.entry_of { place is not none }
 
@@ -31,7 +36,15 @@ pub fn match_up(graph: Graph) -> Ledger {
 
   matcher.give_own_clues(graph)
   matcher.follow_clues(graph, :shape)
-  matcher.accept(graph, lone_twins(graph, matcher.ledger), :twins)
+  for _ in 0..max_searches {
+    entry_count = matcher.ledger.entries.size
+    matcher.accept(graph, lone_twins(graph, matcher.ledger), :twins)
+    matcher.follow_clues(graph, :shape)
+    matcher.accept(graph, resemblance.propose(graph, matcher.ledger, sketch_of), :resemblance)
+    matcher.follow_clues(graph, :shape)
+    if matcher.ledger.entries.size == entry_count { break }
+  }
+
   matcher.follow_clues(graph, :sole_caller)
   group_candidates(graph, edit matcher.ledger)
   matcher.ledger.close()
@@ -68,7 +81,7 @@ fn Matcher.follow_clues(edit self, graph: Graph, weakest: Basis) {
 // Decides one round, and spreads its pairs to their callers and callees.
 fn Matcher.accept(edit self, graph: Graph, take proposed: List<Proposal>, basis: Basis) {
   // It takes the same code, or at least its shape, to overrule two different names.
-  if basis is :site | :sole_caller {
+  if basis is :resemblance | :site | :sole_caller {
     proposed.retain(proposal => not have_different_names(graph, proposal))
   }
 

@@ -5,15 +5,24 @@ fn node(code: u64, targets: [u32] = [], name: u64? = none) -> Node {
   Node { name, code, shape: code / 10, links: targets.map(target => Link { target, lead_in: 0 }) }
 }
 
+// Nodes with different codes have nothing in common, even if they have a neighbor or two.
+fn sketch_of(node: Node) -> Sketch {
+  var sketch = Sketch.new()
+  for feature in 0..8 { sketch.add(combine(node.code, u64(feature))) }
+  sketch
+}
+
 // Each side starts at its first node. Each entry is written with its nodes' positions on their own
 // sides, as in "0 1|2 conflict".
 fn matched(take before: List<Node>, take after: List<Node>) -> List<Text> {
   graph = Graph.new(before, after, (0, 0))
-  match_up(graph).entries.sorted_by(entry => entry.members[0]).map(entry => {
-    olds = entry.members.filter(n => n < graph.old_count).map(n => "{n}")
-    news = entry.members.filter(n => n >= graph.old_count).map(n => "{n - graph.old_count}")
-    "{olds.join(" ")}|{news.join(" ")} {entry.basis.name}"
-  })
+  match_up(graph, number => sketch_of(graph.nodes[number])).entries
+    .sorted_by(entry => entry.members[0])
+    .map(entry => {
+      olds = entry.members.filter(n => n < graph.old_count).map(n => "{n}")
+      news = entry.members.filter(n => n >= graph.old_count).map(n => "{n - graph.old_count}")
+      "{olds.join(" ")}|{news.join(" ")} {entry.basis.name}"
+    })
 }
 
 test "distinctive nodes are paired wherever they are, and the rest are left alone" {
