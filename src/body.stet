@@ -24,6 +24,17 @@ pub fn Body.has_same_code(self, other: Body) -> Bool {
   @steps == other.steps and @blocks == other.blocks
 }
 
+// The same, apart from their constants too.
+pub fn Body.has_same_shape(self, other: Body) -> Bool {
+  @blocks == other.blocks
+    and @steps.size == other.steps.size
+    and every at, step in @steps { step == Step { ..other.steps[at], value: step.value } }
+}
+
+pub fn Body.steps_of(self, block: Size) -> [Step] {
+  @steps[@blocks[block].start..@blocks[block].end]
+}
+
 pub fn normalize(function: Symbol, symbols: [Symbol]) -> Body fails Flaw {
   code = decode_all(function.bytes)
   var course = flow.follow(code)

@@ -1,4 +1,4 @@
-// Boils a function or some data down to a node for the matcher.
+// Boils a function, a block or some data down to a node for the matcher.
 
 import xxh
 import ./body { Body, Step }
@@ -47,19 +47,39 @@ fn of_body(body: Body) -> Node {
   Node { code: combine(shape, constants), shape, links }
 }
 
+pub fn of_blocks(body: Body) -> List<Node> {
+  List.filled_by(body.blocks.size, block => {
+    var node = Node { code: 0, shape: 0 }
+    for step in body.steps_of(block) {
+      node.code = combine(node.code, token(step))
+      node.shape = combine(node.shape, shape_bits(step.without_variables()))
+    }
+
+    body.blocks[block].exit.each_target(target => {
+      node.links.push(Link { target, lead_in: u32(node.links.size) })
+    })
+
+    node
+  })
+}
+
 // A function's features are its steps, alone and two in a row. Data's are every four bytes in a
 // row.
 pub fn sketch_of_item(item: Item) -> Sketch {
   var sketch = Sketch.new()
-  for block in item.body.blocks {
-    add_features(edit sketch, item.body.steps[block.start..block.end])
-  }
+  for block in 0..item.body.blocks.size { add_features(edit sketch, item.body.steps_of(block)) }
 
   if item.symbol.kind is :data {
     bytes = item.symbol.bytes
     for at in 0..bytes.size - 3 { sketch.add(combine(data_seed, bytes.load_le32(at))) }
   }
 
+  sketch
+}
+
+pub fn sketch_of_steps(steps: [Step]) -> Sketch {
+  var sketch = Sketch.new()
+  add_features(edit sketch, steps)
   sketch
 }
 
