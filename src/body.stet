@@ -16,7 +16,8 @@ pub data Body {
   steps: List<Step>,
   blocks: List<Block>,  // Code that never runs is one more block at the end, which none leads to.
   references: List<Reference>,
-  origins: List<u32>,  // each step's position in the function's code
+  origins: List<u32>,     // each step's position in the function's code
+  reachable_count: Size,  // The steps after these never run.
 }
 
 // Whether two bodies are equal apart from which symbols they refer to.
@@ -35,6 +36,8 @@ pub fn Body.steps_of(self, block: Size) -> [Step] {
   @steps[@blocks[block].start..@blocks[block].end]
 }
 
+pub fn Body.can_run(self, step: Size) -> Bool { step < @reachable_count }
+
 pub fn normalize(function: Symbol, symbols: [Symbol]) -> Body fails Flaw {
   code = decode_all(function.bytes)
   var course = flow.follow(code)
@@ -51,7 +54,15 @@ pub fn normalize(function: Symbol, symbols: [Symbol]) -> Body fails Flaw {
     steps.push(step)
   }
 
-  var body = Body { steps, blocks: take course.blocks, references, origins: take course.order }
+  reachable_count = steps.size
+  var body = Body {
+    steps,
+    blocks: take course.blocks,
+    references,
+    origins: take course.order,
+    reachable_count,
+  }
+
   if not course.unreachable.is_empty() { body.add_unreachable(code, course.unreachable) }
   body
 }

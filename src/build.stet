@@ -3,10 +3,16 @@
 import parallel
 import ./body { Body }
 import ./executable { Symbol }
-import ./machine { instruction_size }
+import ./machine { Instruction, instruction_size }
 
 // A function or some data. The body of data is empty.
 pub data Item { symbol: Symbol, body: Body }
+
+// The instruction that a step came from.
+pub fn Item.instruction(self, step: Size) -> Instruction {
+  word = @symbol.bytes.load_le64(Int(@body.origins[step]) * instruction_size)
+  machine.decode(word) else panic("it was decoded when the build was loaded")
+}
 
 pub data Build { items: List<Item>, entry: Size }
 
@@ -23,7 +29,7 @@ pub fn load(file: [u8]) -> Build fails Invalid {
 
 fn body_of(symbol: Symbol, symbols: [Symbol]) -> Body {
   if symbol.kind is :data {
-    return Body { steps: [], blocks: [], references: [], origins: [] }
+    return Body { steps: [], blocks: [], references: [], origins: [], reachable_count: 0 }
   }
 
   body.normalize(symbol, symbols) catch flaw {

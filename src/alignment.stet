@@ -1,0 +1,137 @@
+// Lines up the steps of two paired functions, block by block.
+
+import diff { ItemChange }
+import graph { UnionFind }
+import ./blocks { BlockPair }
+import ./body { Body, Step }
+import ./build { Item }
+import ./comparison { Comparison }
+import ./flow { Exit }
+import ./machine { first_private }
+
+pub data AlignedBlock {
+  pair: BlockPair,
+  changes: List<ItemChange>,  // These hold positions in the functions' steps.
+  exits_alike: Bool,          // whether its exits lead to paired blocks
+}
+
+pub fn AlignedBlock.is_same(self) -> Bool {
+  @exits_alike and @changes.all(change => change is :same(_, _))
+}
+
+pub data Alignment { blocks: List<AlignedBlock>, starts_alike: Bool }
+
+// What two steps must share to be lined up. Their variables are checked afterward.
+data StepKey { step: Step, destination: Size? }
+
+pub fn align(comparison: Comparison, old_node: Size, new_node: Size) -> Alignment {
+  (before, after) = (comparison.items[old_node], comparison.items[new_node])
+  (old_keys, new_keys) = (keys_of(comparison, old_node), keys_of(comparison, new_node))
+  pairs = blocks.pair_up(before.body, after.body)
+  var partners = List<Size?>.filled(before.body.blocks.size, none)
+  for pair in pairs {
+    if pair.before is some(block) { partners[block] = pair.after }
+  }
+
+  var aligned = pairs.map(pair => {
+    (old_start, old_end, old_exit) = extent(before.body, pair.before)
+    (new_start, new_end, new_exit) = extent(after.body, pair.after)
+    changes = diff.items(old_keys[old_start..old_end], new_keys[new_start..new_end])
+    AlignedBlock {
+      pair,
+      changes: changes.map(change => shifted(change, old_start, new_start)),
+      exits_alike: are_exits_alike(old_exit, new_exit, partners),
+    }
+  })
+
+  check_variables(edit aligned, before, after)
+  Alignment { blocks: aligned, starts_alike: partners[0] == 0 }
+}
+
+fn keys_of(comparison: Comparison, node: Size) -> List<StepKey> {
+  body = comparison.items[node].body
+  var keys = body.steps.map(step => StepKey { step: step.without_variables(), destination: none })
+  for slot, reference in body.references {
+    keys[reference.step].destination = comparison.destination(node, slot)
+  }
+
+  keys
+}
+
+fn extent(body: Body, block: Size?) -> (Size, Size, Exit?) {
+  found = body.blocks[block else return (0, 0, none)]
+  (found.start, found.end, found.exit)
+}
+
+fn shifted(change: ItemChange, old_start: Size, new_start: Size) -> ItemChange {
+  match change {
+    :same(before, after) => :same(old_start + before, new_start + after)
+    :removed(before) => :removed(old_start + before)
+    :added(after) => :added(new_start + after)
+  }
+}
+
+fn are_exits_alike(before: Exit?, after: Exit?, partners: [Size?]) -> Bool {
+  match (before else return false, after else return false) {
+    (:stops, :stops) => true
+    (:goes(a), :goes(b)) => partners[a] == Int(b)
+    (:forks(a, c), :forks(b, d)) => partners[a] == Int(b) and partners[c] == Int(d)
+    else => false
+  }
+}
+
+// Steps that are lined up pair their variables. One that contradicts an earlier pairing has been
+// edited, as when a subtraction's operands are swapped.
+fn check_variables(edit aligned: List<AlignedBlock>, before: Item, after: Item) {
+  var old_sets = UnionFind.new(), new_sets = UnionFind.new()
+  for block in aligned {
+    for change in block.changes {
+      match change {
+        :removed(step) => join_update(edit old_sets, before, step)
+        :added(step) => join_update(edit new_sets, after, step)
+        :same(_, _) => {}
+      }
+    }
+  }
+
+  var forward = Map<Size, Size>(), backward = Map<Size, Size>()
+  for edit block in aligned {
+    var checked = List<ItemChange>()
+    for change in block.changes {
+      if change is :same(i, j) and before.body.can_run(i) and after.body.can_run(j) {
+        var agrees = true
+        for k, operand in before.body.steps[i].operands {
+          if operand < first_private { continue }
+          (a, b) = (old_sets.find(operand), new_sets.find(after.body.steps[j].operands[k]))
+          if not forward.has(a) and not backward.has(b) {
+            forward[a] = b
+            backward[b] = a
+          }
+
+          if forward.get(a) != b { agrees = false }
+        }
+
+        if not agrees {
+          checked.extend([:removed(i), :added(j)])
+          continue
+        }
+      }
+
+      checked.push(change)
+    }
+
+    block.changes = checked
+  }
+}
+
+// An inserted step such as `addi r8, r8, 1` starts a new variable. Joining it to the one before
+// keeps the steps after it from looking edited too.
+fn join_update(edit sets: UnionFind, item: Item, step: Size) {
+  instruction = item.instruction(step)
+  operands = item.body.steps[step].operands
+  for k in 1..instruction.op.registers {
+    if instruction.op.writes and instruction.registers[k] == instruction.registers[0] {
+      _ = sets.union(operands[0], operands[k])
+    }
+  }
+}

@@ -1,0 +1,53 @@
+import ./samples { file_of }
+
+fn aligned(before: Str, after: Str) -> Alignment {
+  (old_file, new_file) = (file_of("function main/{before}"), file_of("function main/{after}"))
+  found = comparison.compare(build.load(old_file), build.load(new_file))
+  align(found, 0, found.old_count)
+}
+
+// A mark for each step, and a ! after each block that has new exits.
+fn marks(before: Str, after: Str) -> Text {
+  aligned(before, after).blocks
+    .map(block => {
+      steps = block.changes.map(change => match change {
+        :same(_, _) => "="
+        :removed(_) => "-"
+        :added(_) => "+"
+      })
+
+      steps.join("") + if block.exits_alike { "" } else { "!" }
+    })
+    .join(" ")
+}
+
+const difference = "set r8, 1/set r9, 2/sub r0, r8, r9/ret"
+
+test "a changed constant is the only step marked, though the registers were renamed" {
+  expect marks(difference, "set r20, 1/set r8, 3/sub r0, r20, r8/ret") == "=-+=="
+}
+
+test "swapped operands are marked" {
+  expect marks(difference, difference.replace("r8, r9", "r9, r8")) == "==-+="
+}
+
+test "an inserted step doesn't make those after it look edited" {
+  expect marks(difference, "set r10, 0/{difference}") == "+===="
+  expect marks(difference, difference.replace("sub", "addi r8, r8, 1/sub")) == "==+=="
+}
+
+test "a call of another function is marked" {
+  rest = "ret/function f/ret/function g/ret"
+  expect marks("call f/call f/{rest}", "call f/call g/{rest}") == "=-+="
+}
+
+test "an inverted test is a change of exits" {
+  choice = "blt r0, r1, a/muli r0, r0, 3/ret/a:/addi r0, r0, 4/ret"
+  expect marks(choice, choice.replace("blt", "bge")) == "=! == =="
+}
+
+test "entering a loop at another block is a change of start" {
+  cycle = "a:/addi r0, r0, 1/beq r0, r1, out/b:/muli r0, r0, 2/blt r0, r2, a/out:/ret"
+  alignment = aligned(cycle, "jump b/{cycle}")
+  expect not alignment.starts_alike and alignment.blocks.all(block => block.is_same())
+}
