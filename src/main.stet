@@ -14,7 +14,7 @@ type Command =
   | assemble(source: cli.File)  // write the executable for some assembly text to standard output
 
 data Listing {
-  all: Bool,  // list the unchanged pairs too
+  all: Bool,  // list unchanged functions, blocks and data too
 }
 
 Command is cli.Cli

@@ -32,7 +32,9 @@ test "builds that only differ in layout exit with 0" with scenarios {
       expect run_command("compare old new --all") == CommandResult {
         stdout: """
           unchanged function 0x0000 <main> -> 0x0008 <main>, paired by its name
+            unchanged block 0x0000 -> 0x0008
           unchanged function 0x0010 -> 0x0000, paired by its fingerprint
+            unchanged block 0x0010 -> 0x0000
 
           old functions: 2 = 2 unchanged + 0 edited + 0 removed + 0 ambiguous
           new functions: 2 = 2 unchanged + 0 edited + 0 added + 0 ambiguous
@@ -52,6 +54,10 @@ test "changes are listed, and exit with 1" with scenarios {
       exit_code: 1,
       stdout: """
         edited function 0x0008 -> 0x0009, paired by its shape
+          edited block 0x0008 -> 0x0009
+            - 0x0008  set r0, 1
+            + 0x0009  set r0, 2
+              0x0011  ret
         removed function 0x0018 <gone>
         added data 0x0000 <table>
 
@@ -101,5 +107,18 @@ test "twins are listed as ambiguous, and only count as a change if one of them c
 
         """,
     }
+  })
+}
+
+const old_example: [u8] = embed "../examples/old.s"
+const new_example: [u8] = embed "../examples/new.s"
+const example_report: [u8] = embed "../examples/report.txt"
+
+test "the example in the README" with scenarios {
+  old_file = assembler.assemble(old_example.utf8_lossy())
+  new_file = assembler.assemble(new_example.utf8_lossy())
+  with_files([("old", old_file), ("new", new_file)], () => {
+    expect run_command("compare old new")
+      == CommandResult { exit_code: 1, stdout: example_report.utf8_lossy() }
   })
 }

@@ -5,14 +5,18 @@ import ./build { address_text }
 import ./comparison { Comparison, Verdict }
 import ./executable { Kind }
 import ./ledger { Entry }
+import ./listing
 
-// `verdicts` has one for each entry. Unchanged pairs are only counted, unless `lists_all` is set.
+// `verdicts` has one for each entry. What's unchanged is only counted, unless `lists_all` is set.
 pub fn write(comparison: Comparison, verdicts: [Verdict], lists_all: Bool) -> Text {
   entries = comparison.ledger.entries
   var listed = List.filled_by(entries.size, number => number)
   listed.retain(number => lists_all or verdicts[number] is not :unchanged)
   listed.sort_by(number => (Int(verdicts[number]), entries[number].members[0]))
-  sections = parallel.map(listed, number => section(comparison, entries[number], verdicts[number]))
+  sections = parallel.map(
+    listed,
+    number => section(comparison, entries[number], verdicts[number], lists_all),
+  )
 
   var text = sections.join("")
   if not comparison.starts_alike() {
@@ -28,7 +32,7 @@ pub fn write(comparison: Comparison, verdicts: [Verdict], lists_all: Bool) -> Te
   text
 }
 
-fn section(comparison: Comparison, entry: Entry, verdict: Verdict) -> Text {
+fn section(comparison: Comparison, entry: Entry, verdict: Verdict, lists_all: Bool) -> Text {
   first = entry.members[0]
   kind = comparison.items[first].symbol.kind
   match verdict {
@@ -36,6 +40,7 @@ fn section(comparison: Comparison, entry: Entry, verdict: Verdict) -> Text {
     :edited | :unchanged => {
       pair = "{label(comparison, first)} -> {label(comparison, entry.members[1])}"
       "{verdict.name} {kind.name} {pair}, paired by {entry.basis.description}\n"
+        + listing.of_pair(comparison, first, entry.members[1], lists_all)
     }
     :ambiguous_changed | :ambiguous_identical => {
       outcome = if verdict.is_change { "with a change among them" } else { "all identical" }

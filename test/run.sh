@@ -18,9 +18,15 @@ expect_text() {
   grep -qF -- "$2" "$1" || { echo "expected '$2' in $1, but got: $(cat "$1")"; exit 1; }
 }
 
-printf 'entry f\nfunction f\nret\n' > f.s
-expect_exit 0 "$PROGRAM" assemble f.s
-expect_text out WCB1
+examples=$(dirname "$0")/../examples
+"$PROGRAM" assemble "$examples/old.s" > old.bin
+"$PROGRAM" assemble "$examples/new.s" > new.bin
+
+expect_exit 1 "$PROGRAM" compare old.bin new.bin
+diff "$examples/report.txt" out
+
+expect_exit 0 "$PROGRAM" compare new.bin new.bin
+expect_text out 'Nothing changed.'
 
 expect_exit 2 "$PROGRAM" assemble missing
 expect_text err 'no such file or folder'
