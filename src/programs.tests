@@ -1,0 +1,154 @@
+// Random programs, and random layouts of them. They have few different instructions, so that twins,
+// lookalikes and code that never runs are all common.
+import random { Rng }
+import ./assembler
+
+// In a line's text, %0 to %2 are private registers, and # is its constant.
+pub data Line { text: Text, constant: Int = 0 }
+
+pub type Ending = returns | goes(Size) | forks(is_less: Bool, then: Size, otherwise: Size)
+pub data Block { lines: List<Line>, ending: Ending }
+pub data Function { is_named: Bool, blocks: List<Block> }
+
+// It starts in function 0. Its symbols are numbered with the functions first.
+pub data Program { functions: List<Function>, variables: List<u8> }
+
+// `symbols` has the program's number for each symbol in the file.
+pub data Layout { file: List<u8>, symbols: List<Size> }
+
+pub fn random_program(edit rng: Rng) -> Program {
+  count = rng.between(1, 9)
+  var program = Program { functions: [], variables: List.filled_by(3, _ => u8(rng.below(2))) }
+  for _ in 0..count {
+    copied = if rng.chance(0.4) { rng.choice(program.functions) } else { none }
+    var function = copied else random_function(edit rng, count)
+    function.is_named = rng.chance(0.1)
+    if rng.chance(0.3) { edit_function(edit rng, edit function, count) }
+    program.functions.push(function)
+  }
+
+  program
+}
+
+pub fn random_function(edit rng: Rng, function_count: Size) -> Function {
+  count = if rng.chance(0.5) { 1 } else { rng.between(2, 5) }
+  blocks = List.filled_by(count, _ => Block {
+    lines: List.filled_by(rng.below(4), _ => random_line(edit rng, function_count)),
+    ending: if count == 1 { :returns } else { random_ending(edit rng, count) },
+  })
+
+  Function { is_named: false, blocks }
+}
+
+fn random_line(edit rng: Rng, function_count: Size) -> Line {
+  (a, b, c) = (random_register(edit rng), random_register(edit rng), random_register(edit rng))
+  text = match rng.below(8) {
+    0 => "set {a}, #"
+    1 | 2 => "addi {a}, {b}, #"
+    3 => "sub {a}, {b}, {c}"
+    4 => "store {a}, {b}, #"
+    5 => "addr {a}, .d{rng.below(3)}"
+    else => "call $f{rng.below(function_count)}$"
+  }
+
+  Line { text, constant: rng.below(2) }
+}
+
+fn random_register(edit rng: Rng) -> Text {
+  if rng.chance(0.3) { "r{rng.below(2)}" } else { "%{rng.below(3)}" }
+}
+
+fn random_ending(edit rng: Rng, count: Size) -> Ending {
+  match rng.below(4) {
+    0 => :returns
+    1 => :goes(rng.below(count))
+    else => :forks(rng.chance(0.5), rng.below(count), rng.below(count))
+  }
+}
+
+// Makes one small edit, which may happen to change nothing.
+pub fn edit_function(edit rng: Rng, edit function: Function, function_count: Size) {
+  count = function.blocks.size
+  edit block = function.blocks[rng.below(count)]
+  at = rng.below(block.lines.size + 1)
+  match if at == block.lines.size { rng.below(2) } else { rng.below(6) } {
+    0 => block.ending = random_ending(edit rng, count)
+    1 => block.lines.insert(at, random_line(edit rng, function_count))
+    2 => block.lines[at] = random_line(edit rng, function_count)
+    3 => block.lines[at].constant += 1
+    4 => block.lines[at].text =
+      block.lines[at].text.replace_first("%{rng.below(3)}", "%{rng.below(3)}")
+    else => block.lines.remove(at)
+  }
+}
+
+// Shuffles symbols, blocks and registers, inverts branches, and scatters padding and jumps.
+pub fn lay_out(edit rng: Rng, program: Program) -> Layout {
+  count = program.functions.size
+  symbols = shuffled(edit rng, count + program.variables.size)
+  var text = "entry $f0$\n"
+  for symbol in symbols {
+    text.add("pad {rng.below(20)}\n")
+    if symbol < count {
+      text.add("function $f{symbol}$\n" + function_text(edit rng, program.functions[symbol]))
+    } else {
+      text.add("data .d{symbol - count} {program.variables[symbol - count]}\n")
+    }
+  }
+
+  for number, function in program.functions {
+    text = text.replace("$f{number}$", if function.is_named { "f{number}" } else { ".f{number}" })
+  }
+
+  Layout { file: assembler.assemble(text) catch e { panic("{e}") }, symbols }
+}
+
+fn shuffled(edit rng: Rng, count: Size) -> List<Size> {
+  var numbers: List<Size> = List.filled_by(count, number => number)
+  rng.shuffle(edit numbers)
+  numbers
+}
+
+fn function_text(edit rng: Rng, function: Function) -> Text {
+  // Each piece starts with a label, and ends with a return or a jump.
+  var pieces = List<Text>()
+  for number, block in function.blocks {
+    var piece = "b{number}:\n"
+    for at, line in block.lines {
+      if rng.chance(0.2) { piece.add("nop\n") }
+      if rng.chance(0.2) {
+        pieces.push("{piece}jump b{number}_{at}\n")
+        piece = "b{number}_{at}:\n"
+      }
+
+      piece.add(line.text.replace("#", "{line.constant}") + "\n")
+    }
+
+    pieces.push(piece + ending_text(block.ending, rng.chance(0.5)))
+  }
+
+  rng.shuffle(edit pieces)
+  var text = "jump b0\n"
+  for piece in pieces {
+    // A jump to the very next piece is usually left out.
+    if rng.chance(0.8) { text = text.trim_suffix("jump {piece.cut(':').0}\n") }
+    text.add(piece)
+  }
+
+  for at, register in shuffled(edit rng, 24)[..3] {
+    text = text.replace("%{at}", "r{8 + register}")
+  }
+
+  text
+}
+
+fn ending_text(ending: Ending, is_inverted: Bool) -> Text {
+  match ending {
+    :returns => "ret\n"
+    :goes(next) => "jump b{next}\n"
+    :forks(is_less, then, otherwise) if is_inverted =>
+      "{if is_less { "bge" } else { "bne" }} %0, r1, b{otherwise}\njump b{then}\n"
+    :forks(is_less, then, otherwise) =>
+      "{if is_less { "blt" } else { "beq" }} %0, r1, b{then}\njump b{otherwise}\n"
+  }
+}
