@@ -1,8 +1,12 @@
 // The rules in NOTES.md, tried on random programs.
-import random
+import random { Rng }
+import ./blocks
 import ./build
 import ./comparison { Comparison, Verdict }
-import ./programs { Layout, lay_out, random_program }
+import ./interpreter
+import ./listing
+import ./programs { Layout, Program, lay_out, random_program }
+import ./report
 
 // An entry, in terms of the programs and not their layouts.
 data Outcome { verdict: Verdict, olds: List<Size>, news: List<Size> }
@@ -60,4 +64,118 @@ test "a changed constant is always an edit, to that function alone" (seed: u32) 
       expect outcome.verdict is not :edited
     }
   }
+}
+
+// Two versions of a program with a few edits between them, or now and then two unrelated programs.
+fn two_versions(edit rng: Rng) -> (Program, Program) {
+  before = random_program(edit rng)
+  if rng.chance(0.1) { return (before, random_program(edit rng)) }
+  var after = before
+  if rng.chance(0.2) {
+    after.functions.push(programs.random_function(edit rng, after.functions.size))
+  }
+
+  count = after.functions.size
+  for _ in 0..rng.between(1, 3) {
+    edited = rng.below(count)
+    programs.edit_function(edit rng, edit after.functions[edited], count)
+  }
+
+  (before, after)
+}
+
+test "addresses never decide a match, and nor does which build is the old one" (seed: u32) {
+  var rng = random.new(seed)
+  (before, after) = two_versions(edit rng)
+  expected = outcomes(lay_out(edit rng, before), lay_out(edit rng, after))
+  expect outcomes(lay_out(edit rng, before), lay_out(edit rng, after)) == expected
+
+  mirrored = outcomes(lay_out(edit rng, after), lay_out(edit rng, before)).map(outcome => {
+    verdict = match outcome.verdict {
+      :added => Verdict.removed
+      :removed => :added
+      else => outcome.verdict
+    }
+
+    Outcome { verdict, olds: outcome.news, news: outcome.olds }
+  })
+
+  expect mirrored.sorted_by(outcome => (outcome.olds, outcome.news)) == expected
+}
+
+// What a function does, where whatever it uses is known only by its entry.
+fn behavior(found: Comparison, node: Size, seed: u64) -> List<u64> {
+  (first, end) = if node < found.old_count {
+    (0, found.old_count)
+  } else {
+    (found.old_count, found.items.size)
+  }
+
+  interpreter.run(found.items[node].symbol, seed, address => {
+    at = found.items[first..end].find_where(item => item.symbol.address == address)
+      else panic("these programs only refer to the starts of symbols")
+    u64(found.ledger.entry_of[first + at] else panic("each node has an entry"))
+  })
+}
+
+test "functions that are reported as the same behave alike" (seed: u32) {
+  var rng = random.new(seed)
+  (before, after) = two_versions(edit rng)
+  (old_layout, new_layout) = (lay_out(edit rng, before), lay_out(edit rng, after))
+  found = compared(old_layout, new_layout)
+  for entry in found.ledger.entries {
+    first = entry.members[0]
+    if found.verdict(entry).is_change or found.items[first].symbol.kind is :data { continue }
+    for member in entry.members[1..] {
+      for input in 0..4 {
+        expect behavior(found, member, u64(input)) == behavior(found, first, u64(input))
+      }
+    }
+  }
+}
+
+test "a pair's listing shows a difference just when it was edited, and has every block" (
+  seed: u32,
+) {
+  var rng = random.new(seed)
+  (before, after) = two_versions(edit rng)
+  (old_layout, new_layout) = (lay_out(edit rng, before), lay_out(edit rng, after))
+  found = compared(old_layout, new_layout)
+  for entry in found.ledger.entries {
+    [old_node, new_node] = entry.members else continue
+    expect listing.of_pair(found, old_node, new_node, false).is_empty()
+      == (found.verdict(entry) is :unchanged)
+
+    (old_body, new_body) = (found.items[old_node].body, found.items[new_node].body)
+    pairs = blocks.pair_up(old_body, new_body)
+    expect pairs.filter_map(pair => pair.before).sorted()
+      == List.filled_by(old_body.blocks.size, n => n)
+    expect pairs.filter_map(pair => pair.after) == List.filled_by(new_body.blocks.size, n => n)
+  }
+}
+
+test "the full report names everything in both builds exactly once" (seed: u32) {
+  var rng = random.new(seed)
+  (before, after) = two_versions(edit rng)
+  (old_layout, new_layout) = (lay_out(edit rng, before), lay_out(edit rng, after))
+  found = compared(old_layout, new_layout)
+  text = report.write(found, found.verdicts(), true)
+  var olds = List<Str>(), news = List<Str>()
+  for line in text.lines() {
+    match line.words()
+        .map(word => word.trim_suffix(","))
+        .filter(word => not word.starts_with("<")) {
+      ["unchanged" | "edited", "function" | "data", from, "->", to, ..] => {
+        olds.push(from)
+        news.push(to)
+      }
+      ["removed", "function" | "data", address] | ["old", address] => olds.push(address)
+      ["added", "function" | "data", address] | ["new", address] => news.push(address)
+      else => {}
+    }
+  }
+
+  addresses = found.items.map(item => build.address_text(item.symbol.address))
+  expect olds.sorted().join(" ") == addresses[..found.old_count].join(" ")
+  expect news.sorted().join(" ") == addresses[found.old_count..].join(" ")
 }
