@@ -1,0 +1,145 @@
+#!/usr/bin/env python3
+# Runs the built program, $PROGRAM, on builds of 50,000 functions. They're written from the format's
+# description, without the program's assembler. Most are shaped to make a naive matcher quadratic.
+import gc
+import itertools
+import os
+import random
+import struct
+import subprocess
+import time
+
+COUNT = 50_000
+RET, SET, MOV, SUB, ADDI, MULI, STORE, CALL, BEQ, BLT = 1, 2, 3, 5, 10, 11, 16, 18, 21, 23
+OPERANDS = list(itertools.product((0, 1, 2, 8, 9, 10, 11, 12), repeat=3))
+rng = random.Random(1)
+instruction = struct.Struct("<4Bi").pack
+gc.disable()  # Collecting among millions of tuples would take longer than making them.
+
+
+# A function is a list of (op, a, b, c, value), where a call's value is its callee's number. This
+# shuffles the functions and renames their registers, and returns each address's function.
+def write_build(path, functions):
+    order = rng.sample(range(len(functions)), len(functions))
+    addresses, size = {}, 0
+    for number in order:
+        addresses[number] = size
+        size += 8 * len(functions[number])
+
+    table, image = [], []
+    for number in order:
+        start, code = addresses[number], functions[number]
+        table.append(struct.pack("<IIBH", start, 8 * len(code), 0, 0))
+        turn = rng.randrange(24)
+        names = [*range(8), *range(8 + turn, 32), *range(8, 8 + turn)]
+        for at, (op, a, b, c, value) in enumerate(code):
+            if op == CALL:
+                value = addresses[value] - start - 8 * at
+            image.append(instruction(op, names[a], names[b], names[c], value))
+
+    with open(path, "wb") as file:
+        file.write(b"WCB1" + struct.pack("<III", addresses[0], len(functions), size))
+        file.write(b"".join(table + image))
+    return {address: number for number, address in addresses.items()}
+
+
+# Returns the functions that the report lists under each verdict, and the number that are ambiguous.
+def compare(title, before, after, exit_code):
+    olds, news = write_build("old", before), write_build("new", after)
+    start = time.monotonic()
+    command = [os.environ["PROGRAM"], "compare", "old", "new"]
+    run = subprocess.run(command, capture_output=True, text=True, timeout=60)
+    print(f"{title}: {time.monotonic() - start:.2f} s")
+    assert run.returncode == exit_code, (title, run.returncode, run.stderr)
+
+    found = {"edited": set(), "removed": set(), "added": set(), "ambiguous": 0}
+    for line in run.stdout.splitlines():
+        words = line.replace(",", "").split()
+        if line.startswith("edited function"):
+            found["edited"].add((olds[int(words[2], 16)], news[int(words[4], 16)]))
+        elif line.startswith("removed function"):
+            found["removed"].add(olds[int(words[2], 16)])
+        elif line.startswith("added function"):
+            found["added"].add(news[int(words[2], 16)])
+        elif line.startswith(("  old ", "  new ")):
+            found["ambiguous"] += 1
+    return found
+
+
+def check(title, before, after, edited=(), removed=(), added=(), ambiguous=0):
+    found = compare(title, before, after, 1 if edited or removed or added else 0)
+    expected = {
+        "edited": {(n, n) for n in edited},
+        "removed": set(removed),
+        "added": set(added),
+        "ambiguous": ambiguous,
+    }
+    for verdict in expected:
+        assert found[verdict] == expected[verdict], (title, verdict, str(found[verdict])[:500])
+
+
+def call(number):
+    return (CALL, 0, 0, 0, number)
+
+
+def leaf(constant, *callees):
+    return [(ADDI, 0, 0, 0, constant), *map(call, callees), (RET, 0, 0, 0, 0)]
+
+
+def random_function(size, callees):
+    code = [(MULI, 8, 0, 0, rng.randrange(1 << 20))]
+    for at in range(1, size):
+        op = rng.choice((SET, MOV, SUB, ADDI, ADDI, MULI, STORE, BLT))
+        a, b, c = rng.choice(OPERANDS)
+        if op == BLT:
+            code.append((op, a, b, 0, rng.randint(-at, size - at)))
+        else:
+            value = 0 if op in (MOV, SUB) else rng.getrandbits(8)
+            code.append((op, a, 0 if op == SET else b, c if op == SUB else 0, value))
+    return code + [*map(call, callees), (RET, 0, 0, 0, 0)]
+
+
+def with_new_constant(code):
+    return [(*code[0][:4], code[0][4] + 1), *code[1:]]
+
+
+def with_new_step(code):
+    return [(SET, 5, 0, 0, 77), *code]
+
+
+# Function n calls 2n + 1 and 2n + 2, and a hub. A third of those at the bottom are small lookalikes.
+program = [
+    leaf(n % 7) if n > COUNT // 2 and n % 3 == 0
+    else random_function(rng.randint(10, 70), [m for m in (2 * n + 1, 2 * n + 2, 5) if m < COUNT])
+    for n in range(COUNT)
+]
+check("only moved", program, program)
+
+fixed = list(program)
+edited = rng.sample(range(COUNT), 200)
+for at, n in enumerate(edited):
+    fixed[n] = (with_new_constant, with_new_step)[at % 2](program[n])
+gone, fresh = random_function(30, [5]), random_function(30, [5])
+check("a small fix", program + [gone], fixed + [fresh], edited, [COUNT], [COUNT])
+check("every function edited", program, [with_new_step(code) for code in program], range(COUNT))
+
+islands = [random_function(20, []) for _ in range(COUNT)]
+check("edited, with no calls", islands, [with_new_step(code) for code in islands], range(COUNT))
+others = [islands[0]] + [random_function(20, []) for _ in range(1, COUNT)]
+check("unrelated builds", islands, others, removed=range(1, COUNT), added=range(1, COUNT))
+
+chain = [leaf(0, n + 1) for n in range(COUNT - 1)] + [leaf(0)]
+check("a chain of twins", chain, chain[:777] + [leaf(1, 778)] + chain[778:], [777])
+
+half = COUNT // 2
+chains = [leaf(1)] + [leaf(0, n + 1) if n % half else leaf(0) for n in range(1, COUNT + 1)]
+check("two equal chains that nothing calls", chains, chains, ambiguous=2 * COUNT)
+
+twins = [leaf(1)] + [leaf(0)] * COUNT
+check("twins that nothing calls", twins, twins, ambiguous=2 * COUNT)
+
+fan = [leaf(1, *range(1, COUNT))] + [leaf(0)] * (COUNT - 1)
+check("one caller of all the twins", fan, fan[:9] + [leaf(2)] + fan[10:], [9])
+
+giant = random_function(1_000_000, [])
+check("one function of a million steps", [giant], [with_new_step(giant)], [0])
