@@ -65,18 +65,30 @@ fn Comparison.are_alike(self, first: Size, second: Size) -> Bool {
     }
 }
 
+spec fn Comparison.spans_both(self, entry: Entry) -> Bool {
+  entry.members.any(member => member < @old_count)
+    and entry.members.any(member => member >= @old_count)
+}
+
 pub fn Comparison.verdict(self, entry: Entry) -> Verdict {
-  // A pair is called edited only if it differs, and an entry of several candidates is ambiguous.
+  // A pair is called edited just when it differs.
   claim if entry.members is [a, b] and a < @old_count <= b {
     result == if @are_alike(a, b) { Verdict.unchanged } else { :edited }
   }
 
-  claim if result is :unchanged | :edited { entry.members.size == 2 }
+  // Partners are one old node and one new one. Any more candidates than that are ambiguous.
+  claim if result is :unchanged | :edited { entry.members.size == 2 and @spans_both(entry) }
+  claim (result is :ambiguous_changed | :ambiguous_identical)
+    == (entry.members.size > 2 and @spans_both(entry))
 
-  // Nothing passes as unchanged if a constant in any of its functions differs from the first's.
+  // Nothing passes as unchanged if any step, constant, branch or byte of data differs.
   claim if not result.is_change {
     every member in entry.members {
       @items[member].body.steps == @items[entry.members[0]].body.steps
+        and @items[member].body.blocks == @items[entry.members[0]].body.blocks
+        and if @items[member].symbol.kind is :data {
+          @items[member].symbol.bytes == @items[entry.members[0]].symbol.bytes
+        }
     }
   }
 
