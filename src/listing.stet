@@ -99,13 +99,10 @@ fn exit_line(mark: Str, item: Item, block: Size) -> Text {
     :stops => ""
     :goes(next) => "    {mark} goes to {block_address(item, next)}\n"
     :forks(then, otherwise) => {
-      condition = if item.body.steps[item.body.blocks[block].end - 1].op is :beq {
-        "equal"
-      } else {
-        "less"
-      }
-
-      "    {mark} goes to {block_address(item, then)} if {condition}, or else {block_address(item, otherwise)}\n"
+      branch = item.body.steps[item.body.blocks[block].end - 1]
+      condition = if branch.op is :beq { "equal" } else { "less" }
+      (first, second) = (block_address(item, then), block_address(item, otherwise))
+      "    {mark} goes to {first} if {condition}, or else {second}\n"
     }
   }
 }

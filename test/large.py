@@ -107,7 +107,7 @@ def with_new_step(code):
     return [(SET, 5, 0, 0, 77), *code]
 
 
-# Function n calls 2n + 1 and 2n + 2, and a hub. A third of those at the bottom are small lookalikes.
+# Function n calls 2n + 1, 2n + 2 and a hub. A third of those at the bottom are small lookalikes.
 program = [
     leaf(n % 7) if n > COUNT // 2 and n % 3 == 0
     else random_function(rng.randint(10, 70), [m for m in (2 * n + 1, 2 * n + 2, 5) if m < COUNT])
@@ -121,10 +121,10 @@ for at, n in enumerate(edited):
     fixed[n] = (with_new_constant, with_new_step)[at % 2](program[n])
 gone, fresh = random_function(30, [5]), random_function(30, [5])
 check("a small fix", program + [gone], fixed + [fresh], edited, [COUNT], [COUNT])
-check("every function edited", program, [with_new_step(code) for code in program], range(COUNT))
+check("every function edited", program, list(map(with_new_step, program)), range(COUNT))
 
 islands = [random_function(20, []) for _ in range(COUNT)]
-check("edited, with no calls", islands, [with_new_step(code) for code in islands], range(COUNT))
+check("edited, with no calls", islands, list(map(with_new_step, islands)), range(COUNT))
 others = [islands[0]] + [random_function(20, []) for _ in range(1, COUNT)]
 check("unrelated builds", islands, others, removed=range(1, COUNT), added=range(1, COUNT))
 
