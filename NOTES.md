@@ -1,9 +1,10 @@
 # Notes
 
 ## Open questions
-- SPEC.md doesn't define the machine or its files, so this project does.
+- SPEC.md doesn't define the machine or its files, so this project does, in README.md.
 - Does an ambiguous match stop a release? Here it doesn't if every candidate on both sides is identical and there are as many as before, since otherwise a build with two equal functions would differ from itself. It's still listed.
 - SPEC.md only speaks of functions. Data is compared too, since a changed table is a change that a release team would want to hear of.
+- Some edits look just like a move. If two unnamed functions differ only in a constant, swapping their constants is the same as swapping them and their calls. It's reported as two edited functions if a paired function calls them, and may be taken for a move if none does.
 
 ## Rules that must always hold
 1. A function has at most one partner.
@@ -13,3 +14,16 @@
 5. A changed arithmetic constant always counts as an edit.
 6. If it says that nothing changed, the two builds behave alike.
 7. Fifty thousand functions are compared without trying every pairing.
+
+## Other rules
+- A name that's unique in both builds always makes a pair. Gaining, losing or changing a name isn't an edit.
+- Two functions with different names are only paired if they have the same shape.
+- Calling something other than the old callee's partner is an edit. An edit to a callee isn't one to its callers.
+- Starting the program in a different function is a change.
+- Nops, jumps, and a branch that's inverted along with its arms are layout. Reordering other instructions that can run, or swapping an `add`'s operands, is an edit.
+- Code that can't be reached from its function's start is compared as an unordered bag of instructions, with their constants but not their targets or private registers. So two such instructions that only trade constants count as moved.
+- Ambiguous candidates count as a change if they differ, if their number changed, or if paired callers use them in a different pattern.
+- When call sites disagree about a function's partner, the majority wins, and a tie is ambiguous.
+- Resemblance takes half of the sampled features in common, and one that at most four candidates on each side have. A function with no such evidence, and no other, is listed as removed or added.
+- Blocks that can't be told apart are shown paired in order. That doesn't affect a function's verdict.
+- A build is refused if it has an invalid instruction, a jump out of its function, or code that can run and that falls off its function's end or refers to no symbol.
