@@ -30,8 +30,9 @@ pub fn run(function: Symbol, seed: u64, identify: fn(Int) -> u64) -> List<u64> {
         if holds == (op is :beq | :blt) { next = at + 8 * value }
       }
       :ret => return events + [hash(registers[..8])]
-      :call => {
-        event = hash([identify(function.address + at + value), hash(registers[..8])])
+      :call | :callr => {
+        callee = if op is :call { identify(function.address + at + value) } else { registers[a] }
+        event = hash([callee, hash(registers[..8])])
         events.push(event)
         for r in 0..8 { registers[r] = hash([event, u64(r)]) }
       }

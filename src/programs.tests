@@ -1,24 +1,31 @@
-// Random programs, and random layouts of them. They have few different instructions, so that twins,
-// lookalikes and code that never runs are all common.
+// Random programs, and random layouts of them. They use every operation, but mostly the same few,
+// so that twins, lookalikes and code that never runs are all common.
 import random { Rng }
 import ./assembler
+import ./executable
+import ./machine { Op }
 
-// In a line's text, %0 to %2 are private registers, and # is its constant.
-pub data Line { text: Text, constant: Int = 0 }
+// In a line's text, %0 to %2 are private registers, and # is its constant. It may hold two
+// instructions, so that one can use the address that the other takes.
+pub data Line { text: Text, constant: i32 = 0 }
 
-pub type Ending = returns | goes(Size) | forks(is_less: Bool, then: Size, otherwise: Size)
+pub type Ending =
+  | returns
+  | goes(Size)
+  | forks(is_less: Bool, operands: Text, then: Size, otherwise: Size)
+
 pub data Block { lines: List<Line>, ending: Ending }
 pub data Function { is_named: Bool, blocks: List<Block> }
 
 // It starts in function 0. Its symbols are numbered with the functions first.
-pub data Program { functions: List<Function>, variables: List<u8> }
+pub data Program { functions: List<Function>, variables: List<List<u8>> }
 
 // `symbols` has the program's number for each symbol in the file.
 pub data Layout { file: List<u8>, symbols: List<Size> }
 
 pub fn random_program(edit rng: Rng) -> Program {
   count = rng.between(1, 9)
-  var program = Program { functions: [], variables: List.filled_by(3, _ => u8(rng.below(2))) }
+  var program = Program { functions: [], variables: List.filled_by(3, _ => random_data(edit rng)) }
   for _ in 0..count {
     copied = if rng.chance(0.4) { rng.choice(program.functions) } else { none }
     var function = copied else random_function(edit rng, count)
@@ -40,29 +47,63 @@ pub fn random_function(edit rng: Rng, function_count: Size) -> Function {
   Function { is_named: false, blocks }
 }
 
+// It has at least two bytes, so 0 and 1 are always offsets into it.
+fn random_data(edit rng: Rng) -> List<u8> {
+  if rng.chance(0.8) { [u8(rng.below(2)), 0] } else { rng.bytes(rng.between(2, 9)) }
+}
+
 fn random_line(edit rng: Rng, function_count: Size) -> Line {
   (a, b, c) = (random_register(edit rng), random_register(edit rng), random_register(edit rng))
-  text = match rng.below(8) {
+  function = "$f{rng.below(function_count)}$"
+  variable = ".d{rng.below(3)}" + if rng.chance(0.3) { "+1" } else { "" }
+  text = match rng.below(if rng.chance(0.5) { 8 } else { 20 }) {
     0 => "set {a}, #"
     1 | 2 => "addi {a}, {b}, #"
     3 => "sub {a}, {b}, {c}"
     4 => "store {a}, {b}, #"
-    5 => "addr {a}, .d{rng.below(3)}"
-    else => "call $f{rng.below(function_count)}$"
+    5 => "addr {a}, {variable}"
+    6 | 7 => "call {function}"
+    8 => "addr {a}, {function}"
+    9 => "callr {a}"
+    10 => "addr {a}, {function}\ncallr {a}"
+    11 => "addr {b}, {variable}\nload {a}, {b}, #"
+    12 => "addr {b}, {variable}\nstore {a}, {b}, #"
+    else => random_arithmetic(edit rng, [a, b, c])
   }
 
-  Line { text, constant: rng.below(2) }
+  Line { text, constant: random_constant(edit rng) }
 }
 
+fn random_arithmetic(edit rng: Rng, registers: [Text]) -> Text {
+  op = rng.choice(Op.all.filter(op => op.writes and op is not :addr)) else panic("there are some")
+  "{op.mnemonic} {registers[..op.registers].join(", ")}"
+    + if op.value is :constant { ", #" } else { "" }
+}
+
+// Multiples of 8 look like addresses and distances.
+fn random_constant(edit rng: Rng) -> i32 {
+  match rng.below(12) {
+    0 => i32(8 * rng.between(-4, 20))
+    1 => i32.wrap(rng.next())
+    2 => if rng.chance(0.5) { i32.min_value() } else { i32.max_value() }
+    3 => -1
+    else => i32(rng.below(2))
+  }
+}
+
+// r7 is the last of those that can't be renamed.
 fn random_register(edit rng: Rng) -> Text {
-  if rng.chance(0.3) { "r{rng.below(2)}" } else { "%{rng.below(3)}" }
+  if rng.chance(0.3) { "r{[0, 0, 1, 1, 7][rng.below(5)]}" } else { "%{rng.below(3)}" }
 }
 
 fn random_ending(edit rng: Rng, count: Size) -> Ending {
   match rng.below(4) {
     0 => :returns
     1 => :goes(rng.below(count))
-    else => :forks(rng.chance(0.5), rng.below(count), rng.below(count))
+    else => {
+      operands = "{random_register(edit rng)}, {random_register(edit rng)}"
+      :forks(rng.chance(0.5), operands, rng.below(count), rng.below(count))
+    }
   }
 }
 
@@ -75,11 +116,17 @@ pub fn edit_function(edit rng: Rng, edit function: Function, function_count: Siz
     0 => block.ending = random_ending(edit rng, count)
     1 => block.lines.insert(at, random_line(edit rng, function_count))
     2 => block.lines[at] = random_line(edit rng, function_count)
-    3 => block.lines[at].constant += 1
+    3 => block.lines[at].constant = with_bit_flipped(edit rng, block.lines[at].constant)
     4 => block.lines[at].text =
       block.lines[at].text.replace_first("%{rng.below(3)}", "%{rng.below(3)}")
     else => block.lines.remove(at)
   }
+}
+
+// Half of the time it's the lowest, which is likely to give a constant that some other line has.
+pub fn with_bit_flipped(edit rng: Rng, constant: i32) -> i32 {
+  bit = if rng.chance(0.5) { 0 } else { rng.below(32) }
+  i32.wrap(u32.wrap(constant) ^ (u32(1) << bit))
 }
 
 // Shuffles symbols, blocks and registers, inverts branches, and scatters padding and jumps.
@@ -92,7 +139,8 @@ pub fn lay_out(edit rng: Rng, program: Program) -> Layout {
     if symbol < count {
       text.add("function $f{symbol}$\n" + function_text(edit rng, program.functions[symbol]))
     } else {
-      text.add("data .d{symbol - count} {program.variables[symbol - count]}\n")
+      bytes = program.variables[symbol - count].map(byte => "{byte}")
+      text.add("data .d{symbol - count} {bytes.join(" ")}\n")
     }
   }
 
@@ -146,9 +194,22 @@ fn ending_text(ending: Ending, is_inverted: Bool) -> Text {
   match ending {
     :returns => "ret\n"
     :goes(next) => "jump b{next}\n"
-    :forks(is_less, then, otherwise) if is_inverted =>
-      "{if is_less { "bge" } else { "bne" }} %0, r1, b{otherwise}\njump b{then}\n"
-    :forks(is_less, then, otherwise) =>
-      "{if is_less { "blt" } else { "beq" }} %0, r1, b{then}\njump b{otherwise}\n"
+    :forks(is_less, operands, then, otherwise) if is_inverted =>
+      "{if is_less { "bge" } else { "bne" }} {operands}, b{otherwise}\njump b{then}\n"
+    :forks(is_less, operands, then, otherwise) =>
+      "{if is_less { "blt" } else { "beq" }} {operands}, b{then}\njump b{otherwise}\n"
   }
+}
+
+test "the programs use every operation" {
+  var rng = random.new(1), seen = Set<Op>()
+  for _ in 0..50 {
+    layout = lay_out(edit rng, random_program(edit rng))
+    for symbol in executable.parse(layout.file).symbols {
+      if symbol.kind is :data { continue }
+      seen.extend(symbol.bytes.load_le64s(word => Op.all[Int(word & 0xff)]))
+    }
+  }
+
+  expect seen == Set.of(Op.all)
 }

@@ -46,12 +46,17 @@ test "a changed constant is always an edit, to that function alone" (seed: u32) 
   }
 
   before = lay_out(edit rng, program)
-  edit line = program.functions[edited].blocks[block].lines.first_where(line => line.text.has('#'))
+  lines = program.functions[edited].blocks[block].lines
+  at = rng.choice(List.filled_by(lines.size, n => n).filter(n => lines[n].text.has('#')))
     else panic("one was added")
 
   // It's either a number that other functions have, or a new one.
-  is_new = rng.chance(0.5)
-  line.constant = if is_new { 1000 } else { line.constant ^ 1 }
+  constant = programs.with_bit_flipped(edit rng, lines[at].constant)
+  is_new = not program.functions.any(function => {
+    function.blocks.any(each => each.lines.any(line => line.constant == constant))
+  })
+
+  program.functions[edited].blocks[block].lines[at].constant = constant
   found = outcomes(before, lay_out(edit rng, program))
   expect found.any(outcome => outcome.verdict is :edited | :ambiguous_changed)
   expect not found.any(outcome => outcome.verdict is :added | :removed)
@@ -73,6 +78,11 @@ fn two_versions(edit rng: Rng) -> (Program, Program) {
   var after = before
   if rng.chance(0.2) {
     after.functions.push(programs.random_function(edit rng, after.functions.size))
+  }
+
+  if rng.chance(0.2) {
+    edit bytes = after.variables[rng.below(3)]
+    if rng.chance(0.5) { bytes.push(0) } else { bytes[rng.below(bytes.size)] ^= 1 }
   }
 
   count = after.functions.size
@@ -112,9 +122,10 @@ fn behavior(found: Comparison, node: Size, seed: u64) -> List<u64> {
   }
 
   interpreter.run(found.items[node].symbol, seed, address => {
-    at = found.items[first..end].find_where(item => item.symbol.address == address)
-      else panic("these programs only refer to the starts of symbols")
-    u64(found.ledger.entry_of[first + at] else panic("each node has an entry"))
+    at = found.items[first..end].find_last_where(item => item.symbol.address <= address)
+      else panic("these programs only refer to their symbols")
+    entry = found.ledger.entry_of[first + at] else panic("each node has an entry")
+    u64((entry << 32) + address - found.items[first + at].symbol.address)
   })
 }
 
