@@ -129,6 +129,29 @@ pub fn with_bit_flipped(edit rng: Rng, constant: i32) -> i32 {
   i32.wrap(u32.wrap(constant) ^ (u32(1) << bit))
 }
 
+// Two versions of a program with a few edits between them, or now and then two unrelated
+pub fn two_versions(edit rng: Rng) -> (Program, Program) {
+  before = random_program(edit rng)
+  if rng.chance(0.1) { return (before, random_program(edit rng)) }
+  var after = before
+  if rng.chance(0.2) {
+    after.functions.push(random_function(edit rng, after.functions.size))
+  }
+
+  if rng.chance(0.2) {
+    edit bytes = after.variables[rng.below(3)]
+    if rng.chance(0.5) { bytes.push(0) } else { bytes[rng.below(bytes.size)] ^= 1 }
+  }
+
+  count = after.functions.size
+  for _ in 0..rng.between(1, 3) {
+    edited = rng.below(count)
+    edit_function(edit rng, edit after.functions[edited], count)
+  }
+
+  (before, after)
+}
+
 // Shuffles symbols, blocks and registers, inverts branches, and scatters padding and jumps.
 pub fn lay_out(edit rng: Rng, program: Program) -> Layout {
   count = program.functions.size

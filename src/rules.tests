@@ -5,7 +5,7 @@ import ./build
 import ./comparison { Comparison, Verdict }
 import ./interpreter
 import ./listing
-import ./programs { Layout, Program, lay_out, random_program }
+import ./programs { Layout, Program, lay_out, random_program, two_versions }
 import ./report
 
 // An entry, in terms of the programs and not their layouts.
@@ -69,29 +69,6 @@ test "a changed constant is always an edit, to that function alone" (seed: u32) 
       expect outcome.verdict is not :edited
     }
   }
-}
-
-// Two versions of a program with a few edits between them, or now and then two unrelated programs.
-fn two_versions(edit rng: Rng) -> (Program, Program) {
-  before = random_program(edit rng)
-  if rng.chance(0.1) { return (before, random_program(edit rng)) }
-  var after = before
-  if rng.chance(0.2) {
-    after.functions.push(programs.random_function(edit rng, after.functions.size))
-  }
-
-  if rng.chance(0.2) {
-    edit bytes = after.variables[rng.below(3)]
-    if rng.chance(0.5) { bytes.push(0) } else { bytes[rng.below(bytes.size)] ^= 1 }
-  }
-
-  count = after.functions.size
-  for _ in 0..rng.between(1, 3) {
-    edited = rng.below(count)
-    programs.edit_function(edit rng, edit after.functions[edited], count)
-  }
-
-  (before, after)
 }
 
 test "addresses never decide a match, and nor does which build is the old one" (seed: u32) {

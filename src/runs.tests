@@ -1,0 +1,133 @@
+// Rule 6 in NOTES.md, tried on whole builds: if nothing is said to have changed, they run alike
+// from their entry points. The runs don't use the matcher's pairs, so they'd show twins that it
+// mixed up.
+import arrays
+import random { Rng }
+import ./build
+import ./comparison
+import ./interpreter { run_build }
+import ./programs { Block, Function, Line, Program, lay_out }
+import ./samples { file_of }
+
+fn is_said_to_differ(before: [u8], after: [u8]) -> Bool {
+  found = comparison.compare(build.load(before), build.load(after))
+  found.has_changes(found.verdicts())
+}
+
+fn run_alike(before: [u8], after: [u8]) -> Bool {
+  [0, 1, 2].all(seed => run_build(before, u64(seed)) == run_build(after, u64(seed)))
+}
+
+// Two twin functions each count in one of two twin variables. The bits of `wiring` choose which,
+// and also main's three calls and the variable that it reads.
+fn wired(wiring: Int) -> List<u8> {
+  calls = [0, 1, 2].map(bit => "call .f{(wiring >> bit) & 1}").join("/")
+  [x, y, z] = arrays.map([3, 4, 5], bit => "addr r8, .d{(wiring >> bit) & 1}/load r0, r8, 0")
+  count = "addi r0, r0, 1/store r0, r8, 0/ret"
+  functions = "function .f0/{x}/{count}/function .f1/{y}/{count}"
+  file_of("function main/{calls}/{z}/ret/{functions}/data .d0 0/data .d1 0")
+}
+
+// The same program, with the two functions' labels exchanged.
+fn with_functions_swapped(wiring: Int) -> Int {
+  ((wiring ^ 0b111) & 0b100_111) | ((wiring & 0b1000) << 1) | ((wiring & 0b10_000) >> 1)
+}
+
+test "of all the ways to wire up twins, only those that just swap labels are the same" {
+  files = List.filled_by(64, wiring => wired(wiring))
+  for before in 0..64 {
+    swapped = with_functions_swapped(before)
+    relabelings = [before, before ^ 0b111_000, swapped, swapped ^ 0b111_000]
+    for after in 0..64 {
+      expect is_said_to_differ(files[before], files[after]) == not relabelings.has(after)
+      if relabelings.has(after) { expect run_alike(files[before], files[after]) }
+    }
+  }
+}
+
+// Each function after the first is one of two templates, and differs from its twins only in what it
+// refers to. All the data is equal.
+fn program_of_twins(edit rng: Rng) -> Program {
+  count = rng.between(3, 7)
+  templates = List.filled_by(3, _ => List.filled_by(rng.between(1, 3), _ => rng.below(5)))
+  functions = List.filled_by(count, number => {
+    kinds = if number == 0 { templates[0] + [0, 1] } else { templates[rng.between(1, 2)] }
+    lines = kinds.map(kind => referring_line(edit rng, kind, count))
+    Function { is_named: false, blocks: [Block { lines, ending: :returns }] }
+  })
+
+  Program { functions, variables: [[0, 0], [0, 0], [0, 0]] }
+}
+
+fn referring_line(edit rng: Rng, kind: Int, function_count: Size) -> Line {
+  (function, variable) = ("$f{rng.between(1, function_count - 1)}$", ".d{rng.below(3)}")
+  text = match kind {
+    0 => "call {function}"
+    1 => "addr %0, {function}\ncallr %0"
+    2 => "addr r1, {function}"
+    3 => "addr %1, {variable}\nstore r0, %1, 0"
+    else => "addr %1, {variable}\nload r0, %1, 0\naddi r0, r0, 1"
+  }
+
+  Line { text }
+}
+
+// Makes some of the references to one of two twins lead to the other.
+fn rewire(edit rng: Rng, edit program: Program) {
+  last = program.functions.size - 1
+  (one, other) = if rng.chance(0.5) {
+    ("$f{rng.between(1, last)}$", "$f{rng.between(1, last)}$")
+  } else {
+    (".d{rng.below(3)}", ".d{rng.below(3)}")
+  }
+
+  share = if rng.chance(0.5) { 0.3 } else { 0.9 }
+  for edit function in program.functions {
+    for edit line in function.blocks[0].lines {
+      if not rng.chance(share) { continue }
+      line.text = line.text.replace(one, "?").replace(other, one).replace("?", other)
+    }
+  }
+}
+
+test "builds whose twins were rewired run alike, or are said to differ" (seed: u32) {
+  var rng = random.new(seed)
+  var program = program_of_twins(edit rng)
+  before = lay_out(edit rng, program).file
+  for _ in 0..4 {
+    rewire(edit rng, edit program)
+    after = lay_out(edit rng, program).file
+    expect is_said_to_differ(before, after) or run_alike(before, after)
+  }
+}
+
+test "edited builds run alike, or are said to differ" (seed: u32) {
+  var rng = random.new(seed)
+  (before, after) = programs.two_versions(edit rng)
+  (old_file, new_file) = (lay_out(edit rng, before).file, lay_out(edit rng, after).file)
+  expect is_said_to_differ(old_file, new_file) or run_alike(old_file, new_file)
+}
+
+// This one has every kind of damage that no compiler would make.
+test "a build with one bit flipped is refused, runs alike, or is said to differ" (seed: u32) {
+  var rng = random.new(seed)
+  before = lay_out(edit rng, programs.random_program(edit rng)).file
+  for _ in 0..8 {
+    var after = copy before
+    after[rng.below(after.size)] ^= u8(1) << rng.below(8)
+    differs = is_said_to_differ(before, after) catch _ { continue }
+    expect differs or run_alike(before, after)
+  }
+}
+
+test "two layouts of a program are said to be the same, and do run alike" (seed: u32) {
+  var rng = random.new(seed)
+  program = if rng.chance(0.5) {
+    program_of_twins(edit rng)
+  } else {
+    programs.random_program(edit rng)
+  }
+
+  (before, after) = (lay_out(edit rng, program).file, lay_out(edit rng, program).file)
+  expect not is_said_to_differ(before, after) and run_alike(before, after)
+}
