@@ -112,15 +112,26 @@ pub fn edit_function(edit rng: Rng, edit function: Function, function_count: Siz
   count = function.blocks.size
   edit block = function.blocks[rng.below(count)]
   at = rng.below(block.lines.size + 1)
-  match if at == block.lines.size { rng.below(2) } else { rng.below(6) } {
+  match if at == block.lines.size { rng.below(2) } else { rng.below(9) } {
     0 => block.ending = random_ending(edit rng, count)
     1 => block.lines.insert(at, random_line(edit rng, function_count))
     2 => block.lines[at] = random_line(edit rng, function_count)
     3 => block.lines[at].constant = with_bit_flipped(edit rng, block.lines[at].constant)
     4 => block.lines[at].text =
       block.lines[at].text.replace_first("%{rng.below(3)}", "%{rng.below(3)}")
-    else => block.lines.remove(at)
+    5 => block.lines.remove(at)
+    else => block.lines[at].text = with_near_miss(block.lines[at].text)
   }
+}
+
+// Changes just an offset into data or an operation, if the line has one of these.
+fn with_near_miss(text: Str) -> Text {
+  if text.contains("+1") { return text.replace("+1", "") }
+  for (from, to) in [(".d0", ".d0+1"), (".d1", ".d1+1"), ("addi", "muli"), ("sub", "xor")] {
+    if text.contains(from) { return text.replace(from, to) }
+  }
+
+  text
 }
 
 // Half of the time it's the lowest, which is likely to give a constant that some other line has.
