@@ -5,6 +5,7 @@
 - Does an ambiguous match stop a release? Here it doesn't if every candidate on both sides is identical and there are as many as before, since otherwise a build with two equal functions would differ from itself. It's still listed.
 - SPEC.md only speaks of functions. Data is compared too, since a changed table is a change that a release team would want to hear of.
 - Some edits look just like a move. If two unnamed functions differ only in a constant, swapping their constants is the same as swapping them and their calls. It's reported as two edited functions if a paired function calls them, and may be taken for a move if none does.
+- Should equal code break a tie between call sites? Here it doesn't, unless it's a distinctive fingerprint. So if one of a small getter's two calls now goes to a new function, the getter and that function are listed as ambiguous, though it may be only the caller that was edited.
 
 ## Rules that must always hold
 1. A function has at most one partner.
@@ -23,7 +24,9 @@
 - Nops, jumps, and a branch that's inverted along with its arms are layout. Reordering other instructions that can run, or swapping an `add`'s operands, is an edit.
 - Code that can't be reached from its function's start is compared as an unordered bag of instructions, with their constants but not their targets or private registers. So two such instructions that only trade constants count as moved.
 - Ambiguous candidates count as a change if they differ, if their number changed, or if paired callers use them in a different pattern.
-- When call sites disagree about a function's partner, the majority wins, and a tie is ambiguous.
+- When call sites disagree about a function's partner, the majority wins, and a tie is ambiguous, even if the others lead to the very same code. Only a name or a distinctive fingerprint outweighs them. The sites that vote are those in paired callers, and taking an address counts as one.
+- A call that moved between two different functions, whose code both builds have equally often, is an edit to its caller and has no vote.
+- A majority can pair a caller whose own sites then make another. That's followed for four recounts, and then the last match stands.
 - Resemblance takes half of the sampled features in common, and one that at most four candidates on each side have. A function with no such evidence, and no other, is listed as removed or added.
 - Blocks that can't be told apart are shown paired in order. That doesn't affect a function's verdict.
 - A build is refused if it has an invalid instruction, a jump out of its function, or code that can run and that falls off its function's end or refers to no symbol.

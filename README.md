@@ -20,8 +20,9 @@ The fix in that example comes with an edit that nobody asked for. This is from [
 1. Each function is put in a normal form, with no layout, addresses or choice of registers. Its *shape* is that form without the constants.
 2. Names and distinctive fingerprints give the first pairs, which spread through callers and callees.
 3. What's left is paired by resemblance, found through rare features, or else by where it's used.
-4. Candidates that the evidence doesn't tell apart are listed together as ambiguous.
-5. Each pair is judged by its code, and not by hashes. An edited pair's blocks go through the same matcher, and their instructions are lined up.
+4. If most of a function's call sites are against its partner, the matching is done again, with the partner that they vote for.
+5. Candidates that the evidence doesn't tell apart are listed together as ambiguous.
+6. Each pair is judged by its code, and not by hashes. An edited pair's blocks go through the same matcher, and their instructions are lined up.
 
 ## The machine
 It has 32 registers of 32 bits. r0 to r7 carry arguments and results, so they can't be renamed. r8 to r31 are private to each call, and start at zero. A program gets the addresses of functions and data only from `addr`, and doesn't depend on their values. Data holds no addresses. The tops of [machine.stet](src/machine.stet) and [executable.stet](src/executable.stet) give the encoding and the file's format.

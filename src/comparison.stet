@@ -38,7 +38,7 @@ pub fn compare(take before: Build, take after: Build) -> Comparison {
   )
   var items = take before.items
   items.append(take after.items)
-  ledger = matcher.match_up(graph, node => fingerprint.sketch_of_item(items[node]))
+  ledger = matcher.match_with_recounts(graph, node => fingerprint.sketch_of_item(items[node]))
   Comparison { items, old_count: graph.old_count, roots: graph.roots, ledger }
 }
 

@@ -6,6 +6,7 @@
 
 import ./clues { Clues }
 import ./ledger { Basis, Ledger }
+import ./majority
 import ./nodes { Graph, combine }
 import ./proposals { Proposal }
 import ./resemblance { Sketch }
@@ -24,7 +25,27 @@ const root_site: u64 = 0
 // since each pair that one finds spreads by clues without another.
 const max_searches = 4
 
-pub fn match_up(graph: Graph, sketch_of: pure fn(Size) -> Sketch) -> Ledger {
+// A recount can pair other callers, whose sites then vote in the next. Each one does all of the
+// matching again, so their number is limited too.
+const max_recounts = 4
+
+// Matches again for as long as most of some node's call sites are against its partner.
+pub fn match_with_recounts(graph: Graph, sketch_of: pure fn(Size) -> Sketch) -> Ledger {
+  claim result.entry_of.size == graph.nodes.size
+  claim every place in result.entry_of { place is not none }
+
+  var ledger = match_up(graph, [], sketch_of)
+  for _ in 0..max_recounts {
+    votes = majority.disputes(graph, ledger)
+    if majority.is_followed(ledger, votes) { break }
+    ledger = match_up(graph, votes, sketch_of)
+  }
+
+  ledger
+}
+
+// Only names and distinctive fingerprints come before `votes`.
+pub fn match_up(graph: Graph, votes: [Proposal], sketch_of: pure fn(Size) -> Sketch) -> Ledger {
   claim result.entry_of.size == graph.nodes.size
   claim every place in result.entry_of { place is not none }
 
@@ -35,6 +56,8 @@ pub fn match_up(graph: Graph, sketch_of: pure fn(Size) -> Sketch) -> Ledger {
   }
 
   matcher.give_own_clues(graph)
+  matcher.follow_clues(graph, :fingerprint)
+  matcher.accept(graph, votes, :majority)
   matcher.follow_clues(graph, :shape)
   for _ in 0..max_searches {
     entry_count = matcher.ledger.entries.size
@@ -82,7 +105,7 @@ fn Matcher.follow_clues(edit self, graph: Graph, weakest: Basis) {
 fn Matcher.accept(edit self, graph: Graph, take proposed: List<Proposal>, basis: Basis) {
   // It takes the same code, or at least its shape, to overrule two different names.
   if basis is :resemblance | :site | :sole_caller {
-    proposed.retain(proposal => not have_different_names(graph, proposal))
+    proposed.retain(each => not graph.nodes[each.before].is_named_unlike(graph.nodes[each.after]))
   }
 
   first_entry = @ledger.entries.size
@@ -105,12 +128,6 @@ fn Matcher.accept(edit self, graph: Graph, take proposed: List<Proposal>, basis:
     @clues.give(caller, :callees_and_code, combine(@callees[caller], graph.nodes[caller].code))
     @clues.give(caller, :callees_and_shape, combine(@callees[caller], graph.nodes[caller].shape))
   }
-}
-
-fn have_different_names(graph: Graph, proposal: Proposal) -> Bool {
-  graph.nodes[proposal.before].name is some(before)
-    and graph.nodes[proposal.after].name is some(after)
-    and before != after
 }
 
 // If the pair has gained or lost a link, positions say nothing, so a site is known by its lead-in.

@@ -16,7 +16,7 @@ fn sketch_of(node: Node) -> Sketch {
 // sides, as in "0 1|2 conflict".
 fn matched(take before: List<Node>, take after: List<Node>) -> List<Text> {
   graph = Graph.new(before, after, (0, 0))
-  match_up(graph, number => sketch_of(graph.nodes[number])).entries
+  match_with_recounts(graph, number => sketch_of(graph.nodes[number])).entries
     .sorted_by(entry => entry.members[0])
     .map(entry => {
       olds = entry.members.filter(n => n < graph.old_count).map(n => "{n}")

@@ -15,6 +15,10 @@ pub data Node {
   links: List<Link> = [],
 }
 
+pub fn Node.is_named_unlike(self, other: Node) -> Bool {
+  @name is some(mine) and other.name is some(theirs) and mine != theirs
+}
+
 // A node's link number `slot`, seen from its other end.
 pub data Caller { node: u32, slot: u32 }
 

@@ -141,5 +141,18 @@ check("twins that nothing calls", twins, twins, ambiguous=2 * COUNT)
 fan = [leaf(1, *range(1, COUNT))] + [leaf(0)] * (COUNT - 1)
 check("one caller of all the twins", fan, fan[:9] + [leaf(2)] + fan[10:], [9])
 
+
+# Four callers of one twin. In the new build it's edited, and the first of them calls the other twin.
+def election(n, first_callee, callee_code):
+    callees = [n + 4 + first_callee, n + 4, n + 4, n + 4]
+    callers = [[(MULI, 8, 0, 0, n + k), *leaf(0, callee)] for k, callee in enumerate(callees)]
+    return callers + [callee_code, leaf(n)]
+
+
+groups = range(0, COUNT, 6)
+before = [code for n in groups for code in election(n, 0, leaf(n))]
+after = [code for n in groups for code in election(n, 1, with_new_step(leaf(n)))]
+check("call sites that disagree everywhere", before, after, [n + k for n in groups for k in (0, 4)])
+
 giant = random_function(1_000_000, [])
 check("one function of a million steps", [giant], [with_new_step(giant)], [0])

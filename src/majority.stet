@@ -1,0 +1,93 @@
+// Counts the call sites of a finished match, to find the partners that they disagree about. The
+// matcher can't do that as it goes, since it acts on the first and strongest clue, and the sites
+// that would outvote it may have a weaker one, or be in callers that aren't paired yet.
+
+import ./ledger { Ledger }
+import ./nodes { Graph, Link }
+import ./proposals { Proposal }
+
+// Proposes each pair that shares a node with another, scored by the number of sites that vote for
+// it.
+pub fn disputes(graph: Graph, ledger: Ledger) -> List<Proposal> {
+  votes = with_rivals(count_votes(graph, ledger))
+  if votes.is_empty() { return [] }
+
+  // How many more old nodes than new ones have each code.
+  var surplus = Map<u64, Int>()
+  for number, node in graph.nodes {
+    surplus.get_or_insert(node.code, 0) += 1 - 2 * graph.side(number)
+  }
+
+  with_rivals(votes.filter(vote => {
+    (before, after) = (graph.nodes[vote.before], graph.nodes[vote.after])
+
+    // If both callees are in both builds, it's the caller that was edited.
+    is_redirected =
+      before.code != after.code and surplus[before.code] == 0 and surplus[after.code] == 0
+    not is_redirected
+      and before.is_data == after.is_data
+      and (before.shape == after.shape or not before.is_named_unlike(after))
+  }))
+}
+
+// Whether the ledger already has the entries that these votes would make.
+pub fn is_followed(ledger: Ledger, votes: [Proposal]) -> Bool {
+  if votes.is_empty() { return true }
+  var elected = Ledger.new(ledger.entry_of.size)
+  proposals.decide(edit elected, votes, :majority)
+  elected.entries.all(entry => {
+    ledger.entry_of[entry.members[0]] is some(number)
+      and ledger.entries[number].members == entry.members
+  })
+}
+
+fn count_votes(graph: Graph, ledger: Ledger) -> List<Proposal> {
+  // A name or a distinctive fingerprint outweighs any number of sites.
+  is_eligible = ledger.entry_of.map(place => {
+    place is some(number) and ledger.entries[number].basis is not :name | :fingerprint
+  })
+
+  var votes = Map<(Size, Size), Int>()
+  if is_eligible[graph.roots.0] and is_eligible[graph.roots.1] { votes.increment(graph.roots) }
+  for entry in ledger.entries {
+    [before, after] = entry.members else continue
+    (olds, news) = (graph.nodes[before].links, graph.nodes[after].links)
+    if olds.size == news.size {
+      for slot in 0..olds.size {
+        (was, now) = (olds[slot].target, news[slot].target)
+        if is_eligible[was] and is_eligible[now] { votes.increment((was, now)) }
+      }
+    } else {
+      new_targets = targets_by_lead_in(news, is_eligible)
+      for lead_in, target in targets_by_lead_in(olds, is_eligible) {
+        if target is some(was) and new_targets.get(lead_in) is some(some(now)) {
+          votes.increment((was, now))
+        }
+      }
+    }
+  }
+
+  votes.map((pair, score) => Proposal { before: pair.0, after: pair.1, score })
+}
+
+// A lead-in that comes before different targets has none.
+fn targets_by_lead_in(links: [Link], is_eligible: [Bool]) -> Map<u32, Size?> {
+  var targets = Map<u32, Size?>()
+  for link in links {
+    if not is_eligible[link.target] { continue }
+    edit target = targets.get_or_insert(link.lead_in, Int(link.target))
+    if target != Int(link.target) { target = none }
+  }
+
+  targets
+}
+
+fn with_rivals(votes: [Proposal]) -> List<Proposal> {
+  var counts = Map<Size, Int>()
+  for vote in votes {
+    counts.increment(vote.before)
+    counts.increment(vote.after)
+  }
+
+  votes.filter(vote => counts[vote.before] > 1 or counts[vote.after] > 1)
+}

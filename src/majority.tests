@@ -1,0 +1,153 @@
+import random { Rng }
+import ./build
+import ./comparison
+import ./samples { file_of }
+
+// Each entry that isn't unchanged, as in "edited f|f". A symbol is known by its label.
+fn changes(before: Str, after: Str) -> List<Text> {
+  (old_file, new_file) = (file_of(before), file_of(after))
+  labels = "{before}/{after}".split('/').filter_map(line => {
+    if line.words().list() is ["function" | "data", label, ..] { "{label}" } else { none }
+  })
+
+  found = comparison.compare(build.load(old_file), build.load(new_file))
+  var lines = List<Text>()
+  for entry in found.ledger.entries {
+    verdict = found.verdict(entry)
+    if verdict is :unchanged { continue }
+    olds = entry.members.filter(node => node < found.old_count).map(node => labels[node])
+    news = entry.members.filter(node => node >= found.old_count).map(node => labels[node])
+    lines.push("{verdict.name} {olds.join(" ")}|{news.join(" ")}")
+  }
+
+  lines.sorted()
+}
+
+// Named functions a, b, c and so on, each of which calls the function with that letter.
+fn callers(callees: Str) -> Text {
+  var text = "function main/ret"
+  for at, callee in callees.bytes {
+    text.add("/function {Char(u8('a' + at))}/call .{Char(callee)}/ret")
+  }
+
+  text
+}
+
+const f = "function .f/load r0, r0, 4/ret"
+const g = "function .g/load r0, r0, 4/ret"
+const longer_f = "function .f/load r0, r0, 4/andi r0, r0, 127/ret"
+
+test "most call sites win, though the others lead to the very same code" {
+  edited_f = each(longer_f, "function .f/load r0, r0, 8/ret", "function .f/set r1, 9/ret")
+  (before, after) = ("{callers("ffff")}/{f}/{g}", "{callers("gfff")}/{edited_f}/{g}")
+  expect changes(before, after) == ["edited .f|.f", "edited a|a"]
+  expect changes(after, before) == ["edited .f|.f", "edited a|a"]
+}
+
+test "a tie between call sites is ambiguous, though one leads to the very same code" {
+  expect changes("{callers("ff")}/{f}/{g}", "{callers("gf")}/{longer_f}/{g}")
+    == ["ambiguous_changed .f|.f .g", "removed .g|"]
+}
+
+test "the sites of callers that are paired later count too" {
+  // b and c are twins that only their sites in main tell apart, and main has the first vote on f.
+  rest = "call .b/call .c/ret/function .b/call .f/ret/function .c/call .f/ret/{g}"
+  edited_f = each(f, longer_f)
+  expect changes("function main/call .f/{rest}/{f}", "function main/call .g/{rest}/{edited_f}")
+    == if edited_f == f { ["edited main|main"] } else { ["edited .f|.f", "edited main|main"] }
+}
+
+test "the sites of a function that a recount paired vote in the next" {
+  // The same happens to .p and .q as to .f and .g, and most of .p's sites are in .f.
+  rest = "function .g/call .q/call .q/ret/function .q/set r0, 1/ret"
+  before = "{callers("fffp")}/function .f/call .p/call .p/ret/function .p/set r0, 1/ret/{rest}"
+  edited = "function .f/call .p/call .p/mov r0, r1/ret/function .p/set r0, 2/ret"
+  expect changes(before, "{callers("gffq")}/{edited}/{rest}")
+    == ["edited .f|.f", "edited .p|.p", "edited a|a", "edited d|d"]
+}
+
+test "a caller that gained a call still votes" {
+  after = callers("gff").replace("call .f/", "call .f/set r0, 1/call main/")
+  expect changes("{callers("fff")}/{f}/{g}", "{after}/{longer_f}/{g}")
+    == ["edited .f|.f", "edited a|a", "edited b|b", "edited c|c"]
+}
+
+test "a distinctive fingerprint outweighs most call sites" {
+  other = "function .h/set r1, 9/ret"
+  expect changes("{callers("fff")}/{f}", "{callers("fhh")}/{f}/{other}")
+    == ["added |.h", "edited b|b", "edited c|c"]
+}
+
+test "calls that move between two functions which both builds have are edits to their callers" {
+  both = "{f}/function .h/load r0, r0, 8/ret"
+  expect changes("{callers("hff")}/{both}", "{callers("hhh")}/{both}")
+    == ["edited b|b", "edited c|c"]
+}
+
+test "most call sites can't pair different names that have different shapes" {
+  before = "{callers("fff")}/{f}/{g}".replace(".f", "was")
+  after = "{callers("gff")}/{longer_f}/{g}".replace(".f", "now")
+  expect not changes(before, after).has("edited was|now")
+}
+
+test "most call sites can't pair a function with data" {
+  (before, after) = ("{callers("fff")}/{f}/{g}", "{callers("gff")}/data .f 1/{g}")
+  expect changes(before.replace("call", "addr r0,"), after.replace("call", "addr r0,"))
+    == ["added |.f", "edited b|b", "edited c|c", "removed .g|"]
+}
+
+// Six named callers of .f, .g and .h. Each leaf has the shape of .x or .y as well, so none has a
+// distinctive fingerprint.
+data Election { callees: Text, bodies: List<Size> }
+
+const leaves: List<Text> = ["load r0, r0, 4", "load r0, r0, 8", "set r1, 9"]
+
+fn random_election(edit rng: Rng) -> Election {
+  callees = List.filled_by(6, _ => ["f", "f", "f", "g", "g", "h"][rng.below(6)]).join("")
+  Election { callees, bodies: List.filled_by(3, _ => rng.below(3)) }
+}
+
+fn Election.file(self) -> List<u8> {
+  var text = "function .f/{leaves[@bodies[0]]}/ret/function .g/{leaves[@bodies[1]]}/ret"
+  text.add("/function .h/{leaves[@bodies[2]]}/ret/{callers(@callees)}")
+  file_of("{text}/function .x/load r0, r0, 1/ret/function .y/set r1, 1/ret")
+}
+
+// The number of callers that went from the old build's leaf `was` to the new one's `now`.
+fn plain_votes(before: Election, after: Election, was: Size, now: Size) -> Int {
+  (one, other) = (before.bodies[was], after.bodies[now])
+  if one != other and [one, other].all(body => {
+    before.bodies.count(each => each == body) == after.bodies.count(each => each == body)
+  }) {
+    return 0
+  }
+
+  List
+    .filled_by(6, at => (before.callees[at] - 'f', after.callees[at] - 'f'))
+    .count(((from, to)) => from == was and to == now)
+}
+
+test "where sites disagree, a pair with the most votes is made, and a tie is one entry" (
+  seed: u32,
+) {
+  var rng = random.new(seed)
+  before = random_election(edit rng)
+  after = random_election(edit rng)
+  (old_file, new_file) = (before.file(), after.file())
+  found = comparison.compare(build.load(old_file), build.load(new_file))
+  for was in 0..3 {
+    for now in 0..3 {
+      var rivals = List<Int>()
+      for other in 0..3 {
+        if other != now { rivals.push(plain_votes(before, after, was, other)) }
+        if other != was { rivals.push(plain_votes(before, after, other, now)) }
+      }
+
+      (votes, best_rival) = (plain_votes(before, after, was, now), rivals.max() else 0)
+      if best_rival == 0 or votes < best_rival { continue }
+      entry = found.ledger.entries[found.ledger.entry_of[was] else panic("each node has an entry")]
+      expect entry.members.has(found.old_count + now)
+      if votes > best_rival { expect entry.members.size == 2 }
+    }
+  }
+}
