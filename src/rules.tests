@@ -90,6 +90,30 @@ test "addresses never decide a match, and nor does which build is the old one" (
   expect mirrored.sorted_by(outcome => (outcome.olds, outcome.news)) == expected
 }
 
+test "a name makes a pair, and different names are only paired if they have the same shape" (
+  seed: u32,
+) {
+  var rng = random.new(seed)
+  var (before, after) = two_versions(edit rng)
+  for edit function in before.functions { function.is_named = rng.chance(0.5) }
+  for edit function in after.functions { function.is_named = rng.chance(0.5) }
+  (old_layout, new_layout) = (lay_out(edit rng, before), lay_out(edit rng, after))
+  found = compared(old_layout, new_layout)
+  for entry in found.ledger.entries {
+    [old_node, new_node] = entry.members else continue
+    (one, other) = (found.items[old_node], found.items[new_node])
+    if one.symbol.name.is_empty() or other.symbol.name.is_empty() { continue }
+    expect one.symbol.name == other.symbol.name or one.body.has_same_shape(other.body)
+  }
+
+  pairs = outcomes(old_layout, new_layout).map(outcome => (outcome.olds, outcome.news))
+  for number, function in before.functions {
+    if function.is_named and after.functions.get(number)?.is_named == true {
+      expect pairs.has(([number], [number]))
+    }
+  }
+}
+
 // What a function does, where whatever it uses is known only by its entry.
 fn behavior(found: Comparison, node: Size, seed: u64) -> List<u64> {
   (first, end) = if node < found.old_count {

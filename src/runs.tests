@@ -2,11 +2,11 @@
 // from their entry points. The runs don't use the matcher's pairs, so they'd show twins that it
 // mixed up.
 import arrays
-import random { Rng }
+import random
 import ./build
 import ./comparison
 import ./interpreter { run_build }
-import ./programs { Block, Function, Line, Program, lay_out }
+import ./programs { lay_out, program_of_twins, rewire }
 import ./samples { file_of }
 
 fn is_said_to_differ(before: [u8], after: [u8]) -> Bool {
@@ -41,51 +41,6 @@ test "of all the ways to wire up twins, only those that just swap labels are the
     for after in 0..64 {
       expect is_said_to_differ(files[before], files[after]) == not relabelings.has(after)
       if relabelings.has(after) { expect run_alike(files[before], files[after]) }
-    }
-  }
-}
-
-// Each function after the first is one of two templates, and differs from its twins only in what it
-// refers to. All the data is equal.
-fn program_of_twins(edit rng: Rng) -> Program {
-  count = rng.between(3, 7)
-  templates = List.filled_by(3, _ => List.filled_by(rng.between(1, 3), _ => rng.below(5)))
-  functions = List.filled_by(count, number => {
-    kinds = if number == 0 { templates[0] + [0, 1] } else { templates[rng.between(1, 2)] }
-    lines = kinds.map(kind => referring_line(edit rng, kind, count))
-    Function { is_named: false, blocks: [Block { lines, ending: :returns }] }
-  })
-
-  Program { functions, variables: [[0, 0], [0, 0], [0, 0]] }
-}
-
-fn referring_line(edit rng: Rng, kind: Int, function_count: Size) -> Line {
-  (function, variable) = ("$f{rng.between(1, function_count - 1)}$", ".d{rng.below(3)}")
-  text = match kind {
-    0 => "call {function}"
-    1 => "addr %0, {function}\ncallr %0"
-    2 => "addr r1, {function}"
-    3 => "addr %1, {variable}\nstore r0, %1, 0"
-    else => "addr %1, {variable}\nload r0, %1, 0\naddi r0, r0, 1"
-  }
-
-  Line { text }
-}
-
-// Makes some of the references to one of two twins lead to the other.
-fn rewire(edit rng: Rng, edit program: Program) {
-  last = program.functions.size - 1
-  (one, other) = if rng.chance(0.5) {
-    ("$f{rng.between(1, last)}$", "$f{rng.between(1, last)}$")
-  } else {
-    (".d{rng.below(3)}", ".d{rng.below(3)}")
-  }
-
-  share = if rng.chance(0.5) { 0.3 } else { 0.9 }
-  for edit function in program.functions {
-    for edit line in function.blocks[0].lines {
-      if not rng.chance(share) { continue }
-      line.text = line.text.replace(one, "?").replace(other, one).replace("?", other)
     }
   }
 }
