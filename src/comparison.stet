@@ -2,6 +2,7 @@
 // hash, so a poor match can make the report longer, but can't pass an edit off as unchanged.
 
 import parallel
+import ./body { Reference }
 import ./build { Build, Item }
 import ./fingerprint
 import ./ledger { Entry, Ledger }
@@ -24,12 +25,14 @@ pub type Comparison {
   pub readonly roots: (Size, Size),
   pub readonly ledger: Ledger,
 }
+  // Every function and all the data of both builds have an entry.
+  claim @ledger.entry_of.size == @items.size
+  claim every place in @ledger.entry_of { place is not none }
 
 pub fn compare(take before: Build, take after: Build) -> Comparison {
-  // Every function and all the data of both builds have an entry.
-  claim result.items.size == (old before).items.size + (old after).items.size
-  claim result.ledger.entry_of.size == result.items.size
-  claim every place in result.ledger.entry_of { place is not none }
+  claim result.items == (old before).items + (old after).items
+  claim result.old_count == (old before).items.size
+  claim result.roots == ((old before).entry, result.old_count + (old after).entry)
 
   graph = Graph.new(
     parallel.map(before.items, item => fingerprint.of_item(item)),
@@ -54,15 +57,58 @@ pub fn Comparison.destination(self, node: Size, slot: Size) -> Size? {
 
 // Whether two nodes have the same contents, and refer to the same entries in the same order.
 fn Comparison.are_alike(self, first: Size, second: Size) -> Bool {
+  claim result == @is_copy(first, second)
+
   one = @items[first]
   other = @items[second]
   one.symbol.kind == other.symbol.kind
     and (one.symbol.kind is :function or one.symbol.bytes == other.symbol.bytes)
     and one.body.has_same_code(other.body)
     and one.body.references.size == other.body.references.size
-    and every slot in 0..one.body.references.size {
-      @destination(first, slot) == @destination(second, slot)
+    and every slot, reference in one.body.references {
+      reference.step == other.body.references[slot].step
+        and @destination(first, slot) == @destination(second, slot)
     }
+}
+
+// The terms that the claims use. They call none of the code that they judge, so that one slip can't
+// change both.
+
+// A reference counts from the first item of its own build.
+spec fn Comparison.referent(self, node: Int, reference: Reference) -> Int {
+  if node >= @old_count { @old_count + reference.symbol } else { reference.symbol }
+}
+
+spec fn Comparison.share_entry(self, first: Int, second: Int) -> Bool {
+  any entry in @ledger.entries {
+    entry.members.any(n => n == first) and entry.members.any(n => n == second)
+  }
+}
+
+// Whether two nodes have the same normal form or bytes, and each call and address in one leads to
+// the same entry as that step's in the other.
+spec fn Comparison.is_copy(self, first: Int, second: Int) -> Bool {
+  one = @items.get(first) else return false
+  other = @items.get(second) else return false
+  one.symbol.kind == other.symbol.kind
+    and (if one.symbol.kind is :data { one.symbol.bytes == other.symbol.bytes })
+    and one.body.steps == other.body.steps
+    and one.body.blocks == other.body.blocks
+    and one.body.references.size == other.body.references.size
+    and every slot, mine in one.body.references {
+      theirs = other.body.references[slot]
+      mine.step == theirs.step and @share_entry(@referent(first, mine), @referent(second, theirs))
+    }
+}
+
+// Whether the entry has as many new nodes as old ones, all copies of its first, and isn't a
+// conflict.
+spec fn Comparison.is_intact(self, entry: Entry) -> Bool {
+  entry.members.size > 0
+    and entry.members.count(member => member < @old_count)
+      == entry.members.count(member => member >= @old_count)
+    and (every at in 1..entry.members.size { @is_copy(entry.members[0], entry.members[at]) })
+    and (entry.members.size == 2 or entry.basis is not :conflict)
 }
 
 spec fn Comparison.spans_both(self, entry: Entry) -> Bool {
@@ -73,7 +119,7 @@ spec fn Comparison.spans_both(self, entry: Entry) -> Bool {
 pub fn Comparison.verdict(self, entry: Entry) -> Verdict {
   // A pair is called edited just when it differs.
   claim if entry.members is [a, b] and a < @old_count <= b {
-    result == if @are_alike(a, b) { Verdict.unchanged } else { :edited }
+    result == if @is_copy(a, b) { Verdict.unchanged } else { :edited }
   }
 
   // Partners are one old node and one new one. Any more candidates than that are ambiguous.
@@ -81,16 +127,13 @@ pub fn Comparison.verdict(self, entry: Entry) -> Verdict {
   claim (result is :ambiguous_changed | :ambiguous_identical)
     == (entry.members.size > 2 and @spans_both(entry))
 
-  // Nothing passes as unchanged if any step, constant, branch or byte of data differs.
-  claim if not result.is_change {
-    every member in entry.members {
-      @items[member].body.steps == @items[entry.members[0]].body.steps
-        and @items[member].body.blocks == @items[entry.members[0]].body.blocks
-        and if @items[member].symbol.kind is :data {
-          @items[member].symbol.bytes == @items[entry.members[0]].symbol.bytes
-        }
-    }
-  }
+  // What's in just one build was removed or added.
+  claim (result is :removed) == entry.members.all(member => member < @old_count)
+  claim (result is :added) == (result is not :removed and not @spans_both(entry))
+
+  // Nothing passes as unchanged if any step, constant, branch, target or byte of data differs, or
+  // if one build has more copies than the other. Nothing else is a change, except for a conflict.
+  claim result.is_change == not @is_intact(entry)
 
   members = entry.members
   olds = members.count(member => member < @old_count)
