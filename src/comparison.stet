@@ -24,6 +24,7 @@ pub type Comparison {
   pub readonly old_count: Size,
   pub readonly roots: (Size, Size),
   pub readonly ledger: Ledger,
+  is_live: List<Bool>,  // for each node, whether the old build can get to it from its entry point
 }
   // Every function and all the data of both builds have an entry.
   claim @ledger.entry_of.size == @items.size
@@ -42,7 +43,13 @@ pub fn compare(take before: Build, take after: Build) -> Comparison {
   var items = take before.items
   items.append(take after.items)
   ledger = matcher.match_with_recounts(graph, node => fingerprint.sketch_of_item(items[node]))
-  Comparison { items, old_count: graph.old_count, roots: graph.roots, ledger }
+  Comparison {
+    items,
+    old_count: graph.old_count,
+    roots: graph.roots,
+    ledger,
+    is_live: graph.reach_of(graph.roots.0),
+  }
 }
 
 // The node that one of this node's references leads to.
@@ -69,6 +76,95 @@ fn Comparison.are_alike(self, first: Size, second: Size) -> Bool {
       reference.step == other.body.references[slot].step
         and @destination(first, slot) == @destination(second, slot)
     }
+}
+
+pub fn Comparison.verdict(self, entry: Entry) -> Verdict {
+  // A pair is called edited just when it differs.
+  claim if entry.members is [a, b] and a < @old_count <= b {
+    result == if @is_copy(a, b) { Verdict.unchanged } else { :edited }
+  }
+
+  // Partners are one old node and one new one. Any more candidates than that are ambiguous.
+  claim if result is :unchanged | :edited { entry.members.size == 2 and @spans_both(entry) }
+  claim (result is :ambiguous_changed | :ambiguous_identical)
+    == (entry.members.size > 2 and @spans_both(entry))
+
+  // What's in just one build was removed or added.
+  claim (result is :removed) == entry.members.all(member => member < @old_count)
+  claim (result is :added) == (result is not :removed and not @spans_both(entry))
+
+  // Nothing passes as unchanged if any step, constant, branch, target or byte of data differs, or
+  // if one build has more copies than the other. Nothing else is a change, except for a conflict.
+  claim result.is_change == not @is_intact(entry)
+
+  members = entry.members
+  olds = members.count(member => member < @old_count)
+  news = members.size - olds
+  if news == 0 { return :removed }
+  if olds == 0 { return :added }
+  all_alike = members[1..].all(member => @are_alike(members[0], member))
+  if members.size == 2 {
+    return if all_alike { :unchanged } else { :edited }
+  }
+
+  // Equal candidates that are in conflict are used in different ways by the two builds.
+  if all_alike and olds == news and entry.basis is not :conflict {
+    :ambiguous_identical
+  } else {
+    :ambiguous_changed
+  }
+}
+
+// The verdict on each of the ledger's entries.
+pub fn Comparison.verdicts(self) -> List<Verdict> {
+  claim @is_judged_by(result)
+
+  parallel.map(@ledger.entries, entry => @verdict(entry))
+}
+
+pub fn Comparison.starts_alike(self) -> Bool {
+  @ledger.entry_of[@roots.0] == @ledger.entry_of[@roots.1]
+}
+
+pub fn Comparison.has_changes(self, verdicts: [Verdict]) -> Bool {
+  proved require @is_judged_by(verdicts)
+
+  claim result == not @is_same_program()
+
+  verdicts.any(verdict => verdict.is_change) or not @reaches_only_pairs()
+}
+
+// Twins can only pass as identical if the program can't get to them, since it could use them in a
+// new pattern. The matcher pairs any others by their sites, or finds a conflict, but it goes by
+// hashes, so that's checked here.
+fn Comparison.reaches_only_pairs(self) -> Bool {
+  claim result == @runs_in_step()
+
+  @is_live_pair(@roots.0, @roots.1) and @ledger.entries.all(entry => {
+    if entry.members is [first, second] and @is_live[first] {
+      @refers_to_pairs(first, second)
+    } else {
+      true
+    }
+  })
+}
+
+fn Comparison.refers_to_pairs(self, first: Size, second: Size) -> Bool {
+  claim result == @leads_to_partners(first, second)
+
+  (olds, news) = (@items[first].body.references, @items[second].body.references)
+  olds.size == news.size and every slot in 0..olds.size {
+    @is_live_pair(olds[slot].symbol, @old_count + news[slot].symbol)
+  }
+}
+
+fn Comparison.is_live_pair(self, first: Size, second: Size) -> Bool {
+  claim result == @are_live_partners(first, second)
+
+  first < @old_count <= second
+    and @is_live[first]
+    and @ledger.entry_of[first] is some(number)
+    and @ledger.entries[number].members == [first, second]
 }
 
 // The terms that the claims use. They call none of the code that they judge, so that one slip can't
@@ -116,52 +212,52 @@ spec fn Comparison.spans_both(self, entry: Entry) -> Bool {
     and entry.members.any(member => member >= @old_count)
 }
 
-pub fn Comparison.verdict(self, entry: Entry) -> Verdict {
-  // A pair is called edited just when it differs.
-  claim if entry.members is [a, b] and a < @old_count <= b {
-    result == if @is_copy(a, b) { Verdict.unchanged } else { :edited }
-  }
-
-  // Partners are one old node and one new one. Any more candidates than that are ambiguous.
-  claim if result is :unchanged | :edited { entry.members.size == 2 and @spans_both(entry) }
-  claim (result is :ambiguous_changed | :ambiguous_identical)
-    == (entry.members.size > 2 and @spans_both(entry))
-
-  // What's in just one build was removed or added.
-  claim (result is :removed) == entry.members.all(member => member < @old_count)
-  claim (result is :added) == (result is not :removed and not @spans_both(entry))
-
-  // Nothing passes as unchanged if any step, constant, branch, target or byte of data differs, or
-  // if one build has more copies than the other. Nothing else is a change, except for a conflict.
-  claim result.is_change == not @is_intact(entry)
-
-  members = entry.members
-  olds = members.count(member => member < @old_count)
-  news = members.size - olds
-  if news == 0 { return :removed }
-  if olds == 0 { return :added }
-  all_alike = members[1..].all(member => @are_alike(members[0], member))
-  if members.size == 2 {
-    return if all_alike { :unchanged } else { :edited }
-  }
-
-  // Equal candidates that are in conflict are used in different ways by the two builds.
-  if all_alike and olds == news and entry.basis is not :conflict {
-    :ambiguous_identical
-  } else {
-    :ambiguous_changed
+pub spec fn Comparison.is_judged_by(self, verdicts: [Verdict]) -> Bool {
+  verdicts.size == @ledger.entries.size and every number, entry in @ledger.entries {
+    verdicts[number].is_change == not @is_intact(entry)
   }
 }
 
-// The verdict on each of the ledger's entries.
-pub fn Comparison.verdicts(self) -> List<Verdict> {
-  parallel.map(@ledger.entries, entry => @verdict(entry))
+spec fn Comparison.are_live_partners(self, first: Int, second: Int) -> Bool {
+  first < @old_count <= second
+    and @is_live.get(first) == true
+    and any entry in @ledger.entries { entry.members is [a, b] and a == first and b == second }
 }
 
-pub fn Comparison.starts_alike(self) -> Bool {
-  @ledger.entry_of[@roots.0] == @ledger.entry_of[@roots.1]
+// What "Nothing changed." means: everything has a copy in the other build, and all that a run can
+// reach is matched one to one.
+pub spec fn Comparison.is_same_program(self) -> Bool {
+  (every entry in @ledger.entries { @is_intact(entry) }) and @runs_in_step()
 }
 
-pub fn Comparison.has_changes(self, verdicts: [Verdict]) -> Bool {
-  not @starts_alike() or verdicts.any(verdict => verdict.is_change)
+// The builds start in live partners, and wherever two of those call something or take its address,
+// they get to live partners again. So a run can't leave them, even if `is_live` were wrong.
+spec fn Comparison.runs_in_step(self) -> Bool {
+  @are_live_partners(@roots.0, @roots.1) and every entry in @ledger.entries {
+    if entry.members is [a, b] and @is_live.get(a) == true { @leads_to_partners(a, b) }
+  }
+}
+
+spec fn Comparison.leads_to_partners(self, first: Int, second: Int) -> Bool {
+  one = @items.get(first) else return false
+  other = @items.get(second) else return false
+  (olds, news) = (one.body.references, other.body.references)
+  olds.size == news.size and every slot, mine in olds {
+    @are_live_partners(mine.symbol, @old_count + news[slot].symbol)
+  }
+}
+
+// When nothing is said to have changed, no function or data is missing from the other build.
+pub proof fn nothing_is_missing(found: Comparison, node: Size) {
+  require found.is_same_program(), node < found.items.size
+
+  claim any other in 0..found.items.size {
+    (other < found.old_count) != (node < found.old_count)
+      and found.items[other].body.steps == found.items[node].body.steps
+      and found.items[other].body.blocks == found.items[node].body.blocks
+      and found.items[other].symbol.kind == found.items[node].symbol.kind
+      and if found.items[node].symbol.kind is :data {
+        found.items[other].symbol.bytes == found.items[node].symbol.bytes
+      }
+  }
 }

@@ -75,3 +75,38 @@ test "data that grew is paired by its bytes" {
     "function main/ret/data .d 0 1 2 3 4 5 6",
   ) == [:edited, :unchanged]
 }
+
+// At each level, .a and .b can only be told apart by a search for twins, and only once the level
+// before has been. The matcher gives up on that, and the last pairs it makes call ambiguous twins.
+test "a tower of twins that nothing calls is the same as itself" {
+  var text = "function main/ret/function first/call .t0/ret"
+  for level in 0..each(1..9) {
+    for (top, twin, user) in [(".a", ".t", ".u"), (".b", ".s", ".v")] {
+      text.add("/function {twin}{level}/set r0, {level}/ret")
+      for copy_name in ["", "x"] {
+        text.add("/function {user}{copy_name}{level}/call {twin}{level}/ret")
+      }
+
+      if level > 0 {
+        text.add("/function {top}{level}/call {user}{level - 1}/call {twin}{level}/ret")
+      }
+    }
+  }
+
+  file = file_of(text)
+  found = compare(build.load(file), build.load(file))
+  expect not found.has_changes(found.verdicts())
+}
+
+// The matcher would find a conflict here, unless its hashes collided.
+test "twins that the program can reach aren't passed as identical, whatever the matcher says" {
+  data = "ret/data .x 0/data .y 0"
+  old_file = file_of("function main/addr r0, .x/addr r1, .x/{data}")
+  new_file = file_of("function main/addr r0, .x/addr r1, .y/{data}")
+  var careless = Ledger.new(6)
+  careless.record([0, 3], :name)
+  careless.record([1, 2, 4, 5], :twins)
+  found = Comparison { ..compare(build.load(old_file), build.load(new_file)), ledger: careless }
+  expect found.verdicts() == [:unchanged, :ambiguous_identical]
+  expect found.has_changes(found.verdicts())
+}

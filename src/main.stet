@@ -25,6 +25,28 @@ const trouble: u8 = 2
 data Trouble { message: Text }
 
 fn compare(before: cli.File, after: cli.File, listing: Listing) -> u8 {
+  // It compares what it read from the two files, the right way around.
+  claim before comparison.compare(old_build, _) {
+    any read_file(file) returned bytes {
+      identical(file, before) and load(_, bytes) returned old_build
+    }
+  }
+
+  claim before comparison.compare(_, new_build) {
+    any read_file(file) returned bytes {
+      identical(file, after) and load(_, bytes) returned new_build
+    }
+  }
+
+  // The last line that it prints and its exit code both say whether they're the same program.
+  claim if succeeds {
+    any comparison.compare(_, _) returned found {
+      result == (if found.is_same_program() { 0 } else { 1 })
+        and io.printed() is some(text)
+        and text.ends_with(if result == 0 { "Nothing changed.\n" } else { "The builds differ.\n" })
+    }
+  }
+
   old_bytes = read_file(before)
   new_bytes = read_file(after)
   found = comparison.compare(load(before, old_bytes), load(after, new_bytes))
@@ -56,6 +78,10 @@ fn print(output: [u8]) {
 }
 
 fn main() -> u8 {
+  // A comparison's exit code is the program's, and trouble is never taken for an answer.
+  claim every compare(_, _, _) returned code { result == code }
+  claim if compare failed _ { result == 2 }
+
   command = cli.read<Command>("builddiff") catch e { return cli.report(e) }
   match command {
     :compare(before, after, listing) => compare(before, after, listing)

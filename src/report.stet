@@ -9,6 +9,12 @@ import ./listing
 
 // `verdicts` has one for each entry. What's unchanged is only counted, unless `lists_all` is set.
 pub fn write(comparison: Comparison, verdicts: [Verdict], lists_all: Bool) -> Text {
+  proved require comparison.is_judged_by(verdicts)
+
+  claim result.ends_with(
+    if comparison.is_same_program() { "Nothing changed.\n" } else { "The builds differ.\n" }
+  )
+
   entries = comparison.ledger.entries
   var listed = List.filled_by(entries.size, number => number)
   listed.retain(number => lists_all or verdicts[number] is not :unchanged)
