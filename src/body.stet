@@ -1,6 +1,7 @@
 // A function's normal form, which is all that's left of it once its layout, its addresses and its
 // choice of registers are taken out.
 
+import ./control
 import ./executable { Symbol }
 import ./flow { Block, Flaw }
 import ./machine { Instruction, Op, first_private, instruction_size }
@@ -39,12 +40,20 @@ pub fn Body.steps_of(self, block: Size) -> [Step] {
 pub fn Body.can_run(self, step: Size) -> Bool { step < @reachable_count }
 
 pub fn normalize(function: Symbol, symbols: [Symbol]) -> Body fails Flaw {
+  claim if succeeds {
+    result.is_form_of(code_in(function.bytes), function.address, symbols)
+  }
+
   code = decode_all(function.bytes)
   var course = flow.follow(code)
   operands = registers.name_variables(code, course)
   var steps = List<Step>(), references = List<Reference>()
   steps.reserve_exact(course.order.size + course.unreachable.size)
   for number, at in course.order {
+    invariant steps.size == number
+    invariant every done, step in steps { step.stands_for(code[course.order[done]]) }
+    invariant are_references(references, steps, course.order, code, function.address, symbols)
+
     var step = step_for(code[at], operands[number])
     if referent(code[at], function.address, at, symbols) is some((symbol, offset)) {
       references.push(Reference { step: u32(number), symbol: u32(symbol) })
@@ -68,6 +77,8 @@ pub fn normalize(function: Symbol, symbols: [Symbol]) -> Body fails Flaw {
 }
 
 fn decode_all(bytes: [u8]) -> List<Instruction> {
+  claim if succeeds { result == code_in(bytes) }
+
   List.filled_by(bytes.size / instruction_size, at => {
     word = bytes.load_le64(at * instruction_size)
     machine.decode(word) else fail Flaw { at, problem: :bad_instruction }
@@ -110,6 +121,18 @@ fn referent(instruction: Instruction, start: Int, at: Size, symbols: [Symbol]) -
 
 // Code that never runs has no order that would survive a move, so it's sorted.
 fn Body.add_unreachable(edit self, code: [Instruction], positions: [u32]) {
+  proved require @steps.size == @origins.size
+
+  claim @steps.size == @origins.size and @reachable_count == old @reachable_count
+  claim (old @steps).is_prefix_of(@steps) and (old @origins).is_prefix_of(@origins)
+  claim @references == old @references
+  claim @blocks.size == old @blocks.size + 1 and (old @blocks).is_prefix_of(@blocks)
+  claim @steps.size == old @steps.size + positions.size
+  claim every at in positions { @origins.has(at) }
+  claim every step in old @steps.size..@steps.size {
+    code.get(@origins[step]) is some(instruction) and @steps[step].stands_for(instruction)
+  }
+
   var found = positions.map(at => {
     operands: Operands = [u32(code[at].registers[0]), code[at].registers[1], code[at].registers[2]]
     (step_for(code[at], operands).without_variables(), at)
@@ -132,4 +155,68 @@ fn Body.add_unreachable(edit self, code: [Instruction], positions: [u32]) {
 pub fn Step.without_variables(self) -> Step {
   [a, b, c] = @operands
   Step { ..self, operands: [min(a, first_private), min(b, first_private), min(c, first_private)] }
+}
+
+// The terms that the claims use. They name the operations themselves, so that a slip in the table
+// Op can't change both them and the code.
+
+pub spec fn code_in(bytes: [u8]) -> [Instruction] {
+  range_list(0, bytes.size / 8)
+    .map(at => machine.decode(bytes.load_le64(at * 8)) else Instruction { op: :nop })
+}
+
+// Whether this body has all that matters of the code, which begins at the address `start`.
+pub spec fn Body.is_form_of(self, code: [Instruction], start: Int, symbols: [Symbol]) -> Bool {
+  live = @reachable_count
+  live_blocks = @blocks.size - Int(live < @steps.size)
+  live <= @steps.size == @origins.size
+    and live_blocks >= 0
+    and (every at in 0..code.size {
+      control.does_nothing(code, at) or @origins.any(origin => origin == at)
+    })
+    and (every number, step in @steps {
+      code.get(@origins[number]) is some(instruction) and step.stands_for(instruction)
+    })
+    and flow.is_faithful(code, @origins[..live], @blocks[..live_blocks])
+    and are_references(@references, @steps[..live], @origins[..live], code, start, symbols)
+}
+
+// Whether the step has the instruction's operation, its constant and its shared registers.
+spec fn Step.stands_for(self, instruction: Instruction) -> Bool {
+  registers.keeps_shared_registers(instruction, @operands) and match instruction.op {
+    :set | :addi | :muli | :andi | :shli | :shri | :load | :store =>
+      @op == instruction.op and @value == instruction.value
+    :beq | :bne => @op is :beq and @value == 0
+    :blt | :bge => @op is :blt and @value == 0
+    :addr => @op is :addr
+    else => @op == instruction.op and @value == 0
+  }
+}
+
+// Whether each step that calls or takes an address has a reference, and each reference is to the
+// symbol that its instruction names.
+spec fn are_references(
+  references: [Reference],
+  steps: [Step],
+  origins: [u32],
+  code: [Instruction],
+  start: Int,
+  symbols: [Symbol],
+) -> Bool {
+  (every number, step in steps {
+    if step.op is :call | :addr { references.any(reference => reference.step == number) }
+  })
+    and every reference in references {
+      steps.get(reference.step) is some(step)
+        and origins.get(reference.step) is some(at)
+        and code.get(at) is some(instruction)
+        and symbols.get(reference.symbol) is some(symbol)
+        and 0 <= step.value < symbol.bytes.size
+        and symbol.address + step.value
+          == (if instruction.op is :call {
+            start + 8 * at + instruction.value
+          } else {
+            instruction.value
+          })
+    }
 }

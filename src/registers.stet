@@ -18,6 +18,9 @@ fn slot(block: Int, private: Int) -> Int { block * private_count + private }
 
 // Returns the operands of each instruction in `flow.order`.
 pub fn name_variables(code: [Instruction], flow: Flow) -> List<Operands> {
+  claim result.size == flow.order.size
+  claim every step, at in flow.order { keeps_shared_registers(code[at], result[step]) }
+
   slot_count = slot(flow.blocks.size, 0)
   var operands = List.filled(flow.order.size, [u32(0); 3])
   var inputs = Inputs { is_read: List.filled(slot_count, false), pending: [] }
@@ -43,7 +46,23 @@ pub fn name_variables(code: [Instruction], flow: Flow) -> List<Operands> {
   var same = join_across_blocks(flow, outputs, edit inputs)
   var names = List.filled(slot_count + operands.size, u32(0)), next_name: u32 = first_private
   for step, at in flow.order {
+    invariant operands.size == flow.order.size and next_name >= first_private
+    invariant every name in names { name == 0 or name >= first_private }
+    invariant every done in 0..step {
+      keeps_shared_registers(code[flow.order[done]], operands[done])
+    }
+
     for k, register in code[at].registers {
+      invariant operands.size == flow.order.size and next_name >= first_private
+      invariant every name in names { name == 0 or name >= first_private }
+      invariant every done in 0..step {
+        keeps_shared_registers(code[flow.order[done]], operands[done])
+      }
+
+      invariant every done in 0..k {
+        keeps_register(code[at].registers[done], operands[step][done])
+      }
+
       if register < first_private {
         operands[step][k] = register
         continue
@@ -60,6 +79,15 @@ pub fn name_variables(code: [Instruction], flow: Flow) -> List<Operands> {
   }
 
   operands
+}
+
+// Whether r0 to r7 stand for themselves, and nothing else stands for one of them.
+pub spec fn keeps_shared_registers(instruction: Instruction, operands: Operands) -> Bool {
+  every k, register in instruction.registers { keeps_register(register, operands[k]) }
+}
+
+spec fn keeps_register(register: Int, operand: Int) -> Bool {
+  if register < 8 { operand == register } else { operand >= 8 }
 }
 
 // The values from before a block that are read in it or after it.
