@@ -48,6 +48,23 @@ pub fn is_valid_name(name: [u8]) -> Bool {
 }
 
 pub fn parse(file: [u8]) -> Executable fails Problem {
+  claim never panics
+
+  // There are as many symbols as the header says, and the program starts where it says.
+  claim if succeeds {
+    file.size >= 16
+      and result.symbols.size == file.load_le32(8)
+      and result.symbols.get(result.entry) is some(first)
+      and first.kind is :function
+      and first.address == file.load_le32(4)
+  }
+
+  // No change can hide outside the symbols.
+  claim if succeeds {
+    file.size >= 16 + file.load_le32(12)
+      and cover(result.symbols, file[file.size - file.load_le32(12)..])
+  }
+
   rest = file.strip_prefix(magic) else fail Problem.not_executable
   if rest.size < 12 { fail Problem.truncated }
   entry_address = rest.load_le32(0)
@@ -58,7 +75,9 @@ pub fn parse(file: [u8]) -> Executable fails Problem {
   image = rest[rest.size - image_size..]
   var table = cursor.new(rest[12..rest.size - image_size])
   var symbols = List<Symbol>(), end: Size = 0
-  for _ in 0..symbol_count {
+  for count in 0..symbol_count {
+    invariant symbols.size == count and end <= image.size and cover(symbols, image[..end])
+
     symbol = parse_symbol(edit table, image) catch cursor.Error(_) { fail Problem.truncated }
     check_gap(image.slice(end, symbol.address) else fail Problem.out_of_order)
     end = symbol.address + symbol.bytes.size
@@ -71,8 +90,22 @@ pub fn parse(file: [u8]) -> Executable fails Problem {
   Executable { symbols, entry }
 }
 
+// Whether the symbols hold their own parts of the image, without overlapping, and the rest is zero.
+spec fn cover(symbols: [Symbol], image: [u8]) -> Bool {
+  (every symbol in symbols { appears_at(image, symbol.bytes, symbol.address) })
+    and (every at in 1..symbols.size {
+      symbols[at - 1].address + symbols[at - 1].bytes.size <= symbols[at].address
+    })
+    and every address, byte in image {
+      byte == 0 or symbols.any(symbol => 0 <= address - symbol.address < symbol.bytes.size)
+    }
+}
+
 fn parse_symbol(edit table: cursor.Cursor, image: [u8]) -> Symbol {
   claim if succeeds { result.address + result.bytes.size <= image.size }
+  claim if succeeds {
+    result.bytes == image[result.address..result.address + result.bytes.size]
+  }
 
   address = Address.of(table.le32()) else fail Problem.outside_image
   size = table.le32()

@@ -72,6 +72,8 @@ pub fn Instruction.word(self) -> u64 {
 }
 
 pub fn decode(word: u64) -> Instruction? {
+  claim never panics
+
   // No bit is dropped, so two different words are never taken for the same instruction.
   claim if result is some(instruction) { instruction.word() == word }
 
