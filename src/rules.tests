@@ -166,6 +166,40 @@ test "a pair's listing shows a difference just when it was edited, and has every
   }
 }
 
+test "the short report lists every change, and its totals are those of the entries" (seed: u32) {
+  var rng = random.new(seed)
+  (before, after) = two_versions(edit rng)
+  (old_layout, new_layout) = (lay_out(edit rng, before), lay_out(edit rng, after))
+  found = compared(old_layout, new_layout)
+  verdicts = found.verdicts()
+  text = report.write(found, verdicts, false)
+  for word in ["edited", "removed", "added", "ambiguous"] {
+    expect text.lines().count(line => line.starts_with(word))
+      == verdicts.count(verdict => verdict.name.starts_with(word))
+  }
+
+  // If the builds differ, it says where.
+  expect found.has_changes(verdicts)
+    == (verdicts.any(verdict => verdict.is_change) or text.contains("the entry point was"))
+
+  all = outcomes(old_layout, new_layout)
+  for (side, unpaired, count) in [
+    ("old", "removed", before.functions.size),
+    ("new", "added", after.functions.size),
+  ] {
+    parts = ["unchanged", "edited", unpaired, "ambiguous"].map(word => {
+      total = all
+        .filter(outcome => outcome.verdict.name.starts_with(word))
+        .sum(
+          outcome => (if side == "old" { outcome.olds } else { outcome.news }).count(n => n < count)
+        )
+      "{total} {word}"
+    })
+
+    expect text.contains("{side} functions: {count} = {parts.join(" + ")}\n")
+  }
+}
+
 test "the full report names everything in both builds exactly once" (seed: u32) {
   var rng = random.new(seed)
   (before, after) = two_versions(edit rng)
