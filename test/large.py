@@ -5,6 +5,8 @@ import gc
 import itertools
 import os
 import random
+import resource
+import statistics
 import struct
 import subprocess
 import time
@@ -14,6 +16,7 @@ RET, SET, MOV, SUB, ADDI, MULI, STORE, CALL, BEQ, BLT = 1, 2, 3, 5, 10, 11, 16, 
 OPERANDS = list(itertools.product((0, 1, 2, 8, 9, 10, 11, 12), repeat=3))
 rng = random.Random(1)
 instruction = struct.Struct("<4Bi").pack
+costs = {}  # each comparison's processor time, for each byte of its builds
 gc.disable()  # Collecting among millions of tuples would take longer than making them.
 
 
@@ -43,13 +46,19 @@ def write_build(path, functions):
     return {address: number for number, address in addresses.items()}
 
 
+def processor_time():
+    usage = resource.getrusage(resource.RUSAGE_CHILDREN)
+    return usage.ru_utime + usage.ru_stime
+
+
 # Returns the functions that the report lists under each verdict, and the number that are ambiguous.
 def compare(title, before, after, exit_code):
     olds, news = write_build("old", before), write_build("new", after)
-    start = time.monotonic()
+    start, used = time.monotonic(), processor_time()
     command = [os.environ["PROGRAM"], "compare", "old", "new"]
     run = subprocess.run(command, capture_output=True, text=True, timeout=60)
-    print(f"{title}: {time.monotonic() - start:.2f} s")
+    costs[title] = (processor_time() - used) / (os.path.getsize("old") + os.path.getsize("new"))
+    print(f"{title}: {time.monotonic() - start:.2f} s, {costs[title] * 1e9:.0f} ns a byte")
     assert run.returncode == exit_code, (title, run.returncode, run.stderr)
 
     found = {"edited": set(), "removed": set(), "added": set(), "ambiguous": 0}
@@ -156,3 +165,8 @@ check("call sites that disagree everywhere", before, after, [n + k for n in grou
 
 giant = random_function(1_000_000, [])
 check("one function of a million steps", [giant], [with_new_step(giant)], [0])
+
+# Trying every pairing of small twins could fit in the time limit, but would stand out here. The
+# dearest usually costs two or three times the median.
+limit = 15 * statistics.median(costs.values())
+assert all(cost < limit for cost in costs.values()), costs
