@@ -63,11 +63,7 @@ proof fn slides_by(code: [Instruction], from: Int, count: Count) {
   claim slides(code, from, skip(code, from, count.value))
 }
 
-pub proof fn slides_to_itself(code: [Instruction], at: Int) {
-  claim slides(code, at, at)
-
-  slides_by(code, at, Count { value: 0 })
-}
+pub proof fn slides_to_itself(code: [Instruction], at: Int) { claim slides(code, at, at) }
 
 pub proof fn slides_back(code: [Instruction], from: Int, to: Int) {
   require does_nothing(code, from), slides(code, next(code, from, true), to)
@@ -80,20 +76,5 @@ pub proof fn slides_back(code: [Instruction], from: Int, to: Int) {
     }
   } by {
     slides_by(code, from, Count { value: count.value + 1 })
-  }
-}
-
-// Control never slides past an instruction that does something.
-pub proof fn slides_on(code: [Instruction], from: Int, to: Int) {
-  require slides(code, from, to), from != to
-
-  claim does_nothing(code, from) and slides(code, next(code, from, true), to)
-
-  prove every count: Count {
-    if count.value >= 0 and skip(code, from, count.value) == to {
-      does_nothing(code, from) and slides(code, next(code, from, true), to)
-    }
-  } by {
-    slides_by(code, next(code, from, true), Count { value: count.value - 1 })
   }
 }

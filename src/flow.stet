@@ -77,11 +77,11 @@ pub fn follow(code: [Instruction]) -> Flow fails Flaw {
   while blocks.size < heads.queue.size {
     invariant blocks.size <= heads.queue.size
     invariant heads.queue.size > 0 and heads.queue[0] == landings[0]
-    invariant arrivals.size == code.size
     invariant every at, count in arrivals {
       if count == placed { order.has(u32(at)) }
     }
 
+    // Each finished block is right, though the blocks that it leads to may only be in the queue.
     invariant every number, block in blocks {
       runs_straight(code, order, block.start, block.end)
         and order[block.start] == heads.queue[number]
@@ -124,13 +124,7 @@ fn place_block(
   order.push(at)
   arrivals[at] = placed
   while exit_from(code, landings, at) is :goes(next) and arrivals[next] == 1 {
-    invariant (old order).is_prefix_of(order)
-    invariant runs_straight(code, order, old order.size, order.size)
     invariant order[old order.size] == head and order[order.size - 1] == at
-    invariant arrivals.size == old arrivals.size
-    invariant every other, count in arrivals {
-      if count == placed { (old arrivals)[other] == placed or order.has(u32(other)) }
-    }
 
     at = next
     order.push(at)
@@ -182,11 +176,6 @@ fn find_landings(code: [Instruction]) -> List<u32> {
 
   var landings = List.filled(code.size + 1, u32(code.size))
   for at, instruction in code {
-    invariant landings.size == code.size + 1 and landings[code.size] == code.size
-    invariant every done in 0..at {
-      landings[done] == if does_nothing(code, done) { unknown } else { done }
-    }
-
     if instruction.op.value is :jump_distance and not 0 <= at + instruction.value < code.size {
       fail Flaw { at, problem: :jumps_out }
     }
@@ -194,9 +183,7 @@ fn find_landings(code: [Instruction]) -> List<u32> {
     landings[at] = if is_filler(instruction.op) { unknown } else { u32(at) }
   }
 
-  prove every at in 0..=code.size { slides(code, at, at) } by { control.slides_to_itself(code, at) }
   for start in 0..code.size {
-    invariant landings.size == code.size + 1
     invariant every at, landing in landings {
       lands(code, at, landing) or (at >= start and landing == unknown and does_nothing(code, at))
     }
@@ -220,7 +207,6 @@ fn land(code: [Instruction], start: Size, edit landings: List<u32>) {
 
   var path = List<Size>(), at = start
   while landings[at] == unknown {
-    invariant landings.size == old landings.size
     invariant is_path(code, path, at) and (at == start or path.has(start))
     invariant every other, landing in landings {
       landing == (old landings)[other] or (landing == on_path and path.has(other))
@@ -233,10 +219,7 @@ fn land(code: [Instruction], start: Size, edit landings: List<u32>) {
 
   var landing = landings[at]
   if landing == on_path {
-    spec so_far = path
     while code[at].op is :nop {
-      invariant is_path(code, path, at) and so_far.is_prefix_of(path)
-
       path.push(at)
       at += 1
     }
@@ -245,8 +228,8 @@ fn land(code: [Instruction], start: Size, edit landings: List<u32>) {
     proof control.slides_to_itself(code, at)
   }
 
+  // Going backward, each filler leads to one that's known to get to the landing.
   while path.pop() is some(filler) {
-    invariant landings.size == old landings.size
     invariant is_path(code, path, at) and lands(code, at, landing)
     invariant path.has(start) or lands(code, start, landings[start])
     invariant every other, found in landings {

@@ -46,12 +46,6 @@ pub fn name_variables(code: [Instruction], flow: Flow) -> List<Operands> {
   var same = join_across_blocks(flow, outputs, edit inputs)
   var names = List.filled(slot_count + operands.size, u32(0)), next_name: u32 = first_private
   for step, at in flow.order {
-    invariant operands.size == flow.order.size and next_name >= first_private
-    invariant every name in names { name == 0 or name >= first_private }
-    invariant every done in 0..step {
-      keeps_shared_registers(code[flow.order[done]], operands[done])
-    }
-
     for k, register in code[at].registers {
       invariant operands.size == flow.order.size and next_name >= first_private
       invariant every name in names { name == 0 or name >= first_private }
