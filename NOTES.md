@@ -23,7 +23,7 @@
 - Starting the program in a different function is a change.
 - Nops, jumps, and a branch that's inverted along with its arms are layout. Reordering other instructions that can run, or swapping an `add`'s operands, is an edit.
 - Code that can't be reached from its function's start is compared as an unordered bag of instructions, with their constants but not their targets or private registers. So two such instructions that only trade constants count as moved.
-- Ambiguous candidates count as a change if they differ, if their number changed, or if paired callers use them in a different pattern.
+- Ambiguous candidates count as a change if they differ, if their number changed, if the evidence about them conflicts, or if the program can get to them from its entry point.
 - When call sites disagree about a function's partner, the majority wins, and a tie is ambiguous, even if the others lead to the very same code. Only a name or a distinctive fingerprint outweighs them. The sites that vote are those in paired callers, and taking an address counts as one.
 - A call that moved between two different functions, whose code both builds have equally often, is an edit to its caller and has no vote.
 - A majority can pair a caller whose own sites then make another. That's followed for four recounts, and then the last match stands.

@@ -25,7 +25,7 @@ The fix in that example comes with an edit that nobody asked for. This is from [
 6. Each pair is judged by its code, and not by hashes. An edited pair's blocks go through the same matcher, and their instructions are lined up.
 
 ## The machine
-It has 32 registers of 32 bits. r0 to r7 carry arguments and results, so they can't be renamed. r8 to r31 are private to each call, and start at zero. A program gets the addresses of functions and data only from `addr`, and doesn't depend on their values. Data holds no addresses. The tops of [machine.stet](src/machine.stet) and [executable.stet](src/executable.stet) give the encoding and the file's format.
+It has 32 registers of 32 bits. r0 to r7 carry arguments and results, so they can't be renamed. r8 to r31 are private to each call, and start at zero. A program gets the addresses of functions and data only from `addr`, doesn't depend on their values, and only loads and stores inside the data whose address it took. Data holds no addresses. The tops of [machine.stet](src/machine.stet) and [executable.stet](src/executable.stet) give the encoding and the file's format.
 
 | Assembly | Meaning |
 |-|-|
@@ -40,16 +40,22 @@ It has 32 registers of 32 bits. r0 to r7 carry arguments and results, so they ca
 | `entry NAME`, `pad N`, `; …` | the function to start in, N bytes of padding, a comment |
 
 ## What's proved
-- The matcher puts every function and piece of data of the two loaded builds in exactly one entry, so none has two partners. That it never tries to enter one twice is checked on every call. That the printed report follows the entries is only tested.
-- An entry with more than two candidates, from both builds, is always judged ambiguous. Finding the candidates is only tested.
-- An entry is never judged unchanged or identical if its normal forms differ in any step, constant or branch, or its data in any byte. Turning one instruction into a step keeps its constant. The rest of making a normal form is only tested.
-- Decoding an instruction loses no bit. Neither that nor reading a file's header and symbols can panic.
+These hold for every run that ends without a panic. That a valid build is accepted, and that a comparison ends without one, are only tested.
+
+- **Reading.** A file gives as many symbols as its header says, each with its own bytes of the image, and every other byte is zero. Decoding an instruction loses no bit. Neither can panic. Reading each symbol's name, kind and place from the table is only tested.
+- **Nothing drops out of a function.** Every instruction but a nop or a jump has a step in the normal form, with its operation, its whole constant and its use of r0 to r7. The blocks lead just where the machine would go, whichever way each test turns out, so nothing that can run is set aside. Each call and address that can run is tied to the symbol and offset that it names. Turning r8 to r31 into variables is only tested.
+- **Everything is counted once.** Every function and piece of data of both builds is in exactly one entry, so none has two partners. That the matcher never tries to enter one twice is checked on every call.
+- **Verdicts.** A pair is edited just when its steps, blocks or bytes of data differ, or one of its calls or addresses leads to a different entry. An entry from one build alone is removed or added, and one with more than two candidates from both is ambiguous. That passes as identical only if they're all copies, and as many as before. Which candidates share an entry is only tested.
+- **"Nothing changed."** That's the last line, and the exit code is 0, only if everything has a copy in the other build, the builds start in partners, and each call and address that they can get to from there leads to partners again. So twins can't be mixed up. The matcher isn't trusted for any of this, since it's checked on every call. Any other comparison ends with "The builds differ." and 1, and trouble gives 2.
+
+The proofs stop at normal forms. They don't say that equal ones compute the same values, or that moved code gets an equal one.
 
 ## What's only tested
-On random programs, full of twins and laid out at random (src/rules.tests):
+On random programs that use every operation, are full of twins and are laid out at random (src/rules.tests, src/runs.tests and src/majority.tests):
 - Moving code and renaming registers is never an edit, and never changes which functions are paired.
-- A changed constant is always reported.
-- Functions that are reported as the same behave alike in a separate interpreter.
-- Each edited pair shows a difference, and each of its blocks is aligned once.
+- Flipping any bit of a constant is always reported, from end to end.
+- Builds that are said to be the same run alike from their entry points in a separate interpreter, even after twins are rewired or a bit of the file is flipped. So do functions that are reported as the same, one at a time.
+- A name makes a pair. The majority of call sites wins, and a tie is ambiguous.
+- The rest of the report follows the entries. Each edited pair shows a difference, and each of its blocks is aligned once.
 
-test/large.py runs the built program on 50,000 functions, including long chains of twins and builds with nothing in common, and checks the answers.
+test/large.py runs the built program on 50,000 functions, including long chains of twins and builds with nothing in common. It checks the answers, and that no kind of input costs far more than the rest.
