@@ -1,7 +1,6 @@
 // A plain account of what a function or a whole build does, which knows nothing of blocks, normal
 // forms or matches. It runs the bytes with hashes in place of arithmetic, so that any change in how
 // a value is made shows.
-import arrays
 import splitmix
 import ./executable { Symbol }
 import ./machine { Instruction }
@@ -101,8 +100,8 @@ pub fn run_build(file: [u8], seed: u64) -> List<u64> {
 fn Machine.execute(edit self, instruction: Instruction, symbols: [Symbol]) {
   top = @frames.size - 1
   (op, value, at) = (instruction.op, Int(instruction.value), @frames[top].at)
-  [a, b, c] = arrays.map(instruction.registers, register => @get(register))
-  target = instruction.registers[0]
+  [target, second, third] = instruction.registers
+  (a, b, c) = (@get(target), @get(second), @get(third))
   @frames[top].at = at + 8
   match op {
     :nop => {}

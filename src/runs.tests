@@ -1,7 +1,6 @@
 // Rule 6 in NOTES.md, tried on whole builds: if nothing is said to have changed, they run alike
 // from their entry points. The runs don't use the matcher's pairs, so they'd show twins that it
 // mixed up.
-import arrays
 import random
 import ./build
 import ./comparison
@@ -22,10 +21,10 @@ fn run_alike(before: [u8], after: [u8]) -> Bool {
 // and also main's three calls and the variable that it reads.
 fn wired(wiring: Int) -> List<u8> {
   calls = [0, 1, 2].map(bit => "call .f{(wiring >> bit) & 1}").join("/")
-  [x, y, z] = arrays.map([3, 4, 5], bit => "addr r8, .d{(wiring >> bit) & 1}/load r0, r8, 0")
+  reads = [3, 4, 5].map(bit => "addr r8, .d{(wiring >> bit) & 1}/load r0, r8, 0")
   count = "addi r0, r0, 1/store r0, r8, 0/ret"
-  functions = "function .f0/{x}/{count}/function .f1/{y}/{count}"
-  file_of("function main/{calls}/{z}/ret/{functions}/data .d0 0/data .d1 0")
+  functions = "function .f0/{reads[0]}/{count}/function .f1/{reads[1]}/{count}"
+  file_of("function main/{calls}/{reads[2]}/ret/{functions}/data .d0 0/data .d1 0")
 }
 
 // The same program, with the two functions' labels exchanged.
