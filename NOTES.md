@@ -26,7 +26,7 @@
 - Ambiguous candidates count as a change if they differ, if their number changed, if the evidence about them conflicts, or if the program can get to them from its entry point.
 - When call sites disagree about a function's partner, the majority wins, and a tie is ambiguous, even if the others lead to the very same code. Only a name or a distinctive fingerprint outweighs them. The sites that vote are those in paired callers, and taking an address counts as one.
 - A call that moved between two different functions, whose code both builds have equally often, is an edit to its caller and has no vote.
-- A majority can pair a caller whose own sites then make another. That's followed for four recounts, and then the last match stands.
+- Once a majority has paired a function, its own call sites vote too. That's followed for up to four recounts, and then the last match stands.
 - Resemblance takes half of the sampled features in common, and one that at most four candidates on each side have. A function with no such evidence, and no other, is listed as removed or added.
 - Blocks that can't be told apart are shown paired in order. That doesn't affect a function's verdict.
 - A build is refused if it has an invalid instruction, a jump out of its function, or code that can run and that falls off its function's end or refers to no symbol.

@@ -49,6 +49,12 @@ test "a tie between call sites is ambiguous, though one leads to the very same c
     == ["ambiguous_changed .f|.f .g", "removed .g|"]
 }
 
+test "a tie is ambiguous even if no other function has that code, unless its shape is distinctive" {
+  rest = "{f}/function .lookalike/load r0, r0, 8/ret"
+  expect changes("{callers("ff")}/{rest}", "{callers("fh")}/{rest}/function .h/set r1, 9/ret")
+    == ["ambiguous_changed .f|.f .h"]
+}
+
 test "the sites of callers that are paired later count too" {
   // b and c are twins that only their sites in main tell apart, and main has the first vote on f.
   rest = "call .b/call .c/ret/function .b/call .f/ret/function .c/call .f/ret/{g}"
