@@ -122,3 +122,159 @@ test "the example in the README" with scenarios {
       == CommandResult { exit_code: 1, stdout: example_report.utf8_lossy() }
   })
 }
+
+// Compares two builds that start in the function a, and expects them to differ.
+fn expect_report(before: Str, after: Str, report: Str) {
+  old_file = assembler.assemble("entry a/{before}".replace("/", "\n"))
+  new_file = assembler.assemble("entry a/{after}".replace("/", "\n"))
+  with_files([("old", old_file), ("new", new_file)], () => {
+    expect run_command("compare old new")
+      == CommandResult { exit_code: 1, stdout: "{report}\nThe builds differ.\n" }
+  })
+}
+
+const both_call_f = "function a/call .f/ret/function b/call .f/ret"
+const b_calls_h = "function a/call .f/ret/function b/call .h/ret"
+const getters = "function .f/load r0, r0, 4/ret/function .g/load r0, r0, 8/ret"
+const triple = "function .h/muli r0, r0, 3/ret"
+
+test "one of a getter's two calls is sent to a new function" with scenarios {
+  expect_report(
+    "{both_call_f}/{getters}",
+    "{b_calls_h}/{getters}/{triple}",
+    """
+      edited function 0x0010 <b> -> 0x0010 <b>, paired by its name
+        edited block 0x0010 -> 0x0010
+          - 0x0010  call 0x0020
+          + 0x0010  call 0x0040
+            0x0018  ret
+      added function 0x0040
+
+      old functions: 4 = 3 unchanged + 1 edited + 0 removed + 0 ambiguous
+      new functions: 5 = 3 unchanged + 1 edited + 1 added + 0 ambiguous
+      """,
+  )
+}
+
+test "the same fix, with the new build given first" with scenarios {
+  expect_report(
+    "{b_calls_h}/{getters}/{triple}",
+    "{both_call_f}/{getters}",
+    """
+      edited function 0x0010 <b> -> 0x0010 <b>, paired by its name
+        edited block 0x0010 -> 0x0010
+          - 0x0010  call 0x0040
+          + 0x0010  call 0x0020
+            0x0018  ret
+      removed function 0x0040
+
+      old functions: 5 = 3 unchanged + 1 edited + 1 removed + 0 ambiguous
+      new functions: 4 = 3 unchanged + 1 edited + 0 added + 0 ambiguous
+      """,
+  )
+}
+
+test "the new function takes the getter's address" with scenarios {
+  a_calls_h = "function a/call .h/ret/function b/call .f/ret"
+  moved = "function .g/load r0, r0, 8/ret/function .f/load r0, r0, 4/ret"
+  expect_report(
+    "{both_call_f}/{getters}",
+    "{a_calls_h}/{triple}/{moved}",
+    """
+      edited function 0x0000 <a> -> 0x0000 <a>, paired by its name
+        edited block 0x0000 -> 0x0000
+          - 0x0000  call 0x0020
+          + 0x0000  call 0x0020
+            0x0008  ret
+      added function 0x0020
+
+      old functions: 4 = 3 unchanged + 1 edited + 0 removed + 0 ambiguous
+      new functions: 5 = 3 unchanged + 1 edited + 1 added + 0 ambiguous
+      """,
+  )
+}
+
+test "a call is sent to a getter that has a caller, and a copy of it is edited" with scenarios {
+  leaves = "{triple}/function .i/muli r0, r0, 5/ret/function .f/load r0, r0, 4/ret"
+  before = "function a/call .h/ret/function b/call .f/ret/{leaves}/function k/load r0, r0, 4/ret"
+  expect_report(
+    before,
+    "{both_call_f}/{leaves}/function k/load r0, r0, 8/ret",
+    """
+      edited function 0x0000 <a> -> 0x0000 <a>, paired by its name
+        edited block 0x0000 -> 0x0000
+          - 0x0000  call 0x0020
+          + 0x0000  call 0x0040
+            0x0008  ret
+      edited function 0x0050 <k> -> 0x0050 <k>, paired by its name
+        edited block 0x0050 -> 0x0050
+          - 0x0050  load r0, r0, 4
+          + 0x0050  load r0, r0, 8
+            0x0058  ret
+
+      old functions: 6 = 4 unchanged + 2 edited + 0 removed + 0 ambiguous
+      new functions: 6 = 4 unchanged + 2 edited + 0 added + 0 ambiguous
+      """,
+  )
+}
+
+test "one of two uses of some data is sent to new data" with scenarios {
+  (before, after) =
+    ("{both_call_f}/data .f 1/data .g 2", "{b_calls_h}/data .f 1/data .g 2/data .h 3")
+  expect_report(before.replace("call", "addr r0,"), after.replace("call", "addr r0,"), """
+    edited function 0x0010 <b> -> 0x0010 <b>, paired by its name
+      edited block 0x0010 -> 0x0010
+        - 0x0010  addr r0, 0x0020
+        + 0x0010  addr r0, 0x0022
+          0x0018  ret
+    added data 0x0022
+
+    old functions: 2 = 1 unchanged + 1 edited + 0 removed + 0 ambiguous
+    new functions: 2 = 1 unchanged + 1 edited + 0 added + 0 ambiguous
+    old data: 2 = 2 unchanged + 0 edited + 0 removed + 0 ambiguous
+    new data: 3 = 2 unchanged + 0 edited + 1 added + 0 ambiguous
+    """)
+}
+
+test "a tie is ambiguous if neither candidate has the same code, or both have" with scenarios {
+  (first, second) = each((12, 16), (4, 4))
+  leaves = getters.replace("r0, 4", "r0, {first}") + "/function .h/load r0, r0, {second}/ret"
+  expect_report(
+    "{both_call_f}/{getters}",
+    "{b_calls_h}/{leaves}",
+    """
+      ambiguous function candidates, with a change among them
+        old 0x0020
+        new 0x0020
+        new 0x0040
+
+      old functions: 4 = 3 unchanged + 0 edited + 0 removed + 1 ambiguous
+      new functions: 5 = 3 unchanged + 0 edited + 0 added + 2 ambiguous
+      """,
+  )
+}
+
+test "a real majority wins against equal code" with scenarios {
+  (c, twin) = ("function c/call .f/ret", "function .g/load r0, r0, 4/ret")
+  before = "{both_call_f}/{c}/function .f/load r0, r0, 4/ret/{twin}"
+  longer = "function .f/load r0, r0, 4/andi r0, r0, 127/ret"
+  expect_report(
+    before,
+    "{both_call_f.replace_first(".f", ".g")}/{c}/{longer}/{twin}",
+    """
+      edited function 0x0000 <a> -> 0x0000 <a>, paired by its name
+        edited block 0x0000 -> 0x0000
+          - 0x0000  call 0x0030
+          + 0x0000  call 0x0048
+            0x0008  ret
+      edited function 0x0030 -> 0x0030, paired by most of its call sites
+        edited block 0x0030 -> 0x0030
+            0x0030  load r0, r0, 4
+          + 0x0038  andi r0, r0, 127
+            0x0040  ret
+
+      old functions: 5 = 3 unchanged + 2 edited + 0 removed + 0 ambiguous
+      new functions: 5 = 3 unchanged + 2 edited + 0 added + 0 ambiguous
+      """,
+  )
+}
