@@ -15,6 +15,7 @@
 5. A changed arithmetic constant always counts as an edit.
 6. If it says that nothing changed, the two builds behave alike.
 7. Fifty thousand functions are compared without trying every pairing.
+8. If the only fix sends one call to different code, and a paired function still calls the untouched old callee, the edited caller is never counted as unchanged.
 
 ## Other rules
 - A name that's unique in both builds always makes a pair. Gaining, losing or changing a name isn't an edit.

@@ -1,0 +1,107 @@
+// Rule 8 in NOTES.md, tried on random fixes that only send one call to different code. The builds
+// are full of lookalikes, so that few functions have a distinctive fingerprint.
+import random { Rng }
+import ./assembler
+import ./build
+import ./comparison
+
+// A function of one instruction and then its calls, or else one byte of data.
+data Piece { is_named: Bool = false, op: Text, constant: Int, callees: List<Size> }
+
+// `after` is `before` with one of `caller`'s callees replaced, and perhaps some new pieces.
+// `keepers` are the functions that still call the old callee.
+data Fix { before: List<Piece>, after: List<Piece>, caller: Size, keepers: List<Int> }
+
+fn random_piece(edit rng: Rng, count: Size) -> Piece {
+  op = ["load", "load", "load", "muli", "data"][rng.below(5)]
+  call_count = if op == "data" { 0 } else { [0, 0, 1, 1, 1, 2][rng.below(6)] }
+  Piece { op, constant: rng.below(3), callees: List.filled_by(call_count, _ => rng.below(count)) }
+}
+
+// Returns a piece that's there already, or adds one: an unrelated one, or a variant of `original`.
+fn pick_new_callee(edit rng: Rng, edit pieces: List<Piece>, original: Size) -> Size {
+  count = pieces.size
+  match rng.below(3) {
+    0 => return rng.below(count)
+    1 => pieces.push(random_piece(edit rng, count + 1))
+    else => {
+      callees: List<Size> =
+        pieces[original].callees.map(each => if each == original { count } else { each })
+      pieces.push(Piece { op: pieces[original].op, constant: rng.below(4), callees })
+    }
+  }
+
+  count
+}
+
+fn is_same_code(pieces: [Piece], first: Size, second: Size) -> Bool {
+  (one, other) = (pieces[first], pieces[second])
+  one.op == other.op and one.constant == other.constant and one.callees.size == other.callees.size
+}
+
+fn random_fix(edit rng: Rng) -> Fix? {
+  count = rng.between(3, 10)
+  var before = List.filled_by(count, _ => random_piece(edit rng, count))
+  before[0].op = "load"  // The program starts here, so it can't be data.
+  for edit piece in before { piece.is_named = rng.chance(0.3) }
+
+  caller = rng.below(count)
+  if before[caller].callees.is_empty() { return none }
+  slot = rng.below(before[caller].callees.size)
+  old_callee = before[caller].callees[slot]
+  var after = before
+  new_callee = pick_new_callee(edit rng, edit after, old_callee)
+  after[caller].callees[slot] = new_callee
+  if old_callee == caller or is_same_code(after, old_callee, new_callee) { return none }
+
+  keepers = List
+    .filled_by(count, number => number)
+    .filter(number => after[number].is_named and after[number].callees.has(old_callee))
+  Fix { before, after, caller, keepers }
+}
+
+// Returns the file, which has the pieces in a random order, and each piece's position in it.
+fn shuffled_file(edit rng: Rng, pieces: [Piece]) -> (List<u8>, List<Size>) {
+  var order: List<Size> = List.filled_by(pieces.size, number => number)
+  rng.shuffle(edit order)
+  labels = List.filled_by(pieces.size, n => if pieces[n].is_named { "p{n}" } else { ".p{n}" })
+  var text = "entry {labels[0]}\n", positions: List<Size> = List.filled(pieces.size, 0)
+  for position, number in order {
+    positions[number] = position
+    piece = pieces[number]
+    if piece.op == "data" {
+      text.add("data {labels[number]} {piece.constant}\n")
+      continue
+    }
+
+    // Data can't be called, so every callee is reached by its address.
+    text.add("function {labels[number]}\n{piece.op} r0, r0, {piece.constant}\n")
+    for callee in piece.callees { text.add("addr r1, {labels[callee]}\ncallr r1\n") }
+    text.add("ret\n")
+  }
+
+  (assembler.assemble(text) catch e { panic("{e}") }, positions)
+}
+
+fn expect_edit_is_kept(edit rng: Rng, first: [Piece], second: [Piece], fix: Fix) {
+  (old_file, old_positions) = shuffled_file(edit rng, first)
+  (new_file, new_positions) = shuffled_file(edit rng, second)
+  found = comparison.compare(build.load(old_file), build.load(new_file))
+  own_pairs = List.filled_by(fix.before.size, number => {
+    members = [old_positions[number], found.old_count + new_positions[number]]
+    found.ledger.entries.filter(entry => entry.members == members)
+  })
+
+  if fix.keepers.any(keeper => not own_pairs[keeper].is_empty()) {
+    expect own_pairs[fix.caller].all(entry => found.verdict(entry) is :edited)
+  }
+}
+
+test "a redirected call is an edit, if a paired function still calls the old callee" (seed: u32) {
+  var rng = random.new(seed)
+  for _ in 0..30 {
+    fix = random_fix(edit rng) else continue
+    expect_edit_is_kept(edit rng, fix.before, fix.after, fix)
+    expect_edit_is_kept(edit rng, fix.after, fix.before, fix)
+  }
+}
