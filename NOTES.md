@@ -1,11 +1,7 @@
 # Notes
 
 ## Open questions
-- SPEC.md doesn't define the machine or its files, so this project does, in README.md.
-- Does an ambiguous match stop a release? Here it doesn't if every candidate on both sides is identical and there are as many as before, since otherwise a build with two equal functions would differ from itself. It's still listed.
-- SPEC.md only speaks of functions. Data is compared too, since a changed table is a change that a release team would want to hear of.
-- Some edits look just like a move. If two unnamed functions differ only in a constant, swapping their constants is the same as swapping them and their calls. It's reported as two edited functions if a paired function calls them, and may be taken for a move if none does.
-- Should equal code break a tie between call sites? Here it doesn't, unless it's a distinctive fingerprint. So if one of a small getter's two calls now goes to a new function, the getter and that function are listed as ambiguous, though it may be only the caller that was edited.
+None.
 
 ## Rules that must always hold
 1. A function has at most one partner.
@@ -18,14 +14,18 @@
 8. If the only fix sends one call to different code, and a paired function still calls the untouched old callee, the edited caller is never counted as unchanged.
 
 ## Other rules
+- The machine and its files are this project's own, and README.md defines them.
+- Data is compared too.
 - A name that's unique in both builds always makes a pair. Gaining, losing or changing a name isn't an edit.
 - Two functions with different names are only paired if they have the same shape.
 - Calling something other than the old callee's partner is an edit. An edit to a callee isn't one to its callers.
 - Starting the program in a different function is a change.
 - Nops, jumps, and a branch that's inverted along with its arms are layout. Reordering other instructions that can run, or swapping an `add`'s operands, is an edit.
 - Code that can't be reached from its function's start is compared as an unordered bag of instructions, with their constants but not their targets or private registers. So two such instructions that only trade constants count as moved.
-- Ambiguous candidates count as a change if they differ, if their number changed, if the evidence about them conflicts, or if the program can get to them from its entry point.
-- When call sites disagree about a function's partner, the majority wins, and a tie is ambiguous, even if the others lead to the very same code. Only a name or a distinctive fingerprint outweighs them. The sites that vote are those in paired callers, and taking an address counts as one.
+- Ambiguous candidates count as a change if they differ, if their number changed, if the evidence about them conflicts, or if the program can get to them from its entry point. Otherwise identical twins are listed, but don't stop a release.
+- If two unnamed functions differ only in a constant, swapping their constants is the same as swapping them and their calls. It's reported as two edited functions if a paired function calls them, and may pass for a move if none does.
+- When call sites disagree about a function's partner, the majority wins, even if the others lead to the very same code. Only a name or a distinctive fingerprint outweighs them. The sites that vote are those in paired callers, and taking an address counts as one.
+- When call sites tie, those that lead to the very same code, constants included, beat those that don't, whichever build is given first. For data, that means the same bytes. If none of the tied candidates has the same code, they're ambiguous, and if several have, those are.
 - A call that moved between two different functions, whose code both builds have equally often, is an edit to its caller and has no vote.
 - Once a majority has paired a function, its own call sites vote too. That's followed for up to four recounts, and then the last match stands.
 - Resemblance takes half of the sampled features in common, and one that at most four candidates on each side have. A function with no such evidence, and no other, is listed as removed or added.

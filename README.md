@@ -20,7 +20,7 @@ The fix in that example comes with an edit that nobody asked for. This is from [
 1. Each function is put in a normal form, with no layout, addresses or choice of registers. Its *shape* is that form without the constants.
 2. Names and distinctive fingerprints give the first pairs, which spread through callers and callees.
 3. What's left is paired by resemblance, found through rare features, or else by where it's used.
-4. If most of a function's call sites are against its partner, the matching is done again, with the partner that they vote for.
+4. If most of a function's call sites are against its partner, the matching is done again, with the partner that they vote for. Equal code breaks a tie.
 5. Candidates that the evidence doesn't tell apart are listed together as ambiguous.
 6. Each pair is judged by its code, and not by hashes. An edited pair's blocks go through the same matcher, and their instructions are lined up.
 
@@ -51,11 +51,12 @@ These hold for every run that ends without a panic. That a valid build is accept
 The proofs stop at normal forms. They don't say that equal ones compute the same values, or that moved code gets an equal one.
 
 ## What's only tested
-On random programs that use every operation, are full of twins and are laid out at random (src/rules.tests, src/runs.tests and src/majority.tests):
+On random programs that use every operation, are full of twins and are laid out at random (src/rules.tests, src/runs.tests, src/majority.tests and src/fixes.tests):
 - Moving code and renaming registers is never an edit, and never changes which functions are paired.
 - Flipping any bit of a constant is always reported, from end to end.
 - Builds that are said to be the same run alike from their entry points in a separate interpreter, even after twins are rewired or a bit of the file is flipped. So do functions that are reported as the same, one at a time.
-- A name makes a pair. The majority of call sites wins, and a tie is ambiguous.
+- A name makes a pair. The majority of call sites wins, equal code breaks a tie, and any other tie is ambiguous.
+- A caller whose call was sent to different code is reported as edited, if a paired function still calls the old callee.
 - The rest of the report follows the entries. Each edited pair shows a difference, and each of its blocks is aligned once.
 
 test/large.py runs the built program on 50,000 functions, including long chains of twins and builds with nothing in common. It checks the answers, and that no kind of input costs far more than the rest.

@@ -18,7 +18,7 @@ pub fn disputes(graph: Graph, ledger: Ledger) -> List<Proposal> {
     surplus.get_or_insert(node.code, 0) += 1 - 2 * graph.side(number)
   }
 
-  with_rivals(votes.filter(vote => {
+  valid = votes.filter(vote => {
     (before, after) = (graph.nodes[vote.before], graph.nodes[vote.after])
 
     // If both callees are in both builds, it's the caller that was edited.
@@ -27,7 +27,29 @@ pub fn disputes(graph: Graph, ledger: Ledger) -> List<Proposal> {
     not is_redirected
       and before.is_data == after.is_data
       and (before.shape == after.shape or not before.is_named_unlike(after))
-  }))
+  })
+
+  with_likeness(graph, with_rivals(valid))
+}
+
+// Among tied votes, those that lead to the very same code beat the rest.
+fn with_likeness(graph: Graph, take votes: List<Proposal>) -> List<Proposal> {
+  var counts = Map<(Size, Int), Int>()
+  for vote in votes {
+    counts.increment((vote.before, vote.score))
+    counts.increment((vote.after, vote.score))
+  }
+
+  for edit vote in votes {
+    is_tied = counts[(vote.before, vote.score)] > 1 or counts[(vote.after, vote.score)] > 1
+    if is_tied and keeps_code(graph, vote) { vote.likeness = 1 }
+  }
+
+  votes
+}
+
+fn keeps_code(graph: Graph, vote: Proposal) -> Bool {
+  graph.nodes[vote.before].code == graph.nodes[vote.after].code
 }
 
 // Whether the ledger already has the entries that these votes would make.

@@ -44,15 +44,20 @@ test "most call sites win, though the others lead to the very same code" {
   expect changes(after, before) == ["edited .f|.f", "edited a|a"]
 }
 
-test "a tie between call sites is ambiguous, though one leads to the very same code" {
+test "equal code wins a tie between call sites, even if it's a twin's" {
   expect changes("{callers("ff")}/{f}/{g}", "{callers("gf")}/{longer_f}/{g}")
-    == ["ambiguous_changed .f|.f .g", "removed .g|"]
+    == ["added |.f", "edited b|b", "removed .g|"]
 }
 
-test "a tie is ambiguous even if no other function has that code, unless its shape is distinctive" {
+test "equal code wins a tie, though its shape isn't distinctive" {
   rest = "{f}/function .lookalike/load r0, r0, 8/ret"
   expect changes("{callers("ff")}/{rest}", "{callers("fh")}/{rest}/function .h/set r1, 9/ret")
-    == ["ambiguous_changed .f|.f .h"]
+    == ["added |.h", "edited b|b"]
+}
+
+test "several with equal code are still ambiguous, but they beat the rest" {
+  expect changes("{callers("fff")}/{f}", "{callers("fgh")}/{f}/{g}/function .h/set r1, 9/ret")
+    == ["added |.h", "ambiguous_changed .f|.f .g", "edited c|c"]
 }
 
 test "the sites of callers that are paired later count too" {
@@ -133,7 +138,12 @@ fn plain_votes(before: Election, after: Election, was: Size, now: Size) -> Int {
     .count(((from, to)) => from == was and to == now)
 }
 
-test "where sites disagree, a pair with the most votes is made, and a tie is one entry" (
+// More votes win, and of as many, the very same code.
+fn plain_rank(before: Election, after: Election, was: Size, now: Size) -> (Int, Bool) {
+  (plain_votes(before, after, was, now), before.bodies[was] == after.bodies[now])
+}
+
+test "where sites disagree, the best pair is made, and those that are level are one entry" (
   seed: u32,
 ) {
   var rng = random.new(seed)
@@ -143,17 +153,18 @@ test "where sites disagree, a pair with the most votes is made, and a tie is one
   found = comparison.compare(build.load(old_file), build.load(new_file))
   for was in 0..3 {
     for now in 0..3 {
-      var rivals = List<Int>()
+      var rivals = List<(Int, Bool)>()
       for other in 0..3 {
-        if other != now { rivals.push(plain_votes(before, after, was, other)) }
-        if other != was { rivals.push(plain_votes(before, after, other, now)) }
+        if other != now { rivals.push(plain_rank(before, after, was, other)) }
+        if other != was { rivals.push(plain_rank(before, after, other, now)) }
       }
 
-      (votes, best_rival) = (plain_votes(before, after, was, now), rivals.max() else 0)
-      if best_rival == 0 or votes < best_rival { continue }
+      rank = plain_rank(before, after, was, now)
+      best_rival = rivals.max() else panic("there are four")
+      if best_rival.0 == 0 or rank < best_rival { continue }
       entry = found.ledger.entries[found.ledger.entry_of[was] else panic("each node has an entry")]
       expect entry.members.has(found.old_count + now)
-      if votes > best_rival { expect entry.members.size == 2 }
+      if rank > best_rival { expect entry.members.size == 2 }
     }
   }
 }

@@ -1,8 +1,8 @@
 // Pairs old nodes with new ones, always by the strongest evidence at hand.
 //
 // Nothing here may depend on a node's number, which comes from its address. Evidence is gathered
-// for a whole round before any of it is used, and a tie is never broken. So if one side is the
-// other rearranged, no node can get the wrong partner.
+// for a whole round before any of it is used, and only evidence breaks a tie. So if one side is
+// the other rearranged, no node can get the wrong partner.
 
 import ./clues { Clues }
 import ./ledger { Basis, Ledger }

@@ -83,6 +83,13 @@ test "most call sites win, and an even split is ambiguous" {
     == ["1|1 2 conflict"]
 }
 
+test "a pair that wins a tie in a recount is put down to its code, and not to a majority" {
+  // Node 1 is paired too late for its site to give a clue about node 2.
+  before = [node(10, [2]), node(21, [2]), node(31), node(22)]
+  after = [node(10, [4]), node(21, [2]), node(31), node(22), node(32)]
+  expect matched(before, after)[2..] == ["2|2 site_and_code", "3|3 code", "|4 nothing"]
+}
+
 test "twins that nothing tells apart are ambiguous, and so is a copy of one" {
   expect matched([node(10), node(20), node(20)], [node(10), node(20), node(20)])[1..]
     == ["1 2|1 2 twins"]

@@ -1,19 +1,22 @@
-// Turns suggested pairs into entries, without ever breaking a tie.
+// Turns suggested pairs into entries, without ever breaking a tie by their order.
 
 import graph { UnionFind }
 import ./ledger { Basis, Ledger }
 
-// Suggests that an old node and a new one are partners.
-pub data Proposal { before: Size, after: Size, score: Int }
+// Suggests that an old node and a new one are partners. `likeness` is only above 0 where it has the
+// same code on both sides, and its call sites tie with a rival's.
+pub data Proposal { before: Size, after: Size, score: Int, likeness: Int = 0 }
 
-// Accepts the best proposals first. Those that have the same score and share a node become one
-// ambiguous entry. So the order of the list doesn't matter. It mustn't have a pair twice.
+// Accepts the best proposals first, by score and then by likeness. Those that are level in both and
+// share a node become one ambiguous entry. So the order of the list doesn't matter. It mustn't have
+// a pair twice.
 pub fn decide(edit ledger: Ledger, take proposals: List<Proposal>, basis: Basis) {
-  proposals.sort_by_int(proposal => -proposal.score)
-  for level in proposals.chunks_by(proposal => proposal.score) {
+  proposals.sort_by(proposal => (-proposal.score, -proposal.likeness))
+  for level in proposals.chunks_by(proposal => (proposal.score, proposal.likeness)) {
+    reason = if level[0].likeness > 0 { Basis.site_and_code } else { basis }
     live = level.filter(each => ledger.is_open(each.before) and ledger.is_open(each.after))
     for members in take connected_groups(live) {
-      ledger.record(members, if members.size == 2 { basis } else { :conflict })
+      ledger.record(members, if members.size == 2 { reason } else { :conflict })
     }
   }
 }
