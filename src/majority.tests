@@ -95,6 +95,29 @@ test "calls that move between two functions which both builds have are edits to 
     == ["edited b|b", "edited c|c"]
 }
 
+// Nothing calls .k or its lookalike, so it's only paired after a has suggested a partner for .f.
+const late_caller =
+  "function .k/muli r0, r0, 1/call .f/ret/function .l/muli r0, r0, 2/call main/ret"
+
+test "a late caller keeps its callee's partner, though the rival's site has no vote" {
+  rest = "{late_caller}/{f}/function .h/load r0, r0, 8/ret"
+  expect changes("{callers("f")}/{rest}", "{callers("h")}/{rest}") == ["edited a|a"]
+}
+
+const recursive_f = "function .f/load r0, r0, 4/call .f/ret"
+const recursive_h = "function .h/load r0, r0, 8/call .h/ret"
+
+test "a recursive lookalike can't make a majority by voting for itself" {
+  rest = "{late_caller}/{recursive_f}"
+  expect changes("{callers("f")}/{rest}", "{callers("h")}/{rest}/{recursive_h}")
+    == ["added |.h", "edited a|a"]
+}
+
+test "recursive equal code can't tie with a majority by voting for itself" {
+  expect changes("{callers("fff")}/{recursive_f}", "{callers("fhh")}/{recursive_f}/{recursive_h}")
+    == ["added |.f", "edited .f|.h", "edited a|a"]
+}
+
 test "most call sites can't pair different names that have different shapes" {
   before = "{callers("fff")}/{f}/{g}".replace(".f", "was")
   after = "{callers("gff")}/{longer_f}/{g}".replace(".f", "now")
