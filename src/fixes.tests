@@ -54,9 +54,8 @@ fn random_fix(edit rng: Rng) -> Fix? {
   after[caller].callees[slot] = new_callee
   if old_callee == caller or is_same_code(after, old_callee, new_callee) { return none }
 
-  keepers = List
-    .filled_by(count, number => number)
-    .filter(number => after[number].is_named and after[number].callees.has(old_callee))
+  keepers =
+    List.filled_by(count, number => number).filter(number => after[number].callees.has(old_callee))
   Fix { before, after, caller, keepers }
 }
 
