@@ -29,7 +29,9 @@ pub fn disputes(graph: Graph, ledger: Ledger) -> List<Proposal> {
       and (before.shape == after.shape or not before.is_named_unlike(after))
   })
 
-  with_likeness(graph, with_rivals(valid))
+  // Equal code keeps its vote if its rivals have none, since the matcher may have followed one.
+  contested = Set.of(with_rivals(valid).map(vote => vote.pair()))
+  with_likeness(graph, valid.filter(vote => contested.has(vote.pair()) or keeps_code(graph, vote)))
 }
 
 // Among tied votes, those that lead to the very same code beat the rest.

@@ -7,6 +7,8 @@ import ./ledger { Basis, Ledger }
 // same code on both sides, and its call sites tie with a rival's.
 pub data Proposal { before: Size, after: Size, score: Int, likeness: Int = 0 }
 
+pub fn Proposal.pair(self) -> (Size, Size) { (@before, @after) }
+
 // Accepts the best proposals first, by score and then by likeness. Those that are level in both and
 // share a node become one ambiguous entry. So the order of the list doesn't matter. It mustn't have
 // a pair twice.
