@@ -27,6 +27,7 @@ None.
 - When call sites disagree about a function's partner, the majority wins, even if the others lead to the very same code. Only a name or a distinctive fingerprint outweighs them. The sites that vote are those in paired callers, and taking an address counts as one.
 - When call sites tie, those that lead to the very same code, constants included, beat those that don't, whichever build is given first. For data, that means the same bytes. If none of the tied candidates has the same code, they're ambiguous, and if several have, those are.
 - A call that moved between two different functions, whose code both builds have equally often, is an edit to its caller and has no vote. A site that still leads to the same code then wins unopposed.
+- Where equal code is a candidate, the sites are first counted with the disputed functions unpaired, so that a recursive one can't vote itself in.
 - Once a majority has paired a function, its own call sites vote too. That's followed for up to four recounts, and then the last match stands.
 - Resemblance takes half of the sampled features in common, and one that at most four candidates on each side have. A function with no such evidence, and no other, is listed as removed or added.
 - Blocks that can't be told apart are shown paired in order. That doesn't affect a function's verdict.

@@ -7,9 +7,12 @@ import ./nodes { Graph, Link }
 import ./proposals { Proposal }
 
 // Proposes each pair that shares a node with another, scored by the number of sites that vote for
-// it.
-pub fn disputes(graph: Graph, ledger: Ledger) -> List<Proposal> {
-  votes = with_rivals(count_votes(graph, ledger))
+// it. Each of `suspended` keeps at least one, since its voters may have been suspended too.
+pub fn disputes(graph: Graph, ledger: Ledger, suspended: [Proposal] = []) -> List<Proposal> {
+  var counts = count_votes(graph, ledger)
+  for vote in suspended { _ = counts.get_or_insert(vote.pair(), 1) }
+  votes =
+    with_rivals(counts.map((pair, score) => Proposal { before: pair.0, after: pair.1, score }))
   if votes.is_empty() { return [] }
 
   // How many more old nodes than new ones have each code.
@@ -54,6 +57,16 @@ fn keeps_code(graph: Graph, vote: Proposal) -> Bool {
   graph.nodes[vote.before].code == graph.nodes[vote.after].code
 }
 
+// Returns the votes for equal code and their rivals, all level, so that none of the rivals wins.
+pub fn suspend(graph: Graph, votes: [Proposal]) -> List<Proposal> {
+  kept = Set.of(votes
+    .filter(vote => keeps_code(graph, vote))
+    .flat_map(vote => [vote.before, vote.after]))
+  votes
+    .filter(vote => kept.has(vote.before) or kept.has(vote.after))
+    .map(vote => Proposal { ..vote, score: 1, likeness: 0 })
+}
+
 // Whether the ledger already has the entries that these votes would make.
 pub fn is_followed(ledger: Ledger, votes: [Proposal]) -> Bool {
   if votes.is_empty() { return true }
@@ -65,7 +78,7 @@ pub fn is_followed(ledger: Ledger, votes: [Proposal]) -> Bool {
   })
 }
 
-fn count_votes(graph: Graph, ledger: Ledger) -> List<Proposal> {
+fn count_votes(graph: Graph, ledger: Ledger) -> Map<(Size, Size), Int> {
   // A name or a distinctive fingerprint outweighs any number of sites.
   is_eligible = ledger.entry_of.map(place => {
     place is some(number) and ledger.entries[number].basis is not :name | :fingerprint
@@ -91,7 +104,7 @@ fn count_votes(graph: Graph, ledger: Ledger) -> List<Proposal> {
     }
   }
 
-  votes.map((pair, score) => Proposal { before: pair.0, after: pair.1, score })
+  votes
 }
 
 // A lead-in that comes before different targets has none.

@@ -35,13 +35,31 @@ pub fn match_with_recounts(graph: Graph, sketch_of: pure fn(Size) -> Sketch) -> 
   claim every place in result.entry_of { place is not none }
 
   var ledger = match_up(graph, [], sketch_of)
-  for _ in 0..max_recounts {
-    votes = majority.disputes(graph, ledger)
+  for recount in 0..max_recounts {
+    var votes = majority.disputes(graph, ledger)
+    if recount == 0
+        and unbiased_votes(graph, votes, sketch_of) is some(unbiased)
+        and not majority.is_followed(ledger, unbiased) {
+      votes = unbiased
+    }
+
     if majority.is_followed(ledger, votes) { break }
     ledger = match_up(graph, votes, sketch_of)
   }
 
   ledger
+}
+
+// A pair can vote for itself, by recursion or through the pairs that it led to, and that mustn't
+// decide for or against equal code. So those disputes are counted in a match that leaves them open.
+fn unbiased_votes(
+  graph: Graph,
+  votes: [Proposal],
+  sketch_of: pure fn(Size) -> Sketch,
+) -> List<Proposal>? {
+  suspended = majority.suspend(graph, votes)
+  if suspended.is_empty() { return none }
+  majority.disputes(graph, match_up(graph, suspended, sketch_of), suspended)
 }
 
 // Only names and distinctive fingerprints come before `votes`.
