@@ -60,6 +60,25 @@ test "several with equal code are still ambiguous, but they beat the rest" {
     == ["added |.h", "ambiguous_changed .f|.f .g", "edited c|c"]
 }
 
+test "of two wrappers that tie, the one that still calls the same function wins" {
+  rest = "function .f/call .x/ret/function .x/set r0, 1/ret/function .y/set r0, 2/ret"
+  (before, after) = ("{callers("ff")}/{rest}", "{callers("fh")}/{rest}/function .h/call .y/ret")
+  expect changes(before, after) == ["added |.h", "edited b|b"]
+  expect changes(after, before) == ["edited b|b", "removed .h|"]
+}
+
+test "a wrapper wins that tie though the function that it calls was edited" {
+  rest = "function .f/call x/ret/function x/set r0, 1/ret/function y/set r0, 2/ret"
+  after = "{callers("fh")}/{rest.replace("r0, 1", "r0, 3")}/function .h/call y/ret"
+  expect changes("{callers("ff")}/{rest}", after) == ["added |.h", "edited b|b", "edited x|x"]
+}
+
+test "two wrappers of the same function are still ambiguous" {
+  rest = "function .f/call .x/ret/function .x/set r0, 1/ret"
+  expect changes("{callers("ff")}/{rest}", "{callers("fh")}/{rest}/function .h/call .x/ret")
+    == ["ambiguous_changed .f|.f .h"]
+}
+
 test "the sites of callers that are paired later count too" {
   // b and c are twins that only their sites in main tell apart, and main has the first vote on f.
   rest = "call .b/call .c/ret/function .b/call .f/ret/function .c/call .f/ret/{g}"
