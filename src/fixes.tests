@@ -18,25 +18,40 @@ fn random_piece(edit rng: Rng, count: Size) -> Piece {
   Piece { op, constant: rng.below(3), callees: List.filled_by(call_count, _ => rng.below(count)) }
 }
 
-// Returns a piece that's there already, or adds one: an unrelated one, or a variant of `original`.
+// Returns a piece that's there already, or adds one: an unrelated one, or a variant of `original`
+// with another constant or other callees.
 fn pick_new_callee(edit rng: Rng, edit pieces: List<Piece>, original: Size) -> Size {
   count = pieces.size
-  match rng.below(3) {
+  var variant = Piece { ..pieces[original], is_named: false }
+  match rng.below(4) {
     0 => return rng.below(count)
-    1 => pieces.push(random_piece(edit rng, count + 1))
+    1 => variant = random_piece(edit rng, count + 1)
+    2 => for edit callee in variant.callees { callee = rng.below(count + 1) }
     else => {
-      callees: List<Size> =
-        pieces[original].callees.map(each => if each == original { count } else { each })
-      pieces.push(Piece { op: pieces[original].op, constant: rng.below(4), callees })
+      variant.constant = rng.below(4)
+      for edit callee in variant.callees {
+        if callee == original { callee = count }
+      }
     }
   }
 
+  pieces.push(variant)
   count
 }
 
+// Whether two pieces have the same code, and so has all that they lead to.
 fn is_same_code(pieces: [Piece], first: Size, second: Size) -> Bool {
-  (one, other) = (pieces[first], pieces[second])
-  one.op == other.op and one.constant == other.constant and one.callees.size == other.callees.size
+  var seen = Set<(Size, Size)>(), pending: List<(Size, Size)> = [(first, second)]
+  while pending.pop() is some(pair) {
+    if seen.has(pair) { continue }
+    seen.add(pair)
+    (one, other) = (pieces[pair.0], pieces[pair.1])
+    if one.op != other.op or one.constant != other.constant { return false }
+    if one.callees.size != other.callees.size { return false }
+    for slot, callee in one.callees { pending.push((callee, other.callees[slot])) }
+  }
+
+  true
 }
 
 fn random_fix(edit rng: Rng) -> Fix? {
@@ -51,8 +66,11 @@ fn random_fix(edit rng: Rng) -> Fix? {
   old_callee = before[caller].callees[slot]
   var after = before
   new_callee = pick_new_callee(edit rng, edit after, old_callee)
-  after[caller].callees[slot] = new_callee
   if old_callee == caller or is_same_code(after, old_callee, new_callee) { return none }
+  after[caller].callees[slot] = new_callee
+
+  // The callees may lead back to the caller, and then the fix can make them the same.
+  if is_same_code(after, old_callee, new_callee) { return none }
 
   keepers =
     List.filled_by(count, number => number).filter(number => after[number].callees.has(old_callee))
