@@ -1,7 +1,7 @@
 # Notes
 
 ## Open questions
-None.
+- Is a wrapper of `x` "the very same code" as a wrapper of `y`? Rule 8 needs it not to be. So where several tied candidates have the same instructions, those whose calls lead to the same code, or to partners, beat the rest. One that's alone in having the same instructions wins wherever its calls lead.
 
 ## Rules that must always hold
 1. A function has at most one partner.

@@ -5,6 +5,7 @@
 import ./ledger { Ledger }
 import ./nodes { Graph, Link }
 import ./proposals { Proposal }
+import ./twins
 
 // Proposes each pair that shares a node with another, scored by the number of sites that vote for
 // it. Each of `suspended` keeps at least one, since its voters may have been suspended too.
@@ -34,7 +35,19 @@ pub fn disputes(graph: Graph, ledger: Ledger, suspended: [Proposal] = []) -> Lis
 
   // Equal code keeps its vote if its rivals have none, since the matcher may have followed one.
   contested = Set.of(with_rivals(valid).map(vote => vote.pair()))
-  with_likeness(graph, valid.filter(vote => contested.has(vote.pair()) or keeps_code(graph, vote)))
+  var ranked = with_likeness(
+    graph,
+    valid.filter(vote => contested.has(vote.pair()) or keeps_code(graph, vote)),
+  )
+
+  // Code leaves out where calls lead, so that decides among several that have the same. Twins all
+  // the way down come first, since a pair in the ledger may be wrong.
+  if not with_rivals(ranked.filter(vote => vote.likeness > 0)).is_empty() {
+    favor_twins(graph, Ledger.new(graph.nodes.size), edit ranked)
+    favor_twins(graph, undisputed_pairs(ledger, votes), edit ranked)
+  }
+
+  ranked
 }
 
 // Among tied votes, those that lead to the very same code beat the rest.
@@ -53,15 +66,43 @@ fn with_likeness(graph: Graph, take votes: List<Proposal>) -> List<Proposal> {
   votes
 }
 
+// Splits each likeness in two, with the higher for those that are twins, given the `settled` pairs.
+fn favor_twins(graph: Graph, settled: Ledger, edit votes: List<Proposal>) {
+  var class_of = Map<Size, Size>()
+  for number, class in twins.classes(graph, settled) {
+    for node in class { class_of[node] = number }
+  }
+
+  for edit vote in votes {
+    if vote.likeness > 0 {
+      vote.likeness = 2 * vote.likeness + Int(class_of[vote.before] == class_of[vote.after])
+    }
+  }
+}
+
+fn undisputed_pairs(ledger: Ledger, votes: [Proposal]) -> Ledger {
+  disputed = nodes_of(votes)
+  var pairs = Ledger.new(ledger.entry_of.size)
+  for entry in ledger.entries {
+    if entry.members.size == 2 and not entry.members.any(member => disputed.has(member)) {
+      pairs.record(entry.members, entry.basis)
+    }
+  }
+
+  pairs
+}
+
+fn nodes_of(votes: [Proposal]) -> Set<Size> {
+  Set.of(votes.flat_map(vote => [vote.before, vote.after]))
+}
+
 fn keeps_code(graph: Graph, vote: Proposal) -> Bool {
   graph.nodes[vote.before].code == graph.nodes[vote.after].code
 }
 
 // Returns the votes for equal code and their rivals, all level, so that none of the rivals wins.
 pub fn suspend(graph: Graph, votes: [Proposal]) -> List<Proposal> {
-  kept = Set.of(votes
-    .filter(vote => keeps_code(graph, vote))
-    .flat_map(vote => [vote.before, vote.after]))
+  kept = nodes_of(votes.filter(vote => keeps_code(graph, vote)))
   votes
     .filter(vote => kept.has(vote.before) or kept.has(vote.after))
     .map(vote => Proposal { ..vote, score: 1, likeness: 0 })
