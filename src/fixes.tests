@@ -122,3 +122,21 @@ test "a redirected call is an edit, if a paired function still calls the old cal
     expect_edit_is_kept(edit rng, fix.after, fix.before, fix)
   }
 }
+
+// The wrong pair of 7 and 9 votes for 1 and 6, whose only rival is a site that has no vote.
+test "a wrong pair's vote for equal code isn't taken on trust" {
+  before = [
+    Piece { op: "load", constant: 2, callees: [7] },
+    Piece { op: "muli", constant: 1, callees: [8] },
+    Piece { op: "muli", constant: 2, callees: [] },
+    Piece { op: "load", constant: 2, callees: [4] },
+    Piece { op: "load", constant: 1, callees: [7, 5] },
+    Piece { op: "muli", constant: 0, callees: [] },
+    Piece { op: "muli", constant: 1, callees: [6] },
+    Piece { op: "load", constant: 0, callees: [1] },
+    Piece { op: "muli", constant: 2, callees: [4] },
+  ].list()
+  var after = before + [Piece { op: "load", constant: 0, callees: [6] }], rng = random.new(1)
+  after[4].callees[0] = 9
+  expect_edit_is_kept(edit rng, before, after, Fix { before, after, caller: 4, keepers: [0] })
+}
