@@ -100,9 +100,10 @@ fn keeps_code(graph: Graph, vote: Proposal) -> Bool {
   graph.nodes[vote.before].code == graph.nodes[vote.after].code
 }
 
-// Returns the votes for equal code and their rivals, all level, so that none of the rivals wins.
+// Returns the contested votes for equal code and their rivals, all level, so that none of them
+// wins.
 pub fn suspend(graph: Graph, votes: [Proposal]) -> List<Proposal> {
-  kept = nodes_of(votes.filter(vote => keeps_code(graph, vote)))
+  kept = nodes_of(with_rivals(votes).filter(vote => keeps_code(graph, vote)))
   votes
     .filter(vote => kept.has(vote.before) or kept.has(vote.after))
     .map(vote => Proposal { ..vote, score: 1, likeness: 0 })
