@@ -163,6 +163,21 @@ before = [code for n in groups for code in election(n, 0, leaf(n))]
 after = [code for n in groups for code in election(n, 1, with_new_step(leaf(n)))]
 check("call sites that disagree everywhere", before, after, [n + k for n in groups for k in (0, 4)])
 
+
+# Two callers of a wrapper. In the new build, the second of them calls the function `last_callee`.
+def tie(n, last_callee):
+    callers = [[(MULI, 8, 0, 0, n + k), *leaf(0, to)] for k, to in enumerate((n + 2, last_callee))]
+    return callers + [leaf(0, n + 3), leaf(n)]
+
+
+# Half of the new functions have the old wrapper's instructions, but call something else.
+groups = range(0, COUNT, 4)
+before = [code for n in groups for code in tie(n, n + 2)]
+after = [code for n in groups for code in tie(n, COUNT + n // 4)]
+after += [leaf(0, n + 2) if n % 8 else leaf(-1 - n) for n in groups]
+redirected = [n + 1 for n in groups]
+check("call sites that tie everywhere", before, after, redirected, added=range(COUNT, len(after)))
+
 giant = random_function(1_000_000, [])
 check("one function of a million steps", [giant], [with_new_step(giant)], [0])
 
