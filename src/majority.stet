@@ -8,7 +8,8 @@ import ./proposals { Proposal }
 import ./twins
 
 // Proposes each pair that shares a node with another, scored by the number of sites that vote for
-// it. Each of `suspended` keeps at least one, since its voters may have been suspended too.
+// it. If the ledger was matched with some votes `suspended`, each of those keeps at least one site,
+// since its voters may have been suspended too.
 pub fn disputes(graph: Graph, ledger: Ledger, suspended: [Proposal] = []) -> List<Proposal> {
   var counts = count_votes(graph, ledger)
   for vote in suspended { _ = counts.get_or_insert(vote.pair(), 1) }
@@ -16,24 +17,8 @@ pub fn disputes(graph: Graph, ledger: Ledger, suspended: [Proposal] = []) -> Lis
     with_rivals(counts.map((pair, score) => Proposal { before: pair.0, after: pair.1, score }))
   if votes.is_empty() { return [] }
 
-  // How many more old nodes than new ones have each code.
-  var surplus = Map<u64, Int>()
-  for number, node in graph.nodes {
-    surplus.get_or_insert(node.code, 0) += 1 - 2 * graph.side(number)
-  }
-
-  valid = votes.filter(vote => {
-    (before, after) = (graph.nodes[vote.before], graph.nodes[vote.after])
-
-    // If both callees are in both builds, it's the caller that was edited.
-    is_redirected =
-      before.code != after.code and surplus[before.code] == 0 and surplus[after.code] == 0
-    not is_redirected
-      and before.is_data == after.is_data
-      and (before.shape == after.shape or not before.is_named_unlike(after))
-  })
-
   // Equal code keeps its vote if its rivals have none, since the matcher may have followed one.
+  valid = valid_votes(graph, votes)
   contested = Set.of(with_rivals(valid).map(vote => vote.pair()))
   var ranked = with_likeness(
     graph,
@@ -48,6 +33,25 @@ pub fn disputes(graph: Graph, ledger: Ledger, suspended: [Proposal] = []) -> Lis
   }
 
   ranked
+}
+
+fn valid_votes(graph: Graph, votes: [Proposal]) -> List<Proposal> {
+  // How many more old nodes than new ones have each code.
+  var surplus = Map<u64, Int>()
+  for number, node in graph.nodes {
+    surplus.get_or_insert(node.code, 0) += 1 - 2 * graph.side(number)
+  }
+
+  votes.filter(vote => {
+    (before, after) = (graph.nodes[vote.before], graph.nodes[vote.after])
+
+    // If both callees are in both builds, it's the caller that was edited.
+    is_redirected =
+      before.code != after.code and surplus[before.code] == 0 and surplus[after.code] == 0
+    not is_redirected
+      and before.is_data == after.is_data
+      and (before.shape == after.shape or not before.is_named_unlike(after))
+  })
 }
 
 // Among tied votes, those that lead to the very same code beat the rest.
