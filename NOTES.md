@@ -2,6 +2,8 @@
 
 ## Open questions
 - Is a wrapper of `x` "the very same code" as a wrapper of `y`? Rule 8 needs it not to be. So where several tied candidates have the same instructions, those whose calls lead to the same code, or to partners, beat the rest. One that's alone in having the same instructions wins wherever its calls lead.
+- Which function counts as paired in rule 8? Here it's one that the report pairs with itself. An unnamed function among lookalikes may be ambiguous or paired with one of them, and then it doesn't vouch for the old callee. An edited caller like that can also be taken for its lookalike, as when the new callee is a copy of what the caller was. The builds are still said to differ.
+- Rule 8 has a known gap, about 1 in 250,000 random fixes to builds of lookalikes. In those found, the new callee is recursive, and it or its helper also looks like an unnamed function that calls the old callee. The old callee is then listed as edited, in place of the caller.
 
 ## Rules that must always hold
 1. A function has at most one partner.

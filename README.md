@@ -56,7 +56,7 @@ On random programs that use every operation, are full of twins and are laid out 
 - Flipping any bit of a constant is always reported, from end to end.
 - Builds that are said to be the same run alike from their entry points in a separate interpreter, even after twins are rewired or a bit of the file is flipped. So do functions that are reported as the same, one at a time.
 - A name makes a pair. The majority of call sites wins, equal code breaks a tie, and any other tie is ambiguous.
-- A caller whose call was sent to different code is reported as edited, if a paired function still calls the old callee.
+- A caller whose call was sent to different code is reported as edited, if a paired function still calls the old callee. NOTES.md has the limits of that among unnamed lookalikes.
 - The rest of the report follows the entries. Each edited pair shows a difference, and each of its blocks is aligned once.
 
-test/large.py runs the built program on 50,000 functions, including long chains of twins and builds with nothing in common. It checks the answers, and that no kind of input costs far more than the rest.
+test/large.py runs the built program on 50,000 functions, including long chains of twins, call sites that tie everywhere and builds with nothing in common. It checks the answers, and that no kind of input costs far more than the rest.
