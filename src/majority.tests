@@ -1,27 +1,7 @@
 import random { Rng }
 import ./build
 import ./comparison
-import ./samples { file_of }
-
-// Each entry that isn't unchanged, as in "edited f|f". A symbol is known by its label.
-fn changes(before: Str, after: Str) -> List<Text> {
-  (old_file, new_file) = (file_of(before), file_of(after))
-  labels = "{before}/{after}".split('/').filter_map(line => {
-    if line.words().list() is ["function" | "data", label, ..] { "{label}" } else { none }
-  })
-
-  found = comparison.compare(build.load(old_file), build.load(new_file))
-  var lines = List<Text>()
-  for entry in found.ledger.entries {
-    verdict = found.verdict(entry)
-    if verdict is :unchanged { continue }
-    olds = entry.members.filter(node => node < found.old_count).map(node => labels[node])
-    news = entry.members.filter(node => node >= found.old_count).map(node => labels[node])
-    lines.push("{verdict.name} {olds.join(" ")}|{news.join(" ")}")
-  }
-
-  lines.sorted()
-}
+import ./samples { changes, file_of }
 
 // Named functions a, b, c and so on, each of which calls the function with that letter.
 fn callers(callees: Str) -> Text {
