@@ -1,4 +1,5 @@
 // An edit to a caller mustn't make its untouched callees look changed, or hide a change to them.
+import random { Rng }
 import ./samples { changes }
 
 const getters = "function .f/load r0, r0, 4/ret/function .g/load r0, r0, 8/ret"
@@ -25,4 +26,106 @@ test "a call of a new getter doesn't edit the one that's called next" {
 test "moving a call past another doesn't edit either getter" {
   expect changes_to_main("call .f/set r0, 1/call .g/ret", "set r0, 1/call .g/call .f/ret")
     == ["edited main|main"]
+}
+
+// A chain of tests, each of which may skip the next block. Each call is of a getter of its own, and
+// each other line is unlike the rest.
+data Caller { blocks: List<List<Text>>, is_inverted: List<Bool>, getter_count: Size }
+
+fn random_caller(edit rng: Rng) -> Caller {
+  var blocks = List<List<Text>>(), getter_count: Size = 0
+  for block in 0..rng.between(2, 5) {
+    var lines = List<Text>()
+    for at in 0..rng.between(1, 5) {
+      if rng.chance(0.4) {
+        lines.push("addi r{block}, r{at}, 1")
+      } else {
+        lines.push("call .g{getter_count}")
+        getter_count += 1
+      }
+    }
+
+    blocks.push(lines)
+  }
+
+  Caller { blocks, is_inverted: blocks.map(_ => false), getter_count }
+}
+
+// The getter .gN loads at `offsets[N]`.
+fn Caller.text(self, offsets: [Int]) -> Text {
+  var text = "function main"
+  for number, lines in @blocks {
+    test = if @is_inverted[number] { "bge" } else { "blt" }
+    text.add("/{test} r{number}, r7, b{number}")
+    for line in lines { text.add("/{line}") }
+    text.add("/store r{number}, r7, 0/ret/b{number}:")
+  }
+
+  text.add("/ret")
+  for number, offset in offsets { text.add("/function .g{number}/load r0, r0, {offset}/ret") }
+  text
+}
+
+// One edit that keeps the calls in their order.
+fn edit_around_calls(edit rng: Rng, edit caller: Caller) {
+  edit lines = caller.blocks[rng.below(caller.blocks.size)]
+  at = rng.below(lines.size)
+  if lines[at].starts_with("addi") and rng.chance(0.5) {
+    lines.remove(at)
+  } else {
+    lines.insert(at + rng.below(2), "set r0, 9")
+  }
+}
+
+// Inverts a test, drops a line or moves it to another block, or calls one more getter.
+fn edit_calls(edit rng: Rng, edit caller: Caller) {
+  count = caller.blocks.size
+  from = rng.below(count)
+  to = (from + rng.between(1, count - 1)) % count
+  (at, place) = (rng.below(caller.blocks[from].size), rng.below(caller.blocks[to].size + 1))
+  match rng.below(4) {
+    0 => caller.is_inverted[from] = true
+    1 => caller.blocks[from].remove(at)
+    2 => caller.blocks[to].insert(place, caller.blocks[from].remove(at))
+    else => {
+      caller.blocks[to].insert(place, "call .g{caller.getter_count}")
+      caller.getter_count += 1
+    }
+  }
+}
+
+fn in_order(count: Size) -> List<Int> { List.filled_by(count, number => 4 * number) }
+
+test "one edit to a caller is all that's listed, whatever it does to its calls" (seed: u32) {
+  var rng = random.new(seed)
+  before = random_caller(edit rng)
+  var after = copy before
+  if rng.chance(0.2) {
+    edit_around_calls(edit rng, edit after)
+  } else {
+    edit_calls(edit rng, edit after)
+  }
+
+  (old_text, new_text) =
+    (before.text(in_order(before.getter_count)), after.text(in_order(after.getter_count)))
+  is_added = after.getter_count > before.getter_count
+  added = ".g{before.getter_count}"
+  expect changes(old_text, new_text)
+    == if is_added { ["added |{added}", "edited main|main"] } else { ["edited main|main"] }
+  expect changes(new_text, old_text)
+    == if is_added { ["edited main|main", "removed {added}|"] } else { ["edited main|main"] }
+}
+
+test "an edit around a caller's calls doesn't hide that its getters traded constants" (seed: u32) {
+  var rng = random.new(seed)
+  before = random_caller(edit rng)
+  var after = copy before, offsets = in_order(before.getter_count)
+  edit_around_calls(edit rng, edit after)
+  rng.shuffle(edit offsets)
+  var expected: List<Text> = ["edited main|main"]
+  for number, offset in offsets {
+    if offset != 4 * number { expected.push("edited .g{number}|.g{number}") }
+  }
+
+  expect changes(before.text(in_order(offsets.size)), after.text(offsets)) == expected.sorted()
 }
