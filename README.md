@@ -51,12 +51,13 @@ These hold for every run that ends without a panic. That a valid build is accept
 The proofs stop at normal forms. They don't say that equal ones compute the same values, or that moved code gets an equal one.
 
 ## What's only tested
-On random programs that use every operation, are full of twins and are laid out at random (src/rules.tests, src/runs.tests, src/majority.tests and src/fixes.tests):
+On random programs that use every operation, are full of twins and are laid out at random (src/rules.tests, src/runs.tests, src/majority.tests, src/sites.tests and src/fixes.tests):
 - Moving code and renaming registers is never an edit, and never changes which functions are paired.
 - Flipping any bit of a constant is always reported, from end to end.
 - Builds that are said to be the same run alike from their entry points in a separate interpreter, even after twins are rewired or a bit of the file is flipped. So do functions that are reported as the same, one at a time.
 - A name makes a pair. The majority of call sites wins, equal code breaks a tie, and any other tie is ambiguous.
 - A caller whose call was sent to different code is reported as edited, if a paired function still calls the old callee. NOTES.md has the limits of that among unnamed lookalikes.
+- Inverting a test, or adding, dropping or moving a call, doesn't make the caller's untouched callees look edited.
 - The rest of the report follows the entries. Each edited pair shows a difference, and each of its blocks is aligned once.
 
 test/large.py runs the built program on 50,000 functions, including long chains of twins, call sites that tie everywhere and builds with nothing in common. It checks the answers, and that no kind of input costs far more than the rest.

@@ -28,16 +28,23 @@ pub fn of_item(item: Item) -> Node {
 fn of_body(body: Body) -> Node {
   var shape: u64 = 0, constants: u64 = 0, links = List<Link>()
   links.reserve_exact(body.references.size)
-  for block in body.blocks {
-    var lead_in: u64 = 0
+  for number, block in body.blocks {
+    first_link = links.size
+    var stretch: u64 = 0  // a hash of the block's steps since its last link
     for at in block.start..block.end {
       step = body.steps[at]
       shape = combine(shape, shape_bits(step))
       constants = combine(constants, value_bits(step))
-      lead_in = combine(lead_in, token(step))
+      stretch = combine(stretch, token(step))
+      if links.size > first_link { links[links.size - 1].lead_out = u32.wrap(stretch) }
       if body.references.get(links.size) is some(reference) and reference.step == at {
-        links.push(Link { target: reference.symbol, lead_in: u32.wrap(lead_in) })
-        lead_in = 0
+        links.push(Link {
+          target: reference.symbol,
+          block: u32(number),
+          lead_in: u32.wrap(stretch),
+        })
+
+        stretch = 0
       }
     }
 

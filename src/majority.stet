@@ -3,8 +3,9 @@
 // that would outvote it may have a weaker one, or be in callers that aren't paired yet.
 
 import ./ledger { Ledger }
-import ./nodes { Graph, Link }
+import ./nodes { Graph }
 import ./proposals { Proposal }
+import ./sites
 import ./twins
 
 // Proposes each pair that shares a node with another, scored by the number of sites that vote for
@@ -134,35 +135,16 @@ fn count_votes(graph: Graph, ledger: Ledger) -> Map<(Size, Size), Int> {
   if is_eligible[graph.roots.0] and is_eligible[graph.roots.1] { votes.increment(graph.roots) }
   for entry in ledger.entries {
     [before, after] = entry.members else continue
-    (olds, news) = (graph.nodes[before].links, graph.nodes[after].links)
-    if olds.size == news.size {
-      for slot in 0..olds.size {
-        (was, now) = (olds[slot].target, news[slot].target)
-        if is_eligible[was] and is_eligible[now] { votes.increment((was, now)) }
-      }
-    } else {
-      new_targets = targets_by_lead_in(news, is_eligible)
-      for lead_in, target in targets_by_lead_in(olds, is_eligible) {
-        if target is some(was) and new_targets.get(lead_in) is some(some(now)) {
-          votes.increment((was, now))
-        }
+    var uses = sites.of_pair(graph, before, after)
+    uses.retain(used => is_eligible[used.target])
+    for site in uses.chunks_by(used => used.site) {
+      if site is [was, now] and graph.side(was.target) < graph.side(now.target) {
+        votes.increment((was.target, now.target))
       }
     }
   }
 
   votes
-}
-
-// A lead-in that comes before different targets has none.
-fn targets_by_lead_in(links: [Link], is_eligible: [Bool]) -> Map<u32, Size?> {
-  var targets = Map<u32, Size?>()
-  for link in links {
-    if not is_eligible[link.target] { continue }
-    edit target = targets.get_or_insert(link.lead_in, Int(link.target))
-    if target != Int(link.target) { target = none }
-  }
-
-  targets
 }
 
 fn with_rivals(votes: [Proposal]) -> List<Proposal> {

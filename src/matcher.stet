@@ -10,6 +10,7 @@ import ./majority
 import ./nodes { Graph, combine }
 import ./proposals { Proposal }
 import ./resemblance { Sketch }
+import ./sites
 import ./twins
 
 type Matcher {
@@ -132,9 +133,13 @@ fn Matcher.accept(edit self, graph: Graph, take proposed: List<Proposal>, basis:
   for number in first_entry..@ledger.entries.size {
     for member in @ledger.entries[number].members { @clues.retire(member) }
     [before, after] = @ledger.entries[number].members else continue
-    keeps_slots = graph.nodes[before].links.size == graph.nodes[after].links.size
+    for used in sites.of_pair(graph, before, after) {
+      if not @ledger.is_open(used.target) { continue }
+      @give_site_clues(graph, used.target, combine(u64(number), u64(used.site)))
+    }
+
     for node in [before, after] {
-      @tell_callees(graph, node, u64(number), keeps_slots)
+      @tell_callees(graph, node, u64(number))
       @tell_callers(graph, node, u64(number), edit callers)
     }
   }
@@ -148,23 +153,14 @@ fn Matcher.accept(edit self, graph: Graph, take proposed: List<Proposal>, basis:
   }
 }
 
-// If the pair has gained or lost a link, positions say nothing, so a site is known by its lead-in.
-fn Matcher.tell_callees(edit self, graph: Graph, node: Size, pair: u64, keeps_slots: Bool) {
-  var sites = List<(u32, u32)>()
-  for slot, link in graph.nodes[node].links {
-    if @ledger.is_open(link.target) {
-      sites.push((link.target, if keeps_slots { u32(slot) } else { link.lead_in }))
-    }
-  }
-
-  sites.sort()
-  sites.dedup()
-  for at, (callee, site) in sites {
-    @give_site_clues(graph, callee, combine(pair, site))
-    if at == 0 or sites[at - 1].0 != callee {
-      @clues.give(callee, :caller_and_code, combine(pair, graph.nodes[callee].code))
-      @clues.give(callee, :caller_and_shape, combine(pair, graph.nodes[callee].shape))
-    }
+fn Matcher.tell_callees(edit self, graph: Graph, node: Size, pair: u64) {
+  var callees = graph.nodes[node].links.map(link => link.target)
+  callees.retain(callee => @ledger.is_open(callee))
+  callees.sort()
+  callees.dedup()
+  for callee in callees {
+    @clues.give(callee, :caller_and_code, combine(pair, graph.nodes[callee].code))
+    @clues.give(callee, :caller_and_shape, combine(pair, graph.nodes[callee].shape))
   }
 }
 

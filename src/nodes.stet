@@ -4,8 +4,9 @@
 
 import splitmix
 
-// A call, a taken address or a branch. `lead_in` is a hash of the steps just before it.
-pub data Link { target: u32, lead_in: u32 }
+// A call, a taken address or a branch. `lead_in` and `lead_out` are hashes of the steps before and
+// after it, as far as another link or the edge of its `block`.
+pub data Link { target: u32, block: u32 = 0, lead_in: u32, lead_out: u32 = 0 }
 
 pub data Node {
   is_data: Bool = false,

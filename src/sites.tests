@@ -28,6 +28,25 @@ test "moving a call past another doesn't edit either getter" {
     == ["edited main|main"]
 }
 
+test "moving a call to another block doesn't edit the getters that it joins" {
+  before = "beq r0, r1, a/call .g/ret/a:/call .f/set r1, 2/ret"
+  after = "beq r0, r1, a/call .g/call .f/ret/a:/set r1, 2/ret"
+  expect changes_to_main(before, after) == ["edited main|main"]
+}
+
+test "a caller that gained a call doesn't hide that its getters' constants shifted" {
+  before = "function main/set r0, 1/call .f/set r0, 2/call .g/ret/{getters}"
+  shifted = before.replace("r0, 8", "r0, 12").replace("r0, 4", "r0, 8")
+  expect changes(before, shifted.replace("call .g", "call .g/call main"))
+    == ["edited .f|.f", "edited .g|.g", "edited main|main"]
+}
+
+test "a rewritten callee is paired by its site, though the caller gained another like it" {
+  before = "function main/call .f/ret/function .f/set r0, 1/ret/function .h/mov r1, r2/ret"
+  after = before.replace("call .f", "call .f/call .h").replace("set r0, 1", "add r3, r3, r3")
+  expect changes(before, after) == ["edited .f|.f", "edited main|main"]
+}
+
 // A chain of tests, each of which may skip the next block. Each call is of a getter of its own, and
 // each other line is unlike the rest.
 data Caller { blocks: List<List<Text>>, is_inverted: List<Bool>, getter_count: Size }
