@@ -140,3 +140,33 @@ test "a wrong pair's vote for equal code isn't taken on trust" {
   after[4].callees[0] = 9
   expect_edit_is_kept(edit rng, before, after, Fix { before, after, caller: 4, keepers: [0] })
 }
+
+// The wrong pair of 2 and 4 loses to 2's twin, but has voted for 1 and 4. If that pair is made, it
+// votes for 2 and 4 again.
+test "a wrong pair's vote doesn't outlive it" {
+  before = [
+    Piece { is_named: true, op: "load", constant: 2, callees: [2] },
+    Piece { op: "load", constant: 2, callees: [2] },
+    Piece { op: "load", constant: 0, callees: [1] },
+    Piece { op: "load", constant: 0, callees: [2] },
+  ].list()
+  var after = before + [Piece { op: "load", constant: 2, callees: [4] }], rng = random.new(1)
+  after[0].callees[0] = 4
+  expect_edit_is_kept(edit rng, before, after, Fix { before, after, caller: 0, keepers: [1, 3] })
+}
+
+// The call skips a wrapper. The wrong pairs down the rest of the chain make 3 look like a twin
+// of 6.
+test "a shorter chain of wrappers isn't taken for the old one" {
+  before = [
+    Piece { op: "load", constant: 2, callees: [5] },
+    Piece { op: "load", constant: 0, callees: [0] },
+    Piece { op: "load", constant: 0, callees: [1] },
+    Piece { op: "load", constant: 0, callees: [2] },
+    Piece { op: "load", constant: 1, callees: [3] },
+    Piece { is_named: true, op: "load", constant: 0, callees: [3] },
+  ].list()
+  var after = before + [Piece { op: "load", constant: 0, callees: [1] }], rng = random.new(1)
+  after[5].callees[0] = 6
+  expect_edit_is_kept(edit rng, before, after, Fix { before, after, caller: 5, keepers: [4] })
+}
