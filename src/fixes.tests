@@ -170,3 +170,26 @@ test "a shorter chain of wrappers isn't taken for the old one" {
   after[5].callees[0] = 6
   expect_edit_is_kept(edit rng, before, after, Fix { before, after, caller: 5, keepers: [4] })
 }
+
+// The named piece 0 is sent from 1 to the new piece 4. Any of them may call any other, or itself.
+test "no redirected call is lost, in any small build of wrappers" {
+  var rng = random.new(1)
+  wiring = each(0..64)
+  for constants in 0..16 {
+    var before: List<Piece> = [Piece { is_named: true, op: "load", constant: 0, callees: [1] }]
+    for at in 0..3 {
+      callee = (wiring >> (2 * at)) & 3
+      before.push(Piece { op: "load", constant: (constants >> at) & 1, callees: [callee] })
+    }
+
+    keepers = [1, 2, 3].filter(number => before[number].callees == [1])
+    if keepers.is_empty() { continue }
+    for callee in 0..5 {
+      var after = before + [Piece { op: "load", constant: constants >> 3, callees: [callee] }]
+      if is_same_code(after, 1, 4) { continue }
+      after[0].callees[0] = 4
+      if is_same_code(after, 1, 4) { continue }
+      expect_edit_is_kept(edit rng, before, after, Fix { before, after, caller: 0, keepers })
+    }
+  }
+}
