@@ -1,9 +1,9 @@
 # Notes
 
 ## Open questions
-- Is a wrapper of `x` "the very same code" as a wrapper of `y`? Rule 8 needs it not to be. So where several tied candidates have the same instructions, those whose calls lead to the same code, or to partners, beat the rest. One that's alone in having the same instructions wins wherever its calls lead.
+- Is a wrapper of `x` "the very same code" as a wrapper of `y`? Rule 8 needs it not to be. So where several tied candidates have the same instructions, those whose calls lead to partners, or to the same code with no name or distinctive fingerprint, beat the rest. One that's alone in having the same instructions wins wherever its calls lead.
 - Which function counts as paired in rule 8? Here it's one that the report pairs with itself. An unnamed function among lookalikes may be ambiguous or paired with one of them, and then it doesn't vouch for the old callee. An edited caller like that can also be taken for its lookalike, as when the new callee is a copy of what the caller was. The builds are still said to differ.
-- Rule 8 has a known gap, about 1 in 250,000 random fixes to builds of lookalikes. In those found, the new callee is recursive, and it or its helper also looks like an unnamed function that calls the old callee. The old callee is then listed as edited, in place of the caller.
+- Is rule 8 kept well enough? It's still broken by about 1 in 400,000 random fixes to small builds of unnamed lookalikes, and 1 in 40,000 if the new callee brings lookalikes of its own. In those that were traced, the lookalikes call one another in a cycle. The builds are still said to differ, but the old callee is listed as edited or ambiguous, in place of the caller. Here's one, where `a` is the entry and each function is a `load` of that offset and then its calls: `a` 0 calls `f`, `f` 0 calls `a` and `x`, `k` 2 calls `f`, `j` 1 calls `k`, and `x` 2 calls nothing. Then `a` is sent to a new `h` 0, which calls a new copy of `x` twice.
 
 ## Rules that must always hold
 1. A function has at most one partner.
@@ -31,6 +31,7 @@
 - When call sites tie, those that lead to the very same code, constants included, beat those that don't, whichever build is given first. For data, that means the same bytes. If none of the tied candidates has the same code, they're ambiguous, and if several have, those are.
 - A call that moved between two different functions, whose code both builds have equally often, is an edit to its caller and has no vote. A site that still leads to the same code then wins unopposed.
 - Where equal code is a candidate, the sites are first counted with the disputed functions unpaired, so that a recursive one can't vote itself in.
+- Where a function wins a tie with the same code all the way down, it's paired first, and the other disputes are counted again.
 - Once a majority has paired a function, its own call sites vote too. That's followed for up to four recounts, and then the last match stands.
 - Resemblance takes half of the sampled features in common, and one that at most four candidates on each side have. A function with no such evidence, and no other, is listed as removed or added.
 - Blocks that can't be told apart are shown paired in order. That doesn't affect a function's verdict.

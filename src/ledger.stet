@@ -55,6 +55,11 @@ pub fn Ledger.new(node_count: Size) -> Ledger {
 // Whether the node is still without an entry.
 pub fn Ledger.is_open(self, node: Size) -> Bool { @entry_of[node] is none }
 
+// Whether one entry has just these nodes.
+pub fn Ledger.lists(self, members: [Size]) -> Bool {
+  @entry_of[members[0]] is some(number) and @entries[number].members == members
+}
+
 pub fn Ledger.open_nodes(self) -> List<Size> {
   var nodes = List<Size>()
   for node, place in @entry_of {

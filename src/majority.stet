@@ -2,7 +2,7 @@
 // matcher can't do that as it goes, since it acts on the first and strongest clue, and the sites
 // that would outvote it may have a weaker one, or be in callers that aren't paired yet.
 
-import ./ledger { Ledger }
+import ./ledger { Entry, Ledger }
 import ./nodes { Graph }
 import ./proposals { Proposal }
 import ./sites
@@ -26,11 +26,14 @@ pub fn disputes(graph: Graph, ledger: Ledger, suspended: [Proposal] = []) -> Lis
     valid.filter(vote => contested.has(vote.pair()) or keeps_code(graph, vote)),
   )
 
-  // Code leaves out where calls lead, so that decides among several that have the same. Twins all
-  // the way down come first, since a pair in the ledger may be wrong.
-  if not with_rivals(ranked.filter(vote => vote.likeness > 0)).is_empty() {
-    favor_twins(graph, Ledger.new(graph.nodes.size), edit ranked)
-    favor_twins(graph, undisputed_pairs(ledger, votes), edit ranked)
+  // Code leaves out where calls lead, so twins rank higher. Being twins by the sure pairs alone
+  // counts for most, since any other pair in the ledger may be wrong.
+  if ranked.any(vote => vote.likeness > 0) {
+    disputed = nodes_of(votes)
+    sure = pairs_where(ledger, is_sure)
+    undisputed = pairs_where(ledger, entry => not entry.members.any(node => disputed.has(node)))
+    favor_twins(graph, sure, 2, edit ranked)
+    favor_twins(graph, undisputed, 1, edit ranked)
   }
 
   ranked
@@ -71,27 +74,27 @@ fn with_likeness(graph: Graph, take votes: List<Proposal>) -> List<Proposal> {
   votes
 }
 
-// Splits each likeness in two, with the higher for those that are twins, given the `settled` pairs.
-fn favor_twins(graph: Graph, settled: Ledger, edit votes: List<Proposal>) {
+// Raises the likeness of equal code that's a pair of twins, given the `settled` pairs.
+fn favor_twins(graph: Graph, settled: Ledger, bonus: Int, edit votes: List<Proposal>) {
   var class_of = Map<Size, Size>()
   for number, class in twins.classes(graph, settled) {
     for node in class { class_of[node] = number }
   }
 
   for edit vote in votes {
-    if vote.likeness > 0 {
-      vote.likeness = 2 * vote.likeness + Int(class_of[vote.before] == class_of[vote.after])
+    if vote.likeness > 0 and class_of[vote.before] == class_of[vote.after] {
+      vote.likeness += bonus
     }
   }
 }
 
-fn undisputed_pairs(ledger: Ledger, votes: [Proposal]) -> Ledger {
-  disputed = nodes_of(votes)
+// A name or a distinctive fingerprint outweighs any number of sites.
+fn is_sure(entry: Entry) -> Bool { entry.basis is :name | :fingerprint }
+
+fn pairs_where(ledger: Ledger, is_wanted: fn(Entry) -> Bool) -> Ledger {
   var pairs = Ledger.new(ledger.entry_of.size)
   for entry in ledger.entries {
-    if entry.members.size == 2 and not entry.members.any(member => disputed.has(member)) {
-      pairs.record(entry.members, entry.basis)
-    }
+    if entry.members.size == 2 and is_wanted(entry) { pairs.record(entry.members, entry.basis) }
   }
 
   pairs
@@ -116,21 +119,25 @@ pub fn suspend(graph: Graph, votes: [Proposal]) -> List<Proposal> {
 
 // Whether the ledger already has the entries that these votes would make.
 pub fn is_followed(ledger: Ledger, votes: [Proposal]) -> Bool {
-  if votes.is_empty() { return true }
-  var elected = Ledger.new(ledger.entry_of.size)
+  votes.is_empty()
+    or elect(ledger.entry_of.size, votes).entries.all(entry => ledger.lists(entry.members))
+}
+
+// The votes that win their ties by being twins.
+pub fn won_by_twins(graph: Graph, votes: [Proposal]) -> List<Proposal> {
+  elected = elect(graph.nodes.size, votes)
+  votes.filter(vote => vote.likeness > 1 and elected.lists([vote.before, vote.after]))
+}
+
+fn elect(node_count: Size, votes: [Proposal]) -> Ledger {
+  var elected = Ledger.new(node_count)
   proposals.decide(edit elected, votes, :majority)
-  elected.entries.all(entry => {
-    ledger.entry_of[entry.members[0]] is some(number)
-      and ledger.entries[number].members == entry.members
-  })
+  elected
 }
 
 fn count_votes(graph: Graph, ledger: Ledger) -> Map<(Size, Size), Int> {
-  // A name or a distinctive fingerprint outweighs any number of sites.
-  is_eligible = ledger.entry_of.map(place => {
-    place is some(number) and ledger.entries[number].basis is not :name | :fingerprint
-  })
-
+  is_eligible =
+    ledger.entry_of.map(place => place is some(number) and not is_sure(ledger.entries[number]))
   var votes = Map<(Size, Size), Int>()
   if is_eligible[graph.roots.0] and is_eligible[graph.roots.1] { votes.increment(graph.roots) }
   for entry in ledger.entries {

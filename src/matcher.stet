@@ -36,16 +36,20 @@ pub fn match_with_recounts(graph: Graph, sketch_of: pure fn(Size) -> Sketch) -> 
   claim every place in result.entry_of { place is not none }
 
   var ledger = match_up(graph, [], sketch_of)
-  for recount in 0..max_recounts {
-    var votes = majority.disputes(graph, ledger)
-    if recount == 0
-        and unbiased_votes(graph, votes, sketch_of) is some(unbiased)
-        and not majority.is_followed(ledger, unbiased) {
-      votes = unbiased
-    }
+  var votes = unbiased_votes(graph, ledger, sketch_of)
 
+  // A pair that loses to twins was wrong, and so may be any vote that it cast or led to. So the
+  // twins are paired first, and the other disputes are counted again.
+  winners = majority.won_by_twins(graph, votes)
+  if not majority.is_followed(ledger, winners) {
+    ledger = match_up(graph, winners, sketch_of)
+    votes = unbiased_votes(graph, ledger, sketch_of)
+  }
+
+  for _ in 0..max_recounts {
     if majority.is_followed(ledger, votes) { break }
     ledger = match_up(graph, votes, sketch_of)
+    votes = majority.disputes(graph, ledger)
   }
 
   ledger
@@ -53,14 +57,17 @@ pub fn match_with_recounts(graph: Graph, sketch_of: pure fn(Size) -> Sketch) -> 
 
 // A pair can vote for itself, by recursion or through the pairs that it led to, and that mustn't
 // decide for or against equal code. So those disputes are counted in a match that leaves them open.
+// If that bears the ledger out, the votes of its own pairs count after all.
 fn unbiased_votes(
   graph: Graph,
-  votes: [Proposal],
+  ledger: Ledger,
   sketch_of: pure fn(Size) -> Sketch,
-) -> List<Proposal>? {
+) -> List<Proposal> {
+  votes = majority.disputes(graph, ledger)
   suspended = majority.suspend(graph, votes)
-  if suspended.is_empty() { return none }
-  majority.disputes(graph, match_up(graph, suspended, sketch_of), suspended)
+  if suspended.is_empty() { return votes }
+  unbiased = majority.disputes(graph, match_up(graph, suspended, sketch_of), suspended)
+  if majority.is_followed(ledger, unbiased) { votes } else { unbiased }
 }
 
 // Only names and distinctive fingerprints come before `votes`.

@@ -4,7 +4,8 @@ import graph { UnionFind }
 import ./ledger { Basis, Ledger }
 
 // Suggests that an old node and a new one are partners. `likeness` is only above 0 where it has the
-// same code on both sides, and its call sites tie with a rival's.
+// same code on both sides, and its call sites tie with a rival's. It's above 1 if they're twins
+// too.
 pub data Proposal { before: Size, after: Size, score: Int, likeness: Int = 0 }
 
 pub fn Proposal.pair(self) -> (Size, Size) { (@before, @after) }
