@@ -110,3 +110,15 @@ test "twins that the program can reach aren't passed as identical, whatever the 
   expect found.verdicts() == [:unchanged, :ambiguous_identical]
   expect found.has_changes(found.verdicts())
 }
+
+test "constants that trade places in code that never runs are an edit" {
+  dead = each(
+    "addi r0, r0, A/muli r0, r0, 3/addi r0, r0, B/ret",
+    "addi r8, r8, A/addi r9, r10, B/ret",
+    "beq r0, r1, a/set r0, A/ret/a:/set r0, B/ret",
+    "a:/addi r0, r0, A/addi r0, r0, B/blt r0, r1, a/ret",
+  )
+  (before, after) =
+    (dead.replace("A", "1").replace("B", "2"), dead.replace("A", "2").replace("B", "1"))
+  expect verdicts_of("function main/ret/{before}", "function main/ret/{after}") == [:edited]
+}
