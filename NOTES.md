@@ -4,6 +4,7 @@
 - Is a wrapper of `x` "the very same code" as a wrapper of `y`? Rule 8 needs it not to be. So where several tied candidates have the same instructions, those whose calls lead to partners, or to the same code with no name or distinctive fingerprint, beat the rest. One that's alone in having the same instructions wins wherever its calls lead.
 - Which function counts as paired in rule 8? Here it's one that the report pairs with itself. An unnamed function among lookalikes may be ambiguous or paired with one of them, and then it doesn't vouch for the old callee. An edited caller like that can also be taken for its lookalike, as when the new callee is a copy of what the caller was. The builds are still said to differ.
 - Is rule 8 kept well enough? It's still broken by about 1 in 400,000 random fixes to small builds of unnamed lookalikes, and 1 in 40,000 if the new callee brings lookalikes of its own. In those that were traced, the lookalikes call one another in a cycle. The builds are still said to differ, but the old callee is listed as edited or ambiguous, in place of the caller. Here's one, where `a` is the entry and each function is a `load` of that offset and then its calls: `a` 0 calls `f`, `f` 0 calls `a` and `x`, `k` 2 calls `f`, `j` 1 calls `k`, and `x` 2 calls nothing. Then `a` is sent to a new `h` 0, which calls a new copy of `x` twice.
+- Should code that never runs be compared more strictly? A call there can be sent elsewhere unnoticed, despite rule 8, since a linker may leave stale addresses in it. And two parts of it that are alike but for their constants may trade those and pass for a move, if nothing leads to either, or if they repeat in a loop that nothing leads into. Neither can change what the program does.
 
 ## Rules that must always hold
 1. A function has at most one partner.
@@ -23,7 +24,7 @@
 - Calling something other than the old callee's partner is an edit. An edit to a callee isn't one to its callers.
 - Starting the program in a different function is a change.
 - Nops, jumps, and a branch that's inverted along with its arms are layout. Reordering other instructions that can run, or swapping an `add`'s operands, is an edit.
-- Code that can't be reached from its function's start is compared as an unordered bag of instructions, with their constants but not their targets or private registers. So two such instructions that only trade constants count as moved.
+- Code that can't be reached from its function's start is compared by its instructions and their constants, and by which constant is where. Its private registers, and where its calls and addresses lead, aren't compared. Reordering it is only sure to be an edit if that exchanges two constants.
 - Ambiguous candidates count as a change if they differ, if their number changed, if the evidence about them conflicts, or if the program can get to them from its entry point. Otherwise identical twins are listed, but don't stop a release.
 - If two unnamed functions differ only in a constant, swapping their constants is the same as swapping them and their calls. It's reported as two edited functions if a paired function calls them, and may pass for a move if none does.
 - In a caller that was edited, a call is known by its position. If calls were added, dropped or moved, it's known first by its callee's code and the steps on either side of it.

@@ -54,6 +54,7 @@ The proofs stop at normal forms. They don't say that equal ones compute the same
 On random programs that use every operation, are full of twins and are laid out at random (src/rules.tests, src/runs.tests, src/majority.tests, src/sites.tests and src/fixes.tests):
 - Moving code and renaming registers is never an edit, and never changes which functions are paired.
 - Flipping any bit of a constant is always reported, from end to end.
+- So is trading two constants in code that never runs, within the limits in NOTES.md.
 - Builds that are said to be the same run alike from their entry points in a separate interpreter, even after twins are rewired or a bit of the file is flipped. So do functions that are reported as the same, one at a time.
 - A name makes a pair. The majority of call sites wins, equal code breaks a tie, and any other tie is ambiguous.
 - A caller whose call was sent to different code is reported as edited, if a paired function still calls the old callee. NOTES.md has the limits of that among unnamed lookalikes.

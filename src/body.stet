@@ -1,7 +1,9 @@
 // A function's normal form, which is all that's left of it once its layout, its addresses and its
 // choice of registers are taken out.
 
+import graph { Graph }
 import ./control
+import ./dead_code
 import ./executable { Symbol }
 import ./flow { Block, Flaw }
 import ./machine { Instruction, Op, first_private, instruction_size }
@@ -72,7 +74,10 @@ pub fn normalize(function: Symbol, symbols: [Symbol]) -> Body fails Flaw {
     reachable_count,
   }
 
-  if not course.unreachable.is_empty() { body.add_unreachable(code, course.unreachable) }
+  if not course.unreachable.is_empty() {
+    body.add_unreachable(code, course.unreachable, flow.edges_among(code, course.unreachable))
+  }
+
   body
 }
 
@@ -119,8 +124,7 @@ fn referent(instruction: Instruction, start: Int, at: Size, symbols: [Symbol]) -
   }
 }
 
-// Code that never runs has no order that would survive a move, so it's sorted.
-fn Body.add_unreachable(edit self, code: [Instruction], positions: [u32]) {
+fn Body.add_unreachable(edit self, code: [Instruction], positions: [u32], edges: Graph) {
   proved require @steps.size == @origins.size
 
   claim @steps.size == @origins.size and @reachable_count == old @reachable_count
@@ -133,17 +137,17 @@ fn Body.add_unreachable(edit self, code: [Instruction], positions: [u32]) {
     code.get(@origins[step]) is some(instruction) and @steps[step].stands_for(instruction)
   }
 
-  var found = positions.map(at => {
+  steps = positions.map(at => {
     operands: Operands = [u32(code[at].registers[0]), code[at].registers[1], code[at].registers[2]]
-    (step_for(code[at], operands).without_variables(), at)
+    step_for(code[at], operands).without_variables()
   })
 
-  found.sort_by(((step, _)) => {
-    (Int(step.op), step.operands[0], step.operands[1], step.operands[2], step.value)
-  })
-
+  ranks = dead_code.ranks(steps, edges)
+  var found =
+    List.filled_by(steps.size, number => (steps[number], positions[number], ranks[number]))
+  found.sort_by(((_, _, rank)) => rank)
   start = u32(@steps.size)
-  for (step, at) in found {
+  for (step, at, _) in found {
     @steps.push(step)
     @origins.push(at)
   }

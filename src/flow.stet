@@ -4,6 +4,7 @@
 
 part proofs/flow
 
+import graph { Graph }
 import ./control { does_nothing, is_branch, is_return, slides }
 import ./machine { Instruction, Op }
 
@@ -100,6 +101,18 @@ pub fn follow(code: [Instruction]) -> Flow fails Flaw {
   }
 
   Flow { order, blocks, unreachable }
+}
+
+// Which of these instructions leads to which, through nops and jumps. Their positions are in
+// ascending order, and a fork's `then` comes first.
+pub fn edges_among(code: [Instruction], positions: [u32]) -> Graph fails Flaw {
+  landings = find_landings(code)
+  Graph.of(positions, (edges, at) => {
+    exit_from(code, landings, at).each_target(next => {
+      node = positions.partition_point(position => position < next)
+      if positions.get(node) == next { edges.add(node) }
+    })
+  })
 }
 
 // Adds instructions to `order`, from `head` until control forks or joins, and returns the last.

@@ -180,6 +180,8 @@ check("call sites that tie everywhere", before, after, redirected, added=range(C
 
 giant = random_function(1_000_000, [])
 check("one function of a million steps", [giant], [with_new_step(giant)], [0])
+dead = [(RET, 0, 0, 0, 0), *giant]
+check("a million steps that never run", [dead], [[dead[0], *with_new_constant(giant)]], [0])
 
 # Trying every pairing of small twins could fit in the time limit, but would stand out here. The
 # dearest usually costs two or three times the median.
