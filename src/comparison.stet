@@ -118,6 +118,7 @@ pub fn Comparison.verdict(self, entry: Entry) -> Verdict {
 // The verdict on each of the ledger's entries.
 pub fn Comparison.verdicts(self) -> List<Verdict> {
   claim @is_judged_by(result)
+  claim every number, entry in @ledger.entries { result[number] == @verdict(entry) }
 
   parallel.map(@ledger.entries, entry => @verdict(entry))
 }

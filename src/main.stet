@@ -56,10 +56,16 @@ fn compare(before: cli.File, after: cli.File, listing: Listing) -> u8 {
 }
 
 fn read_file(file: cli.File) -> List<u8> {
+  claim if succeeds {
+    any io.read(path, _) returned bytes { identical(path, file.path()) and bytes == result }
+  }
+
   io.read(file.path()) catch e { fail Trouble { message: e.unquoted() } }
 }
 
 fn load(file: cli.File, bytes: [u8]) -> Build {
+  claim if succeeds { build.load(bytes) returned result }
+
   build.load(bytes) catch e {
     fail Trouble { message: "{file.text()} isn't a valid executable: {e.reason}" }
   }
