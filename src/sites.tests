@@ -47,6 +47,13 @@ test "a rewritten callee is paired by its site, though the caller gained another
   expect changes(before, after) == ["edited .f|.f", "edited main|main"]
 }
 
+test "a dropped call and one that was added elsewhere aren't taken for one site" {
+  rest = "function b/call .h/ret/function .h/muli r0, r0, 3/ret/{getters}"
+  before = "function main/set r0, 1/call .f/set r0, 2/call b/ret/{rest}"
+  after = "function main/set r0, 2/call b/set r1, 3/call .h/ret/{rest.replace("r0, 3", "r0, 5")}"
+  expect changes(before, after) == ["edited .h|.h", "edited main|main"]
+}
+
 // A chain of tests, each of which may skip the next block. Each call is of a getter of its own, and
 // each other line is unlike the rest.
 data Caller { blocks: List<List<Text>>, is_inverted: List<Bool>, getter_count: Size }
