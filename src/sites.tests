@@ -155,3 +155,18 @@ test "an edit around a caller's calls doesn't hide that its getters traded const
 
   expect changes(before.text(in_order(offsets.size)), after.text(offsets)) == expected.sorted()
 }
+
+test "a call that's dropped isn't tied to one that's added in another block" (seed: u32) {
+  var rng = random.new(seed)
+  before = random_caller(edit rng)
+  var after = copy before
+  count = after.blocks.size
+  from = rng.below(count)
+  to = (from + rng.between(1, count - 1)) % count
+  after.blocks[from].remove(rng.below(after.blocks[from].size))
+  after.blocks[to].insert(rng.below(after.blocks[to].size + 1), "set r1, 3/call .h")
+  offsets = in_order(before.getter_count)
+  rest = "function b/call .h/ret/function .h/muli r0, r0"
+  expect changes("{before.text(offsets)}/{rest}, 3/ret", "{after.text(offsets)}/{rest}, 5/ret")
+    == ["edited .h|.h", "edited main|main"]
+}
