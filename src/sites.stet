@@ -21,11 +21,10 @@ pub fn of_pair(graph: Graph, before: Size, after: Size) -> List<Use> {
   var rest = Unmatched { olds: one.links, news: other.links }
   rest.match_by(edit uses, link => combine(graph.nodes[link.target].code, link.lead_in))
   rest.match_by(edit uses, link => combine(graph.nodes[link.target].code, link.lead_out))
-  if rest.olds.size == rest.news.size {
-    add_in_order(edit uses, rest.olds, rest.news)
-    return uses
-  }
 
+  // The callees that are left were edited, or their calls were dropped or added. Taking them in
+  // order would tie a dropped call to an added one.
+  rest.match_by(edit uses, link => combine(link.lead_in, link.lead_out))
   var unsure =
     (rest.olds + rest.news).map(link => Use { site: uses.size + link.lead_in, target: link.target })
   unsure.sort_by(each => (each.site, each.target))
