@@ -5,6 +5,8 @@
 - Which function counts as paired in rule 8? Here it's one that the report pairs with itself. An unnamed function among lookalikes may be ambiguous or paired with one of them, and then it doesn't vouch for the old callee. An edited caller like that can also be taken for its lookalike, as when the new callee is a copy of what the caller was. The builds are still said to differ.
 - Is rule 8 kept well enough? It's still broken by about 1 in 400,000 random fixes to small builds of unnamed lookalikes, and 1 in 40,000 if the new callee brings lookalikes of its own. In those that were traced, the lookalikes call one another in a cycle. The builds are still said to differ, but the old callee is listed as edited or ambiguous, in place of the caller. Here's one, where `a` is the entry and each function is a `load` of that offset and then its calls: `a` 0 calls `f`, `f` 0 calls `a` and `x`, `k` 2 calls `f`, `j` 1 calls `k`, and `x` 2 calls nothing. Then `a` is sent to a new `h` 0, which calls a new copy of `x` twice.
 - Should code that never runs be compared more strictly? A call there can be sent elsewhere unnoticed, despite rule 8, since a linker may leave stale addresses in it. And two parts of it that are alike but for their constants may trade those and pass for a move, if nothing leads to either, or if they repeat in a loop that nothing leads into. Neither can change what the program does.
+- Should a call that moves to an unused lookalike be an edit to its caller? If it was the old callee's only call, that's the same as the two trading constants. So both are listed as edited, and the caller as unchanged. The same goes for swapping two calls of lookalikes. The other choice would let a real trade of constants pass for an edit to the caller.
+- Should five or more identical functions that nothing calls, and that all got the same new instruction, be ambiguous? They're listed as removed and added, since resemblance only compares those with a rare feature. Up to four are ambiguous.
 
 ## Rules that must always hold
 1. A function has at most one partner.
@@ -19,7 +21,7 @@
 ## Other rules
 - The machine and its files are this project's own, and README.md defines them.
 - Data is compared too.
-- A name that's unique in both builds always makes a pair. Gaining, losing or changing a name isn't an edit.
+- A name that's unique in both builds always makes a pair, unless it passed between a function and data. Gaining, losing or changing a name isn't an edit.
 - Two functions with different names are only paired if they have the same shape.
 - Calling something other than the old callee's partner is an edit. An edit to a callee isn't one to its callers.
 - Starting the program in a different function is a change.
@@ -30,7 +32,7 @@
 - In a caller that was edited, a call is known by its position. If calls were added, dropped or moved, it's known by its callee's code and the steps on one side of it, or else by the steps alone.
 - When call sites disagree about a function's partner, the majority wins, even if the others lead to the very same code. Only a name or a distinctive fingerprint outweighs them. The sites that vote are those in paired callers, and taking an address counts as one.
 - When call sites tie, those that lead to the very same code, constants included, beat those that don't, whichever build is given first. For data, that means the same bytes. If none of the tied candidates has the same code, they're ambiguous, and if several have, those are.
-- A call that moved between two different functions, whose code both builds have equally often, is an edit to its caller and has no vote. A site that still leads to the same code then wins unopposed.
+- Where call sites disagree, a call that moved between two different functions, whose code both builds have equally often, is an edit to its caller and has no vote. A site that still leads to the same code then wins unopposed.
 - Where equal code is a candidate, the sites are first counted with the disputed functions unpaired, so that a recursive one can't vote itself in.
 - Where a function wins a tie with the same code all the way down, it's paired first, and the other disputes are counted again.
 - Once a majority has paired a function, its own call sites vote too. That's followed for up to four recounts, and then the last match stands.

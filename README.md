@@ -14,7 +14,7 @@ The fix in that example comes with an edit that nobody asked for. This is from [
         - 0x0040  muli r8, r0, 19
         + 0x0070  muli r12, r0, 20
 
-`compare` exits with 0 if nothing changed, 1 if something did, and 2 if a file can't be read or isn't valid. With `--all`, it lists what's unchanged too.
+`compare` exits with 0 if nothing changed, 1 if something did, and 2 if a file can't be read or isn't valid, or the report can't be written. A pipe that's closed early ends it with 141. With `--all`, it lists what's unchanged too.
 
 ## How it pairs them
 1. Each function is put in a normal form, with no layout, addresses or choice of registers. Its *shape* is that form without the constants.
@@ -48,7 +48,7 @@ These hold for every run that ends without a panic. That a valid build is accept
 - **Verdicts.** A pair is edited just when its steps, blocks or bytes of data differ, or one of its calls or addresses leads to a different entry. An entry from one build alone is removed or added, and one with more than two candidates from both is ambiguous. That passes as identical only if they're all copies, and as many as before. Which candidates share an entry is only tested.
 - **"Nothing changed."** That's the last line, and the exit code is 0, only if everything has a copy in the other build, the builds start in partners, and each call and address that they can get to from there leads to partners again. So twins can't be mixed up. The matcher isn't trusted for any of this, since it's checked on every call. Any other comparison ends with "The builds differ." and 1, and trouble gives 2.
 
-The proofs stop at normal forms. They don't say that equal ones compute the same values, or that moved code gets an equal one.
+The proofs stop at normal forms. They don't say that equal ones compute the same values, or that moved code gets an equal one. Nor do they say what order the steps that never run are in, so they allow constants to trade places there.
 
 ## What's only tested
 On random programs that use every operation, are full of twins and are laid out at random (src/rules.tests, src/runs.tests, src/majority.tests, src/sites.tests and src/fixes.tests):
@@ -58,7 +58,7 @@ On random programs that use every operation, are full of twins and are laid out 
 - Builds that are said to be the same run alike from their entry points in a separate interpreter, even after twins are rewired or a bit of the file is flipped. So do functions that are reported as the same, one at a time.
 - A name makes a pair. The majority of call sites wins, equal code breaks a tie, and any other tie is ambiguous.
 - A caller whose call was sent to different code is reported as edited, if a paired function still calls the old callee. NOTES.md has the limits of that among unnamed lookalikes.
-- Inverting a test, or adding, dropping or moving a call, doesn't make the caller's untouched callees look edited.
+- Inverting a test, adding or dropping a call, or moving one to another block, doesn't make the caller's untouched callees look edited, unless the caller keeps its shape.
 - The rest of the report follows the entries. Each edited pair shows a difference, and each of its blocks is aligned once.
 
 test/large.py runs the built program on 50,000 functions, including long chains of twins, call sites that tie everywhere and builds with nothing in common. It checks the answers, and that no kind of input costs far more than the rest.
