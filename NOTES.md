@@ -1,12 +1,7 @@
 # Notes
 
 ## Open questions
-- Is a wrapper of `x` "the very same code" as a wrapper of `y`? Rule 8 needs it not to be. So where several tied candidates have the same instructions, those whose calls lead to partners, or to the same code with no name or distinctive fingerprint, beat the rest. One that's alone in having the same instructions wins wherever its calls lead.
-- Which function counts as paired in rule 8? Here it's one that the report pairs with itself. An unnamed function among lookalikes may be ambiguous or paired with one of them, and then it doesn't vouch for the old callee. An edited caller like that can also be taken for its lookalike, as when the new callee is a copy of what the caller was. The builds are still said to differ.
-- Is rule 8 kept well enough? It's still broken by about 1 in 400,000 random fixes to small builds of unnamed lookalikes, and 1 in 40,000 if the new callee brings lookalikes of its own. In those that were traced, the lookalikes call one another in a cycle. The builds are still said to differ, but the old callee is listed as edited or ambiguous, in place of the caller. Here's one, where `a` is the entry and each function is a `load` of that offset and then its calls: `a` 0 calls `f`, `f` 0 calls `a` and `x`, `k` 2 calls `f`, `j` 1 calls `k`, and `x` 2 calls nothing. Then `a` is sent to a new `h` 0, which calls a new copy of `x` twice.
-- Should code that never runs be compared more strictly? A call there can be sent elsewhere unnoticed, despite rule 8, since a linker may leave stale addresses in it. And two parts of it that are alike but for their constants may trade those and pass for a move, if nothing leads to either, or if they repeat in a loop that nothing leads into. Neither can change what the program does.
-- Should a call that moves to an unused lookalike be an edit to its caller? If it was the old callee's only call, that's the same as the two trading constants. So both are listed as edited, and the caller as unchanged. The same goes for swapping two calls of lookalikes. The other choice would let a real trade of constants pass for an edit to the caller.
-- Should five or more identical functions that nothing calls, and that all got the same new instruction, be ambiguous? They're listed as removed and added, since resemblance only compares those with a rare feature. Up to four are ambiguous.
+- Should a line of an `--expect` file be able to end with a comment? The ticket only skips whole lines, so here it can't. `edited a ; why` is refused, and `inside a ; not b` has the names `a`, `;`, `not` and `b`, which puts `b` in the area.
 
 ## Rules that must always hold
 1. A function has at most one partner.
@@ -16,7 +11,10 @@
 5. A changed arithmetic constant always counts as an edit.
 6. If it says that nothing changed, the two builds behave alike.
 7. Fifty thousand functions are compared without trying every pairing.
-8. If the only fix sends one call to different code, and a paired function still calls the untouched old callee, the edited caller is never counted as unchanged.
+8. If the only fix sends one call to different code, and a paired function still calls the untouched old callee, the edited caller is never counted as unchanged, within the limits below.
+9. With `--expect`, it exits with 0 just when every change is allowed by some line, and every line allows some change.
+10. `inside` never allows a change to unnamed code or data that something outside its area uses, in either build.
+11. The `--expect` file never affects what's paired, the verdicts or the totals.
 
 ## Other rules
 - The machine and its files are this project's own, and README.md defines them.
@@ -27,11 +25,12 @@
 - Starting the program in a different function is a change.
 - Nops, jumps, and a branch that's inverted along with its arms are layout. Reordering other instructions that can run, or swapping an `add`'s operands, is an edit.
 - Code that can't be reached from its function's start is compared by its instructions and their constants, and by which constant is where. Its private registers, and where its calls and addresses lead, aren't compared. Reordering it is only sure to be an edit if that exchanges two constants.
-- Ambiguous candidates count as a change if they differ, if their number changed, if the evidence about them conflicts, or if the program can get to them from its entry point. Otherwise identical twins are listed, but don't stop a release.
+- Ambiguous candidates count as a change if they differ, if their number changed, or if the evidence about them conflicts. Otherwise they're identical twins, which don't stop a release, unless the program can get to them from its entry point and no other change was found. Rule 6 needs that, so with `--expect` it's a change that no line allows.
 - If two unnamed functions differ only in a constant, swapping their constants is the same as swapping them and their calls. It's reported as two edited functions if a paired function calls them, and may pass for a move if none does.
 - In a caller that was edited, a call is known by its position. If calls were added, dropped or moved, it's known by its callee's code and the steps on one side of it, or else by the steps alone.
 - When call sites disagree about a function's partner, the majority wins, even if the others lead to the very same code. Only a name or a distinctive fingerprint outweighs them. The sites that vote are those in paired callers, and taking an address counts as one.
 - When call sites tie, those that lead to the very same code, constants included, beat those that don't, whichever build is given first. For data, that means the same bytes. If none of the tied candidates has the same code, they're ambiguous, and if several have, those are.
+- Where several tied candidates have the same instructions, those whose calls lead to partners, or to the same code with no name or distinctive fingerprint, beat the rest. One that's alone in having the same instructions wins wherever its calls lead.
 - Where call sites disagree, a call that moved between two different functions, whose code both builds have equally often, is an edit to its caller and has no vote. A site that still leads to the same code then wins unopposed.
 - Where equal code is a candidate, the sites are first counted with the disputed functions unpaired, so that a recursive one can't vote itself in.
 - Where a function wins a tie with the same code all the way down, it's paired first, and the other disputes are counted again.
@@ -39,3 +38,19 @@
 - Resemblance takes half of the sampled features in common, and one that at most four candidates on each side have. A function with no such evidence, and no other, is listed as removed or added.
 - Blocks that can't be told apart are shown paired in order. That doesn't affect a function's verdict.
 - A build is refused if it has an invalid instruction, a jump out of its function, or code that can run and that falls off its function's end or refers to no symbol.
+
+With `--expect`:
+- `edited X` and `removed X` look X up in the old build, `added X` in the new, and `inside` in both. A name that several things have is only trouble in a build where it's looked up.
+- `edited`, `removed` and `added` allow just that verdict on X, and never an ambiguous one. `inside` allows any change whose functions or data all lie in that one line's area. No line allows a different entry point.
+- In each build, a line's area is whatever has one of its names, and their helpers. Those are the largest set of unnamed functions and data that the named ones lead to through helpers, and that nothing outside the area calls or takes the address of. The entry point is never a helper.
+- Code that can't be reached from its function's start uses nothing. A function that nothing calls does use things, and so keeps them out of an area.
+- A word is an address if it's `0x` and then hex digits in either case, however many. Any other word is a name, even `0x` or `0X10`. So a function whose name looks like an address can only be given by its address.
+- Lines end with LF or CR LF, and any Unicode white space parts words. A byte-order mark is skipped, and bytes that aren't UTF-8 are read as U+FFFD, which no name has.
+- Only one fault is reported. Trouble with the builds comes first, then the first line that has none of the forms, and then the first with a name that several things have.
+
+Limits that the owner has accepted:
+- In rule 8, a function counts as paired if the report pairs it with itself. An unnamed function among lookalikes may be ambiguous or paired with one of them, and then it doesn't vouch for the old callee. An edited caller like that can also be taken for its lookalike, as when the new callee is a copy of what the caller was. The builds are still said to differ.
+- Rule 8 is broken by about 1 in 400,000 random fixes to small builds of unnamed lookalikes, and 1 in 40,000 if the new callee brings lookalikes of its own. In those that were traced, the lookalikes call one another in a cycle. The builds are still said to differ, but the old callee is listed as edited or ambiguous, in place of the caller. Here's one, where `a` is the entry and each function is a `load` of that offset and then its calls: `a` 0 calls `f`, `f` 0 calls `a` and `x`, `k` 2 calls `f`, `j` 1 calls `k`, and `x` 2 calls nothing. Then `a` is sent to a new `h` 0, which calls a new copy of `x` twice.
+- A call in code that never runs can be sent elsewhere unnoticed, despite rule 8, since a linker may leave stale addresses there. And two parts of such code that are alike but for their constants may trade those and pass for a move, if nothing leads to either, or if they repeat in a loop that nothing leads into. Neither can change what the program does.
+- If a function's only call moves to an unused lookalike, that's the same as the two trading constants. So both are listed as edited, and the caller as unchanged. The same goes for swapping two calls of lookalikes.
+- Five or more identical functions that nothing calls, and that all got the same new instruction, are listed as removed and added, since resemblance only compares those with a rare feature. Up to four are ambiguous.
