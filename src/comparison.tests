@@ -1,4 +1,5 @@
 import ./assembler
+import ./audit
 import ./samples { file_of }
 
 fn verdicts_of(before: Str, after: Str) -> List<Verdict> {
@@ -109,6 +110,10 @@ test "twins that the program can reach aren't passed as identical, whatever the 
   found = Comparison { ..compare(build.load(old_file), build.load(new_file)), ledger: careless }
   expect found.verdicts() == [:unchanged, :ambiguous_identical]
   expect found.has_changes(found.verdicts())
+
+  // Nor do they pass for a release with no changes.
+  checked = audit.check(found, found.verdicts(), [])
+  expect checked.upset == :reachable_twins and not checked.passes(found.verdicts())
 }
 
 test "constants that trade places in code that never runs are an edit" {
