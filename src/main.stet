@@ -3,22 +3,26 @@ import cli
 import io
 import system
 import ./assembler
+import ./audit
 import ./build { Build }
-import ./comparison
+import ./comparison { Comparison }
+import ./expectations
+import ./permits
 import ./report
 
 // Compares two builds by their structure. Exits with 0 if nothing changed, 1 if something did, and
-// 2 if there was trouble.
+// 2 if there was trouble. With --expect, 0 means that just what was meant changed.
 type Command =
   | compare(before: cli.File, after: cli.File, Listing)  // list what changed between two builds
   | assemble(source: cli.File)  // write the executable for some assembly text to standard output
 
 data Listing {
-  all: Bool,  // list unchanged functions, blocks and data too
+  all: Bool,         // list unchanged functions, blocks and data too
+  meant: cli.File?,  // check the changes against those that FILE lists
 }
 
 Command is cli.Cli
-Listing is cli.Cli
+Listing is cli.Cli { meant as "--expect FILE" }
 
 const trouble: u8 = 2
 
@@ -39,7 +43,7 @@ fn compare(before: cli.File, after: cli.File, listing: Listing) -> u8 {
   }
 
   // The last line that it prints and its exit code both say whether they're the same program.
-  claim if succeeds {
+  claim if succeeds and listing.meant is none {
     any comparison.compare(_, _) returned found {
       result == (if found.is_same_program() { 0 } else { 1 })
         and io.printed() is some(text)
@@ -50,9 +54,20 @@ fn compare(before: cli.File, after: cli.File, listing: Listing) -> u8 {
   old_bytes = read_file(before)
   new_bytes = read_file(after)
   found = comparison.compare(load(before, old_bytes), load(after, new_bytes))
+  if listing.meant is some(file) { return check(found, file, listing.all) }
   verdicts = found.verdicts()
   print(report.write(found, verdicts, listing.all))
   if found.has_changes(verdicts) { 1 } else { 0 }
+}
+
+fn check(found: Comparison, file: cli.File, lists_all: Bool) -> u8 {
+  bytes = read_file(file)
+  lines = expectations.parse(bytes) catch e { fail Trouble { message: "{file.text()}: {e}" } }
+  granted = permits.look_up(found, lines) catch e { fail Trouble { message: "{file.text()}: {e}" } }
+  verdicts = found.verdicts()
+  checked = audit.check(found, verdicts, granted)
+  print(report.write_audit(found, verdicts, lines, checked, lists_all))
+  if checked.passes(verdicts) { 0 } else { 1 }
 }
 
 fn read_file(file: cli.File) -> List<u8> {

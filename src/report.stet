@@ -1,10 +1,11 @@
 // Writes a comparison for a person to read.
 
 import parallel
+import ./audit { Audit, Upset }
 import ./build { address_text }
 import ./comparison { Comparison, Verdict }
 import ./executable { Kind }
-import ./ledger { Entry }
+import ./expectations { Line }
 import ./listing
 
 // `verdicts` has one for each entry. What's unchanged is only counted, unless `lists_all` is set.
@@ -15,30 +16,80 @@ pub fn write(comparison: Comparison, verdicts: [Verdict], lists_all: Bool) -> Te
     if comparison.is_same_program() { "Nothing changed.\n" } else { "The builds differ.\n" }
   )
 
-  entries = comparison.ledger.entries
-  var listed = List.filled_by(entries.size, number => number)
-  listed.retain(number => lists_all or verdicts[number] is not :unchanged)
-  listed.sort_by(number => (Int(verdicts[number]), entries[number].members[0]))
-  sections = parallel.map(
-    listed,
-    number => section(comparison, entries[number], verdicts[number], lists_all),
-  )
-
+  listed = in_order(comparison, verdicts, verdict => lists_all or verdict is not :unchanged)
+  sections =
+    parallel.map(listed, number => section(comparison, number, verdicts[number], lists_all))
   var text = sections.join("")
-  if not comparison.starts_alike() {
-    (before, after) = comparison.roots
-    text.add("the entry point was {label(comparison, before)}, and is {label(comparison, after)}\n")
-  }
-
-  if not text.is_empty() { text.add("\n") }
-  for kind in Kind.all { text.add(totals(comparison, verdicts, kind)) }
+  if not comparison.starts_alike() { text.add(entry_point_line(comparison)) }
+  add_totals(edit text, comparison, verdicts)
   text.add(
     if comparison.has_changes(verdicts) { "The builds differ.\n" } else { "Nothing changed.\n" }
   )
   text
 }
 
-fn section(comparison: Comparison, entry: Entry, verdict: Verdict, lists_all: Bool) -> Text {
+// The same, with the changes sorted by whether some line allows them. Identical twins are only
+// counted too, unless `lists_all` is set.
+pub fn write_audit(
+  comparison: Comparison,
+  verdicts: [Verdict],
+  lines: [Line],
+  audit: Audit,
+  lists_all: Bool,
+) -> Text {
+  var unexpected = List<Text>(), allowed = List<Text>(), rest = List<Text>()
+  listed = in_order(comparison, verdicts, verdict => lists_all or verdict.is_change)
+  sections =
+    parallel.map(listed, number => section(comparison, number, verdicts[number], lists_all))
+  for at, shown in take sections {
+    if not verdicts[listed[at]].is_change {
+      rest.push(shown)
+    } else if audit.allowed_by[listed[at]] is some(position) {
+      allowed.push("line {lines[position].number} allows: {shown}")
+    } else {
+      unexpected.push("unexpected: {shown}")
+    }
+  }
+
+  if audit.upset is some(upset) {
+    unexpected.push("unexpected: {upset_line(comparison, upset)}")
+  }
+
+  var text = unexpected.join("") + allowed.join("") + rest.join("")
+  for position, line in lines {
+    if not audit.is_used[position] {
+      text.add("line {line.number} matched nothing: {line.text}\n")
+    }
+  }
+
+  add_totals(edit text, comparison, verdicts)
+  count = allowed.size + unexpected.size
+  text.add("changes: {count} = {allowed.size} allowed + {unexpected.size} unexpected\n")
+  text.add(
+    if audit.passes(verdicts) {
+      "Everything is as expected.\n"
+    } else {
+      "The builds aren't as expected.\n"
+    }
+  )
+  text
+}
+
+// The numbers of the entries to list, by verdict and then by address.
+fn in_order(
+  comparison: Comparison,
+  verdicts: [Verdict],
+  is_listed: fn(Verdict) -> Bool,
+) -> List<Int> {
+  entries = comparison.ledger.entries
+  var listed = List.filled_by(entries.size, number => number)
+  listed.retain(number => is_listed(verdicts[number]))
+  listed.sort_by(number => (Int(verdicts[number]), entries[number].members[0]))
+  listed
+}
+
+fn section(comparison: Comparison, number: Size, verdict: Verdict, lists_all: Bool) -> Text {
+  entry = comparison.ledger.entries[number]
   first = entry.members[0]
   kind = comparison.items[first].symbol.kind
   match verdict {
@@ -61,10 +112,27 @@ fn section(comparison: Comparison, entry: Entry, verdict: Verdict, lists_all: Bo
   }
 }
 
+fn entry_point_line(comparison: Comparison) -> Text {
+  (before, after) = comparison.roots
+  "the entry point was {label(comparison, before)}, and is {label(comparison, after)}\n"
+}
+
+fn upset_line(comparison: Comparison, upset: Upset) -> Text {
+  match upset {
+    :entry_point => entry_point_line(comparison)
+    :reachable_twins => "the program can get to identical twins, and may use them differently\n"
+  }
+}
+
 fn label(comparison: Comparison, node: Size) -> Text {
   symbol = comparison.items[node].symbol
   address = address_text(symbol.address)
   if symbol.name.is_empty() { address } else { "{address} <{symbol.name}>" }
+}
+
+fn add_totals(edit text: Text, comparison: Comparison, verdicts: [Verdict]) {
+  if not text.is_empty() { text.add("\n") }
+  for kind in Kind.all { text.add(totals(comparison, verdicts, kind)) }
 }
 
 // Returns a line for each build, in which the parts add up to the whole.
