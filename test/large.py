@@ -21,8 +21,9 @@ gc.disable()  # Collecting among millions of tuples would take longer than makin
 
 
 # A function is a list of (op, a, b, c, value), where a call's value is its callee's number. This
-# shuffles the functions and renames their registers, and returns each address's function.
-def write_build(path, functions):
+# shuffles the functions and renames their registers, and returns each address's function. The
+# functions whose numbers are in `named` are called f0, f1 and so on.
+def write_build(path, functions, named=()):
     order = rng.sample(range(len(functions)), len(functions))
     addresses, size = {}, 0
     for number in order:
@@ -32,7 +33,8 @@ def write_build(path, functions):
     table, image = [], []
     for number in order:
         start, code = addresses[number], functions[number]
-        table.append(struct.pack("<IIBH", start, 8 * len(code), 0, 0))
+        name = b"f%d" % number if number in named else b""
+        table.append(struct.pack("<IIBH", start, 8 * len(code), 0, len(name)) + name)
         turn = rng.randrange(24)
         names = [*range(8), *range(8 + turn, 32), *range(8, 8 + turn)]
         for at, (op, a, b, c, value) in enumerate(code):
@@ -177,6 +179,49 @@ after = [code for n in groups for code in tie(n, COUNT + n // 4)]
 after += [leaf(0, n + 2) if n % 8 else leaf(-1 - n) for n in groups]
 redirected = [n + 1 for n in groups]
 check("call sites that tie everywhere", before, after, redirected, added=range(COUNT, len(after)))
+
+
+# Checks a release against some lines, and expects these counts of changes and of idle lines.
+def check_release(title, before, after, named, lines, allowed, unexpected=0, idle=0):
+    write_build("old", before, named), write_build("new", after, named)
+    with open("meant", "w") as file:
+        file.write("\n".join(lines))
+    start, used = time.monotonic(), processor_time()
+    command = [os.environ["PROGRAM"], "compare", "old", "new", "--expect", "meant"]
+    run = subprocess.run(command, capture_output=True, text=True, timeout=60)
+    cost = processor_time() - used
+    print(f"{title}: {time.monotonic() - start:.2f} s, {cost:.2f} s of processor time")
+    assert run.returncode == (1 if unexpected or idle else 0), (title, run.returncode, run.stderr)
+    count = f"changes: {allowed + unexpected} = {allowed} allowed + {unexpected} unexpected"
+    assert run.stdout.splitlines()[-2] == count, (title, run.stdout[-500:])
+    assert run.stdout.count(" matched nothing: ") == idle, title
+    assert cost < 15, (title, cost)
+
+
+def with_edits(functions, numbers):
+    return [with_new_constant(code) if n in numbers else code for n, code in enumerate(functions)]
+
+
+# Each name has a subtree of helpers, with one edit in it. The hub is in no area.
+tops = range(1000, 1500)
+fixed = with_edits(program, {5, *(4 * n + 3 for n in tops)})
+check_release("500 areas", program, fixed, tops, [f"inside f{n}" for n in tops], 500, unexpected=1)
+
+# Each name leads to everything, and only the last line has them all.
+tops = range(500)
+web = [leaf(n, 500) for n in tops]
+web += [
+    leaf(n, min(n + 1, COUNT - 1), *(rng.randrange(500, COUNT) for _ in range(20)))
+    for n in range(500, COUNT)
+]
+lines = [f"inside f{n}" for n in tops[1:]] + ["inside " + " ".join(f"f{n}" for n in tops)]
+fixed = with_edits(web, range(600, COUNT, 100))
+check_release("500 names that share a million calls", web, fixed, tops, lines, 494, idle=499)
+
+fixed = with_edits(chain, range(COUNT))
+check_release("500 lines that each allow everything", chain, fixed, [0], ["inside f0"] * 500, COUNT)
+lines = [f"edited f{n}" for n in range(COUNT)]
+check_release("a line for each function", chain, fixed, range(COUNT), lines, COUNT)
 
 giant = random_function(1_000_000, [])
 check("one function of a million steps", [giant], [with_new_step(giant)], [0])
