@@ -9,11 +9,11 @@ fn area_of(names: Str, lines: Str, entry: Str = "main") -> Text {
   })
 
   found = comparison.compare(build.load(file), build.load(file))
-  nodes = List.filled_by(found.items.size, node => node)
-  area =
-    Uses.new(found).area(nodes.filter(node => names.words().has(found.items[node].symbol.name)))
-  expect area[..labels.size] == area[labels.size..]
-  nodes[..labels.size].filter(node => area[node]).map(node => labels[node]).join(" ")
+  nodes: List<Size> = List.filled_by(found.items.size, node => node)
+  named = nodes.filter(node => names.words().has(found.items[node].symbol.name))
+  areas = Areas.new(found, [named])
+  expect every node in 0..labels.size { areas.has(0, node) == areas.has(0, labels.size + node) }
+  nodes[..labels.size].filter(node => areas.has(0, node)).map(node => labels[node]).join(" ")
 }
 
 const main = "function main/call a/ret"
@@ -55,4 +55,21 @@ test "the entry point is never a helper, and what it uses isn't either" {
   lines = "function .s/call a/call .f/ret/function a/call .s/call .f/call .g/ret"
     + "/function .f/ret/function .g/ret"
   expect area_of("a", lines, entry: ".s") == "a .g"
+}
+
+test "each of several batches of groups gets its own areas" {
+  var text = "entry f0\n"
+  for n in 0..200 {
+    text.add("function f{n}\ncall .h{n}\nret\nfunction .h{n}\nret\n")
+  }
+
+  file = assembler.assemble(text)
+  found = comparison.compare(build.load(file), build.load(file))
+
+  // The second batch is empty.
+  groups: List<List<Size>> = List.filled_by(200, n => if n / 64 == 1 { [] } else { [2 * n] })
+  areas = Areas.new(found, groups)
+  for n in 0..200 {
+    expect every node in 0..800 { areas.has(n, node) == (node / 2 == n and n / 64 != 1) }
+  }
 }

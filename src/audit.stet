@@ -1,7 +1,7 @@
 // Checks a finished comparison against the changes that were meant.
 
 import parallel
-import ./areas { Uses }
+import ./areas { Areas }
 import ./comparison { Comparison, Verdict }
 import ./permits { Permit }
 
@@ -16,8 +16,11 @@ pub data Audit {
 
 // `verdicts` has one for each entry.
 pub fn check(found: Comparison, verdicts: [Verdict], permits: [Permit]) -> Audit {
-  uses = Uses.new(found)
-  allowed = parallel.map(permits, permit => allowed_entries(found, verdicts, uses, permit))
+  areas = Areas.new(found, permits.map(permit => permit.named()))
+  allowed = parallel.filled_by(permits.size, position => {
+    allowed_entries(found, verdicts, permits[position], areas, position)
+  })
+
   var allowed_by = List<Size?>.filled(verdicts.size, none)
   for position, numbers in allowed {
     for number in numbers {
@@ -35,8 +38,9 @@ pub fn check(found: Comparison, verdicts: [Verdict], permits: [Permit]) -> Audit
 fn allowed_entries(
   found: Comparison,
   verdicts: [Verdict],
-  uses: Uses,
   permit: Permit,
+  areas: Areas,
+  area: Size,
 ) -> List<u32> {
   var numbers = List<u32>()
   match permit {
@@ -45,10 +49,9 @@ fn allowed_entries(
       number = found.ledger.entry_of[node] else panic("every node has an entry")
       if verdicts[number] == verdict { numbers.push(u32(number)) }
     }
-    :inside(named) => {
-      area = uses.area(named)
+    :inside(_) => {
       for number, entry in found.ledger.entries {
-        if verdicts[number].is_change and entry.members.all(member => area[member]) {
+        if verdicts[number].is_change and entry.members.all(member => areas.has(area, member)) {
           numbers.push(u32(number))
         }
       }

@@ -6,6 +6,14 @@ import ./expectations { Error, Line, Subject }
 // A line, in terms of nodes. What a build lacks has none.
 pub type Permit = just(Verdict, Size?) | inside(List<Size>)
 
+// The nodes that its area starts from, if it has one.
+pub fn Permit.named(self) -> List<Size> {
+  match self {
+    :just(_, _) => []
+    :inside(nodes) => nodes
+  }
+}
+
 type Side = before | after
 
 // Where to look in one build.

@@ -195,7 +195,7 @@ def check_release(title, before, after, named, lines, allowed, unexpected=0, idl
     count = f"changes: {allowed + unexpected} = {allowed} allowed + {unexpected} unexpected"
     assert run.stdout.splitlines()[-2] == count, (title, run.stdout[-500:])
     assert run.stdout.count(" matched nothing: ") == idle, title
-    assert cost < 15, (title, cost)
+    assert cost < 8, (title, cost)
 
 
 def with_edits(functions, numbers):
