@@ -12,26 +12,54 @@ pub data Audit {
   allowed_by: List<Size?>,  // for each entry, the position of the first permit that allows it
   is_used: List<Bool>,      // for each permit, whether it allows some change
   upset: Upset?,
+  areas: Areas,  // numbered like the permits
 }
 
 // `verdicts` has one for each entry.
 pub fn check(found: Comparison, verdicts: [Verdict], permits: [Permit]) -> Audit {
+  proved require found.is_judged_by(verdicts)
+
+  // Each change goes to the first line that allows it, and a line is used if it allows any.
+  claim result.allowed_by.size == verdicts.size and result.is_used.size == permits.size
+  claim every number, first in result.allowed_by {
+    if first is some(position) {
+      position < permits.size
+        and allows(found, verdicts, permits[position], result.areas, position, number)
+    }
+  }
+
+  claim every number, first in result.allowed_by {
+    every position, permit in permits {
+      if allows(found, verdicts, permit, result.areas, position, number) {
+        first is some(earliest) and earliest <= position
+      }
+    }
+  }
+
+  claim every position, permit in permits {
+    result.is_used[position] == any number in 0..verdicts.size {
+      allows(found, verdicts, permit, result.areas, position, number)
+    }
+  }
+
+  claim result.passes(verdicts) == is_as_expected(found, verdicts, permits, result.areas)
+  claim every position, permit in permits {
+    if permit is :inside(named) { result.areas.is_sealed(found, position, named) }
+  }
+
+  // With no lines, it passes just when the comparison says that nothing changed.
+  claim if permits.is_empty() { result.passes(verdicts) == found.is_same_program() }
+
   areas = Areas.new(found, permits.map(permit => permit.named()))
   allowed = parallel.filled_by(permits.size, position => {
     allowed_entries(found, verdicts, permits[position], areas, position)
   })
 
-  var allowed_by = List<Size?>.filled(verdicts.size, none)
-  for position, numbers in allowed {
-    for number in numbers {
-      if allowed_by[number] is none { allowed_by[number] = position }
-    }
-  }
-
   Audit {
-    allowed_by,
+    allowed_by: first_lists(allowed, verdicts.size),
     is_used: allowed.map(numbers => not numbers.is_empty()),
     upset: find_upset(found, verdicts),
+    areas,
   }
 }
 
@@ -42,6 +70,13 @@ fn allowed_entries(
   areas: Areas,
   area: Size,
 ) -> List<u32> {
+  proved require verdicts.size == found.ledger.entries.size
+
+  claim every number in result { allows(found, verdicts, permit, areas, area, number) }
+  claim every number in 0..verdicts.size {
+    if allows(found, verdicts, permit, areas, area, number) { result.any(each => each == number) }
+  }
+
   var numbers = List<u32>()
   match permit {
     :just(_, none) => {}
@@ -61,9 +96,47 @@ fn allowed_entries(
   numbers
 }
 
+// For each number below `count`, the position of the first list that has it.
+fn first_lists(lists: [List<u32>], count: Size) -> List<Size?> {
+  claim result.size == count
+  claim every number, first in result { is_first(lists, number, first) }
+
+  var firsts = List<Size?>.filled(count, none)
+  for position, numbers in lists {
+    invariant every number, first in firsts { is_first(lists[..position], number, first) }
+
+    spec before = firsts
+    for at, listed in numbers {
+      invariant every number, first in firsts {
+        first
+          == if before[number] is none and numbers[..at].any(each => each == number) {
+            position
+          } else {
+            before[number]
+          }
+      }
+
+      if firsts[listed] is none { firsts[listed] = position }
+    }
+  }
+
+  firsts
+}
+
+spec fn is_first(lists: [List<u32>], number: Int, first: Size?) -> Bool {
+  (if first is some(position) {
+    position < lists.size and lists[position].any(each => each == number)
+  })
+    and every position, numbers in lists {
+      if numbers.any(each => each == number) { first is some(earliest) and earliest <= position }
+    }
+}
+
 // Builds can differ with no change in any entry, if the program can get to twins that passed as
 // identical. That mustn't be taken for a release with no changes.
 fn find_upset(found: Comparison, verdicts: [Verdict]) -> Upset? {
+  proved require found.is_judged_by(verdicts)
+
   if not found.starts_alike() { return :entry_point }
   has_changed_entry = verdicts.any(verdict => verdict.is_change)
   if found.has_changes(verdicts) and not has_changed_entry { :reachable_twins } else { none }
@@ -73,4 +146,43 @@ pub fn Audit.passes(self, verdicts: [Verdict]) -> Bool {
   @upset is none and @is_used.all(is_used => is_used) and every number, verdict in verdicts {
     not verdict.is_change or @allowed_by[number] is not none
   }
+}
+
+// The terms that the claims use.
+
+// Whether the entry is a change that this permit allows.
+spec fn allows(
+  found: Comparison,
+  verdicts: [Verdict],
+  permit: Permit,
+  areas: Areas,
+  area: Int,
+  number: Int,
+) -> Bool {
+  entry = found.ledger.entries.get(number) else return false
+  verdict = verdicts.get(number) else return false
+  verdict.is_change and match permit {
+    :just(meant, subject) => verdict == meant and subject is some(node) and entry.members.has(node)
+    :inside(_) => every member in entry.members { areas.holds(area, member) }
+  }
+}
+
+// Whether every change is allowed by some line, and every line allows some change. No line allows a
+// different entry point, or builds that differ though no entry does.
+spec fn is_as_expected(
+  found: Comparison,
+  verdicts: [Verdict],
+  permits: [Permit],
+  areas: Areas,
+) -> Bool {
+  found.share_entry(found.roots.0, found.roots.1)
+    and (verdicts.any(verdict => verdict.is_change) or found.is_same_program())
+    and (every number, verdict in verdicts {
+      if verdict.is_change {
+        any position, permit in permits { allows(found, verdicts, permit, areas, position, number) }
+      }
+    })
+    and every position, permit in permits {
+      any number in 0..verdicts.size { allows(found, verdicts, permit, areas, position, number) }
+    }
 }

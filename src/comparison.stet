@@ -172,11 +172,11 @@ fn Comparison.is_live_pair(self, first: Size, second: Size) -> Bool {
 // change both.
 
 // A reference counts from the first item of its own build.
-spec fn Comparison.referent(self, node: Int, reference: Reference) -> Int {
+pub spec fn Comparison.referent(self, node: Int, reference: Reference) -> Int {
   if node >= @old_count { @old_count + reference.symbol } else { reference.symbol }
 }
 
-spec fn Comparison.share_entry(self, first: Int, second: Int) -> Bool {
+pub spec fn Comparison.share_entry(self, first: Int, second: Int) -> Bool {
   any entry in @ledger.entries {
     entry.members.any(n => n == first) and entry.members.any(n => n == second)
   }

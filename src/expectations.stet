@@ -6,7 +6,9 @@ import ./comparison { Verdict }
 // An address is none if it's too large for an Int, and so for any build.
 pub type Subject = name(Text) | address(Int?)
 
-pub type Form = just(Verdict, Subject) | inside(List<Text>)
+pub type Meant = Verdict where it is :edited | :removed | :added
+
+pub type Form = just(Meant, Subject) | inside(List<Text>)
 
 // `text` is its words, one space apart.
 pub data Line { number: Int, text: Text, form: Form }

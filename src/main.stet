@@ -51,6 +51,13 @@ fn compare(before: cli.File, after: cli.File, listing: Listing) -> u8 {
     }
   }
 
+  // With --expect, the answer is the check's, and that only gets the finished comparison.
+  claim if succeeds and listing.meant is some(meant) {
+    any check(found, file, _) returned code {
+      result == code and identical(file, meant) and comparison.compare(_, _) returned found
+    }
+  }
+
   old_bytes = read_file(before)
   new_bytes = read_file(after)
   found = comparison.compare(load(before, old_bytes), load(after, new_bytes))
@@ -61,6 +68,32 @@ fn compare(before: cli.File, after: cli.File, listing: Listing) -> u8 {
 }
 
 fn check(found: Comparison, file: cli.File, lists_all: Bool) -> u8 {
+  // It checks this comparison's own verdicts against the lines of this file.
+  claim before audit.check(audited, verdicts, granted) {
+    identical(audited, found)
+      and verdicts == found.verdicts()
+      and any read_file(source) returned bytes {
+        identical(source, file) and any expectations.parse(parsed) returned lines {
+          parsed == bytes and permits.look_up(found, lines) returned granted
+        }
+      }
+  }
+
+  // The last line that it prints and its exit code both say whether that passed.
+  claim if succeeds {
+    any audit.check(_, verdicts, _) returned checked {
+      result == (if checked.passes(verdicts) { 0 } else { 1 })
+        and io.printed() is some(text)
+        and text.ends_with(
+          if result == 0 {
+            "Everything is as expected.\n"
+          } else {
+            "The builds aren't as expected.\n"
+          }
+        )
+    }
+  }
+
   bytes = read_file(file)
   lines = expectations.parse(bytes) catch e { fail Trouble { message: "{file.text()}: {e}" } }
   granted = permits.look_up(found, lines) catch e { fail Trouble { message: "{file.text()}: {e}" } }

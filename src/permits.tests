@@ -30,7 +30,7 @@ test "each form looks in its own build, and what that lacks stands for nothing" 
     ("edited 0x8", Permit.just(:edited, none)),
     ("edited 0x100000000", Permit.just(:edited, none)),
     ("edited 0x10000000000000000", Permit.just(:edited, none)),
-    ("inside main gone fresh lost", Permit.inside([0, 1, 4, 3])),
+    ("inside main gone fresh lost", Permit.inside([0, 4, 1, 3])),
   )
   expect permits_for(text, old_build, new_build) == [permit]
 }

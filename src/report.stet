@@ -37,6 +37,14 @@ pub fn write_audit(
   audit: Audit,
   lists_all: Bool,
 ) -> Text {
+  claim result.ends_with(
+    if audit.passes(verdicts) {
+      "Everything is as expected.\n"
+    } else {
+      "The builds aren't as expected.\n"
+    }
+  )
+
   var unexpected = List<Text>(), allowed = List<Text>(), rest = List<Text>()
   listed = in_order(comparison, verdicts, verdict => lists_all or verdict.is_change)
   sections =
