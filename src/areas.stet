@@ -77,12 +77,7 @@ fn masks_of(batch: [List<Size>], node_count: Size) -> List<u64> {
   }
 
   var masks = List.filled(node_count, u64(0))
-  proof zero_has_no_bits()
   for bit, group in batch {
-    invariant every node, mask in masks {
-      every k in 0..64 { has_bit(mask, k) == (k < bit and batch[k].has(node)) }
-    }
-
     for at, member in group {
       invariant every node, mask in masks {
         every k in 0..64 {
@@ -91,9 +86,7 @@ fn masks_of(batch: [List<Size>], node_count: Size) -> List<u64> {
         }
       }
 
-      had = masks[member]
-      proof set_bit_if(had, bit, true)
-      masks[member] = had | (u64(1) << bit)
+      masks[member] |= u64(1) << bit
     }
   }
 

@@ -103,8 +103,6 @@ fn first_lists(lists: [List<u32>], count: Size) -> List<Size?> {
 
   var firsts = List<Size?>.filled(count, none)
   for position, numbers in lists {
-    invariant every number, first in firsts { is_first(lists[..position], number, first) }
-
     spec before = firsts
     for at, listed in numbers {
       invariant every number, first in firsts {
