@@ -40,10 +40,7 @@
 - A build is refused if it has an invalid instruction, a jump out of its function, or code that can run and that falls off its function's end or refers to no symbol.
 
 With `--expect`:
-- `edited X` and `removed X` look X up in the old build, `added X` in the new, and `inside` in both. A name that several things have is only trouble in a build where it's looked up.
-- `edited`, `removed` and `added` allow just that verdict on X, and never an ambiguous one. `inside` allows any change whose functions or data all lie in that one line's area. No line allows a different entry point.
-- In each build, a line's area is whatever has one of its names, and their helpers. Those are the largest set of unnamed functions and data that the named ones lead to through helpers, and that nothing outside the area calls or takes the address of. The entry point is never a helper.
-- Code that can't be reached from its function's start uses nothing. A function that nothing calls does use things, and so keeps them out of an area.
+- A function that nothing calls still uses what it calls, and so keeps that out of an area.
 - A word is an address if it's `0x` and then hex digits in either case, however many. Any other word is a name, even `0x` or `0X10`. So a function whose name looks like an address can only be given by its address.
 - Lines end with LF or CR LF, and any Unicode white space parts words. A byte-order mark is skipped, and bytes that aren't UTF-8 are read as U+FFFD, which no name has.
 - Only one fault is reported. Trouble with the builds comes first, then the first line that has none of the forms, and then the first with a name that several things have.

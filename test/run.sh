@@ -25,6 +25,15 @@ examples=$(dirname "$0")/../examples
 expect_exit 1 "$PROGRAM" compare old.bin new.bin
 diff "$examples/report.txt" out
 
+expect_exit 1 "$PROGRAM" compare old.bin new.bin --expect "$examples/meant.txt"
+expect_text out 'unexpected: edited function 0x0040 -> 0x0070'
+expect_text out 'line 3 allows: added function 0x00c8 <at_least_zero>'
+expect_text out 'changes: 4 = 3 allowed + 1 unexpected'
+
+{ cat "$examples/meant.txt"; echo 'inside main'; } > meant.txt
+expect_exit 0 "$PROGRAM" compare old.bin new.bin --expect meant.txt
+expect_text out 'Everything is as expected.'
+
 expect_exit 0 "$PROGRAM" compare new.bin new.bin
 expect_text out 'Nothing changed.'
 
