@@ -1,7 +1,7 @@
 # Notes
 
 ## Open questions
-- Should a line of an `--expect` file be able to end with a comment? The ticket only skips whole lines, so here it can't. `edited a ; why` is refused, and `inside a ; not b` has the names `a`, `;`, `not` and `b`, which puts `b` in the area.
+- Is it right that swapping a `sub`'s registers can now pass as unchanged, in one case? It takes two private registers that nothing has written, so both are zero, and that are otherwise only read together, where their order is ignored. After `add r0, r8, r9`, turning `sub r1, r8, r9` into `sub r1, r9, r8` is the same as renaming the two and swapping the `add`. Rules 4 and 12 say that's no edit, and rule 13 says that it still is one. Here, 4 and 12 win. The same goes for `store`, `blt` and the rest.
 
 ## Rules that must always hold
 1. A function has at most one partner.
@@ -15,6 +15,8 @@
 9. With `--expect`, it exits with 0 just when every change is allowed by some line, and every line allows some change.
 10. `inside` never allows a change to unnamed code or data that something outside its area uses, in either build.
 11. The `--expect` file never affects what's paired, the verdicts or the totals.
+12. Swapping the two registers that an `add`, `mul`, `and`, `or` or `xor` reads, or that a `beq` or `bne` compares, in either build, never changes what's paired, the verdicts, the totals or the exit code.
+13. The order of any other instruction's registers matters, and the one that's written never trades places with one that's read.
 
 ## Other rules
 - The machine and its files are this project's own, and README.md defines them.
@@ -23,7 +25,8 @@
 - Two functions with different names are only paired if they have the same shape.
 - Calling something other than the old callee's partner is an edit. An edit to a callee isn't one to its callers.
 - Starting the program in a different function is a change.
-- Nops, jumps, and a branch that's inverted along with its arms are layout. Reordering other instructions that can run, or swapping an `add`'s operands, is an edit.
+- Nops, jumps, and a branch that's inverted along with its arms are layout. Reordering other instructions that can run, or regrouping a sum, is an edit.
+- In an edited function, an instruction that only had its registers swapped as in rule 12 gets no `-` and `+`, and doesn't make its block edited. Each line is printed as its own build has it, and an unmarked one comes from the new build.
 - Code that can't be reached from its function's start is compared by its instructions and their constants, and by which constant is where. Its private registers, and where its calls and addresses lead, aren't compared. Reordering it is only sure to be an edit if that exchanges two constants.
 - Ambiguous candidates count as a change if they differ, if their number changed, or if the evidence about them conflicts. Otherwise they're identical twins, which don't stop a release, unless the program can get to them from its entry point and no other change was found. Rule 6 needs that, so with `--expect` it's a change that no line allows.
 - If two unnamed functions differ only in a constant, swapping their constants is the same as swapping them and their calls. It's reported as two edited functions if a paired function calls them, and may pass for a move if none does.
@@ -42,6 +45,7 @@
 With `--expect`:
 - A function that nothing calls still uses what it calls, and so keeps that out of an area.
 - A word is an address if it's `0x` and then hex digits in either case, however many. Any other word is a name, even `0x` or `0X10`. So a function whose name looks like an address can only be given by its address.
+- A `;` begins a comment even in the middle of a word, and the comment isn't printed after `matched nothing:`.
 - Lines end with LF or CR LF, and any Unicode white space parts words. A byte-order mark is skipped, and bytes that aren't UTF-8 are read as U+FFFD, which no name has.
 - Only one fault is reported. Trouble with the builds comes first, then the first line that has none of the forms, and then the first with a name that several things have.
 
