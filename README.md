@@ -27,7 +27,7 @@ Write down what you meant to change, as in [meant.txt](examples/meant.txt), and 
 | `added X` | the same, with X in the new build |
 | `inside NAME…` | any change, even an ambiguous one, whose functions or data all lie in this line's area |
 
-X is a name, or `0x` and the hex address where a function or data starts. One that a build lacks stands for nothing there. Blank lines are skipped, and so are those whose first word begins with `;`. No line allows a different entry point.
+X is a name, or `0x` and the hex address where a function or data starts. One that a build lacks stands for nothing there. A `;` anywhere begins a comment that runs to the end of its line, so a name with a `;` in it can't be given. Lines with no words are skipped. No line allows a different entry point.
 
 In each build, a line's *area* is whatever has one of its names, and their *helpers*. Those are the largest set of unnamed functions and data that the named ones lead to, directly or through other helpers, and that nothing outside the area uses. A use is a call, or taking an address, in code that can be reached from its function's start. The entry point is never a helper. So to allow a change to what `a` and `b` share, write `inside a b` on one line.
 

@@ -10,7 +10,7 @@ pub type Meant = Verdict where it is :edited | :removed | :added
 
 pub type Form = just(Meant, Subject) | inside(List<Text>)
 
-// `text` is its words, one space apart.
+// `text` is its words, one space apart, without any comment.
 pub data Line { number: Int, text: Text, form: Form }
 
 pub data Error { line: Int, message: Text }
@@ -23,8 +23,8 @@ pub fn parse(file: [u8]) -> List<Line> fails Error {
   source = file.utf8_lossy()
   var lines = List<Line>()
   for index, text in source.lines() {
-    words = unicode.words(text)
-    if words.is_empty() or words[0].starts_with(";") { continue }
+    words = unicode.words(text.cut(';').0)
+    if words.is_empty() { continue }
     number = index + 1
     lines.push(Line { number, text: words.join(" "), form: form_of(words, number) })
   }

@@ -9,6 +9,16 @@ test "lines count from 1, and blank ones and comments are skipped" {
   expect parse("") == []
 }
 
+test "a ; anywhere begins a comment, which ends with its line" {
+  line = each("edited a", "added 0x10", "inside a b", "")
+  comment = each(" ; why", ";why", ";", "\t;; c ; 0x10", "; why\r")
+  expect parse("{line}{comment}\nremoved z") == parse("{line}\nremoved z")
+}
+
+test "a broken character doesn't hide the ; after it" {
+  expect parse(concat(["inside caf", [0xe9], "; b"])) == parse("inside caf\u{fffd}")
+}
+
 test "a file from another system's editor reads the same" {
   expect parse("\u{feff}edited a\r\n\r\ninside\u{a0}b\u{b}c\r\n") == parse("edited a\n\ninside b c")
   expect parse(concat(["; caf", [0xe9], "\nedited a"])) == parse("\nedited a")
@@ -33,7 +43,9 @@ test "a line with none of the forms is refused, by its number" {
     ("Edited a", "expected edited, removed, added or inside"),
     ("edited", "expected one name or address after edited"),
     ("removed a b", "expected one name or address after removed"),
-    ("added a ; why", "expected one name or address after added"),
+    ("added a b ; why", "expected one name or address after added"),
+    ("added ;a", "expected one name or address after added"),
+    ("inside; a", "expected a name after inside"),
     ("inside", "expected a name after inside"),
     ("inside a 0x10", "inside takes names, and 0x10 is an address"),
     ("inside 0x10000000000000000", "inside takes names, and 0x10000000000000000 is an address"),

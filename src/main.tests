@@ -512,6 +512,36 @@ test "only inside allows an ambiguous change" with scenarios {
   })
 }
 
+const calls_both = "entry main/function main/call a/call b/ret"
+const old_leaves = calls_both + "/function a/addi r0, r0, 1/ret/function b/shli r0, r0, 2/ret"
+const new_leaves = calls_both + "/function a/addi r0, r0, 3/ret/function b/shli r0, r0, 4/ret"
+
+test "a name in a comment allows nothing" with scenarios {
+  with_release(old_leaves, new_leaves, "inside a ; but not b\n", () => {
+    expect run_command("compare old new --expect meant") == CommandResult {
+      exit_code: 1,
+      stdout: """
+        unexpected: edited function 0x0028 <b> -> 0x0028 <b>, paired by its name
+          edited block 0x0028 -> 0x0028
+            - 0x0028  shli r0, r0, 2
+            + 0x0028  shli r0, r0, 4
+              0x0030  ret
+        line 1 allows: edited function 0x0018 <a> -> 0x0018 <a>, paired by its name
+          edited block 0x0018 -> 0x0018
+            - 0x0018  addi r0, r0, 1
+            + 0x0018  addi r0, r0, 3
+              0x0020  ret
+
+        old functions: 3 = 1 unchanged + 2 edited + 0 removed + 0 ambiguous
+        new functions: 3 = 1 unchanged + 2 edited + 0 added + 0 ambiguous
+        changes: 2 = 1 allowed + 1 unexpected
+        The builds aren't as expected.
+
+        """,
+    }
+  })
+}
+
 test "an empty file expects no changes" with scenarios {
   with_release(old_rate, new_rate, "", () => {
     expect run_command("compare old new --expect meant").exit_code == 1
@@ -532,6 +562,13 @@ test "a file of expected changes that can't be used exits with 2, and no report"
     expect run_command("compare old new --expect meant")
       == refusal("meant: line 3: expected edited, removed, added or inside")
     expect run_command("compare old new --expect lost") == refusal("lost: no such file or folder")
+  })
+}
+
+test "so does a line whose names are all in its comment" with scenarios {
+  with_release(old_leaves, new_leaves, "inside a b; both\ninside ; a\n", () => {
+    expect run_command("compare old new --expect meant")
+      == refusal("meant: line 2: expected a name after inside")
   })
 }
 

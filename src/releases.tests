@@ -214,7 +214,8 @@ fn try_release(edit rng: Rng) -> Text {
   totals = plain[totals_at..].trim_end().cut_last('\n').0 + "\n"
 
   meant = List.filled_by(rng.below(4), _ => random_line(edit rng, parts, versions))
-  lines = expectations.parse(meant.map(words => words.join(" ")).join("\n"))
+  comment = ["", "", ";a", " ; but not b c d"][rng.below(4)]
+  lines = expectations.parse(meant.map(words => words.join(" ") + comment).join("\n"))
   checked = audit.check(found, verdicts, permits.look_up(found, lines))
   text = report.write_audit(found, verdicts, lines, checked, lists_all)
   expect text == expected_report(parts, totals, meant, versions, lists_all)
