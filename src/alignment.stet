@@ -127,8 +127,9 @@ fn check_variables(edit aligned: List<AlignedBlock>, before: Item, after: Item) 
 // An inserted step such as `addi r8, r8, 1` starts a new variable. Joining it to the one before
 // keeps the steps after it from looking edited too.
 fn join_update(edit sets: UnionFind, item: Item, step: Size) {
+  if not item.body.can_run(step) { return }
   instruction = item.instruction(step)
-  operands = item.body.steps[step].operands
+  operands = item.body.operands_as_written(step)
   for k in 1..instruction.op.registers {
     if instruction.op.writes and instruction.registers[k] == instruction.registers[0] {
       _ = sets.union(operands[0], operands[k])

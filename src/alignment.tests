@@ -36,6 +36,12 @@ test "an inserted step doesn't make those after it look edited" {
   expect marks(difference, difference.replace("sub", "addi r8, r8, 1/sub")) == "==+=="
 }
 
+test "nor does an inserted sum, whichever operand it adds to" {
+  sum = each("r8, r8, r9", "r8, r9, r8", "r9, r8, r9", "r9, r9, r8", "r8, r8, r1", "r8, r1, r8")
+  longer = difference.replace("sub", "add {sum}/sub")
+  expect marks(difference, longer) == "==+==" and marks(longer, difference) == "==-=="
+}
+
 test "a call of another function is marked" {
   rest = "ret/function f/ret/function g/ret"
   expect marks("call f/call f/{rest}", "call f/call g/{rest}") == "=-+="

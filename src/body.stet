@@ -1,5 +1,5 @@
-// A function's normal form, which is all that's left of it once its layout, its addresses and its
-// choice of registers are taken out.
+// A function's normal form, which is all that's left of it once its layout, its addresses, its
+// choice of registers and the order of operands that commute are taken out.
 
 import graph { Graph }
 import ./control
@@ -20,6 +20,7 @@ pub data Body {
   blocks: List<Block>,  // Code that never runs is one more block at the end, which none leads to.
   references: List<Reference>,
   origins: List<u32>,     // each step's position in the function's code
+  swapped: List<u32>,     // the steps that can run whose operands aren't in the instruction's order
   reachable_count: Size,  // The steps after these never run.
 }
 
@@ -41,6 +42,13 @@ pub fn Body.steps_of(self, block: Size) -> [Step] {
 
 pub fn Body.can_run(self, step: Size) -> Bool { step < @reachable_count }
 
+// A step that can run has these variables in its instruction's a, b and c.
+pub fn Body.operands_as_written(self, number: Size) -> Operands {
+  step = @steps[number]
+  is_swapped = @swapped.get(@swapped.partition_point(other => other < number)) == u32(number)
+  if is_swapped { with_last_two_swapped(step.op, step.operands) } else { step.operands }
+}
+
 pub fn normalize(function: Symbol, symbols: [Symbol]) -> Body fails Flaw {
   claim if succeeds {
     result.is_form_of(code_in(function.bytes), function.address, symbols)
@@ -49,7 +57,7 @@ pub fn normalize(function: Symbol, symbols: [Symbol]) -> Body fails Flaw {
   code = decode_all(function.bytes)
   var course = flow.follow(code)
   operands = registers.name_variables(code, course)
-  var steps = List<Step>(), references = List<Reference>()
+  var steps = List<Step>(), references = List<Reference>(), swapped = List<u32>()
   steps.reserve_exact(course.order.size + course.unreachable.size)
   for number, at in course.order {
     invariant steps.size == number
@@ -57,6 +65,7 @@ pub fn normalize(function: Symbol, symbols: [Symbol]) -> Body fails Flaw {
     invariant are_references(references, steps, course.order, code, function.address, symbols)
 
     var step = step_for(code[at], operands[number])
+    if step.operands != operands[number] { swapped.push(u32(number)) }
     if referent(code[at], function.address, at, symbols) is some((symbol, offset)) {
       references.push(Reference { step: u32(number), symbol: u32(symbol) })
       step.value = offset
@@ -71,6 +80,7 @@ pub fn normalize(function: Symbol, symbols: [Symbol]) -> Body fails Flaw {
     blocks: take course.blocks,
     references,
     origins: take course.order,
+    swapped,
     reachable_count,
   }
 
@@ -100,7 +110,18 @@ fn step_for(instruction: Instruction, operands: Operands) -> Step {
   claim if instruction.op.value is not :constant { result.value == 0 }
 
   value = if instruction.op.value is :constant { instruction.value } else { 0 }
-  Step { op: flow.positive(instruction.op), operands, value }
+  Step { op: flow.positive(instruction.op), operands: in_order(instruction.op, operands), value }
+}
+
+// Of two operands that commute, the lower comes first. That still holds without their variables.
+fn in_order(op: Op, operands: Operands) -> Operands {
+  is_backward = op.commutes and operands[op.registers - 2] > operands[op.registers - 1]
+  if is_backward { with_last_two_swapped(op, operands) } else { operands }
+}
+
+fn with_last_two_swapped(op: Op, operands: Operands) -> Operands {
+  [a, b, c] = operands
+  if op.registers == 3 { [a, c, b] } else { [b, a, c] }
 }
 
 // Returns the symbol that the instruction refers to, and the offset into it.
@@ -185,9 +206,21 @@ pub spec fn Body.is_form_of(self, code: [Instruction], start: Int, symbols: [Sym
     and are_references(@references, @steps[..live], @origins[..live], code, start, symbols)
 }
 
+// The other order that these operands may come in, or else the same one.
+spec fn other_way_around(op: Op, operands: Operands) -> Operands {
+  [a, b, c] = operands
+  match op {
+    :add | :mul | :bit_and | :bit_or | :bit_xor => [a, c, b]
+    :beq | :bne => [b, a, c]
+    else => operands
+  }
+}
+
 // Whether the step has the instruction's operation, its constant and its shared registers.
 spec fn Step.stands_for(self, instruction: Instruction) -> Bool {
-  registers.keeps_shared_registers(instruction, @operands) and match instruction.op {
+  keeps_registers = registers.keeps_shared_registers(instruction, @operands)
+    or registers.keeps_shared_registers(instruction, other_way_around(instruction.op, @operands))
+  keeps_registers and match instruction.op {
     :set | :addi | :muli | :andi | :shli | :shri | :load | :store =>
       @op == instruction.op and @value == instruction.value
     :beq | :bne => @op is :beq and @value == 0

@@ -28,6 +28,31 @@ test is_same {
   "ret/set r8, 1", "ret/set r8, 2"                                   => false
 }
 
+test "only a sum, a product, a bit operation or a test for equality can be swapped" {
+  op = each(Op.all.filter(op => op.registers >= 2))
+  (x, y) = each(("r1", "r2"), ("r7", "r8"), ("r8", "r9"))
+  start = each("set r8, 1/set r9, 2", "ret")
+  target = if op.registers == 3 { " r0," } else { "" }
+  value = match op.value {
+    :constant => ", 0"
+    :jump_distance => ", a"
+    else => ""
+  }
+
+  code = "{start}/{op.mnemonic}{target} X, Y{value}/set r0, 1/a:/ret"
+  is_ignored = op.mnemonic is "add" | "mul" | "and" | "or" | "xor" | "beq" | "bne"
+    or (start, x) == ("ret", "r8")  // Private registers aren't compared in code that never runs.
+  expect is_same(code.replace("X", x).replace("Y", y), code.replace("X", y).replace("Y", x))
+    == is_ignored
+}
+
+test "nothing else about a sum is simplified" {
+  expect not is_same("add r0, r1, r2/ret", "add r1, r0, r2/ret")
+  expect not is_same("add r0, r1, r2/ret", "add r2, r1, r0/ret")
+  expect not is_same("add r0, r1, r2/ret", "add r0, r1, r1/ret")
+  expect not is_same("add r8, r1, r2/add r0, r8, r3/ret", "add r8, r2, r3/add r0, r1, r8/ret")
+}
+
 test "a constant that shifts along with an address is still a change" {
   expect not is_same("set r0, 16/ret/function f/ret", "set r0, 24/ret/pad 8/function f/ret")
 }

@@ -41,7 +41,14 @@ fn body_of(symbol: Symbol, symbols: [Symbol]) -> Body {
   claim if succeeds { is_body_of(result, symbol, symbols) }
 
   if symbol.kind is :data {
-    return Body { steps: [], blocks: [], references: [], origins: [], reachable_count: 0 }
+    return Body {
+      steps: [],
+      blocks: [],
+      references: [],
+      origins: [],
+      swapped: [],
+      reachable_count: 0,
+    }
   }
 
   body.normalize(symbol, symbols) catch flaw {

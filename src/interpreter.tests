@@ -3,7 +3,7 @@
 // a value is made shows.
 import splitmix
 import ./executable { Symbol }
-import ./machine { Instruction }
+import ./machine { Instruction, Op }
 import ./samples { file_of }
 
 const max_steps = 200
@@ -12,6 +12,15 @@ fn hash(parts: [u64]) -> u64 {
   var total: u64 = 1
   for part in parts { total = splitmix.mix(total +% part) }
   total
+}
+
+// A hash of the two values that an operation reads. For these, their order can't be noticed.
+fn inputs(op: Op, first: u64, second: u64) -> u64 {
+  if op is :add | :mul | :bit_and | :bit_or | :bit_xor | :beq | :bne {
+    hash([min(first, second), max(first, second)])
+  } else {
+    hash([first, second])
+  }
 }
 
 // Returns a hash for each thing that the function does which its callers or callees could notice.
@@ -28,7 +37,8 @@ pub fn run(function: Symbol, seed: u64, identify: fn(Int) -> u64) -> List<u64> {
       :nop => {}
       :jump => next = at + 8 * value
       :beq | :bne | :blt | :bge => {
-        holds = hash([seed, u64(Int(op is :blt | :bge)), registers[a], registers[b]]) % 2 == 0
+        holds =
+          hash([seed, u64(Int(op is :blt | :bge)), inputs(op, registers[a], registers[b])]) % 2 == 0
         if holds == (op is :beq | :blt) { next = at + 8 * value }
       }
       :ret => return events + [hash(registers[..8])]
@@ -40,7 +50,8 @@ pub fn run(function: Symbol, seed: u64, identify: fn(Int) -> u64) -> List<u64> {
       }
       :addr => registers[a] = identify(value)
       :store => events.push(hash([registers[a], registers[b], u64.wrap(value)]))
-      else => registers[a] = hash([u64(Int(op)), registers[b], registers[c], u64.wrap(value)])
+      else =>
+        registers[a] = hash([u64(Int(op)), inputs(op, registers[b], registers[c]), u64.wrap(value)])
     }
 
     if op is :nop | :jump { idle += 1 } else { (steps, idle) = (steps + 1, 0) }
@@ -107,7 +118,7 @@ fn Machine.execute(edit self, instruction: Instruction, symbols: [Symbol]) {
     :nop => {}
     :jump => @frames[top].at = at + 8 * value
     :beq | :bne | :blt | :bge => {
-      holds = hash([@seed, u64(Int(op is :blt | :bge)), a.bits(), b.bits()]) % 2 == 0
+      holds = hash([@seed, u64(Int(op is :blt | :bge)), inputs(op, a.bits(), b.bits())]) % 2 == 0
       if holds == (op is :beq | :blt) { @frames[top].at = at + 8 * value }
     }
     :ret => {
@@ -132,7 +143,8 @@ fn Machine.execute(edit self, instruction: Instruction, symbols: [Symbol]) {
       @events.push(hash([a.bits(), b.bits(), u64.wrap(value)]))
       if @byte_at(b, value) is some((symbol, offset)) { @memory[symbol][offset] = a }
     }
-    else => @set(target, :number(hash([u64(Int(op)), b.bits(), c.bits(), u64.wrap(value)])))
+    else =>
+      @set(target, :number(hash([u64(Int(op)), inputs(op, b.bits(), c.bits()), u64.wrap(value)])))
   }
 }
 
@@ -177,6 +189,8 @@ fn run_alike(first: Str, second: Str) -> Bool {
 test run_alike {
   "call .f", "nop/call .f"                                     => true
   "call .f", "call .g"                                         => false
+  "add r0, r1, r2", "add r0, r2, r1"                           => true
+  "sub r0, r1, r2", "sub r0, r2, r1"                           => false
   "addr r8, .f/callr r8", "addr r9, .f/callr r9"               => true
   "addr r8, .f/callr r8", "addr r8, .g/callr r8"               => false
   "addr r0, .x/addr r1, .y", "addr r0, .y/addr r1, .x"         => true

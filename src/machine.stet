@@ -25,33 +25,34 @@ pub type Meaning =
   | call_distance  // in bytes, from this instruction
   | address
 
-// An operation uses the first `registers` of a, b and c. It reads them all, unless it writes a.
-pub table Op | mnemonic: Str | registers: Size | writes: Bool | value: Meaning {
-  nop        | "nop"         | 0               | false        | :unused
-  ret        | "ret"         | 0               | false        | :unused
-  set        | "set"         | 1               | true         | :constant
-  mov        | "mov"         | 2               | true         | :unused
-  add        | "add"         | 3               | true         | :unused
-  sub        | "sub"         | 3               | true         | :unused
-  mul        | "mul"         | 3               | true         | :unused
-  bit_and    | "and"         | 3               | true         | :unused
-  bit_or     | "or"          | 3               | true         | :unused
-  bit_xor    | "xor"         | 3               | true         | :unused
-  addi       | "addi"        | 2               | true         | :constant
-  muli       | "muli"        | 2               | true         | :constant
-  andi       | "andi"        | 2               | true         | :constant
-  shli       | "shli"        | 2               | true         | :constant
-  shri       | "shri"        | 2               | true         | :constant
-  load       | "load"        | 2               | true         | :constant
-  store      | "store"       | 2               | false        | :constant
-  addr       | "addr"        | 1               | true         | :address
-  call       | "call"        | 0               | false        | :call_distance
-  callr      | "callr"       | 1               | false        | :unused
-  jump       | "jump"        | 0               | false        | :jump_distance
-  beq        | "beq"         | 2               | false        | :jump_distance
-  bne        | "bne"         | 2               | false        | :jump_distance
-  blt        | "blt"         | 2               | false        | :jump_distance
-  bge        | "bge"         | 2               | false        | :jump_distance
+// An operation uses the first `registers` of a, b and c. It reads them all, unless it writes a. If
+// it `commutes`, the order of its last two makes no difference.
+pub table Op | mnemonic: Str | registers: Size | writes: Bool | commutes: Bool | value: Meaning {
+  nop        | "nop"         | 0               | false        | false          | :unused
+  ret        | "ret"         | 0               | false        | false          | :unused
+  set        | "set"         | 1               | true         | false          | :constant
+  mov        | "mov"         | 2               | true         | false          | :unused
+  add        | "add"         | 3               | true         | true           | :unused
+  sub        | "sub"         | 3               | true         | false          | :unused
+  mul        | "mul"         | 3               | true         | true           | :unused
+  bit_and    | "and"         | 3               | true         | true           | :unused
+  bit_or     | "or"          | 3               | true         | true           | :unused
+  bit_xor    | "xor"         | 3               | true         | true           | :unused
+  addi       | "addi"        | 2               | true         | false          | :constant
+  muli       | "muli"        | 2               | true         | false          | :constant
+  andi       | "andi"        | 2               | true         | false          | :constant
+  shli       | "shli"        | 2               | true         | false          | :constant
+  shri       | "shri"        | 2               | true         | false          | :constant
+  load       | "load"        | 2               | true         | false          | :constant
+  store      | "store"       | 2               | false        | false          | :constant
+  addr       | "addr"        | 1               | true         | false          | :address
+  call       | "call"        | 0               | false        | false          | :call_distance
+  callr      | "callr"       | 1               | false        | false          | :unused
+  jump       | "jump"        | 0               | false        | false          | :jump_distance
+  beq        | "beq"         | 2               | false        | true           | :jump_distance
+  bne        | "bne"         | 2               | false        | true           | :jump_distance
+  blt        | "blt"         | 2               | false        | false          | :jump_distance
+  bge        | "bge"         | 2               | false        | false          | :jump_distance
 }
 
 pub data Instruction { op: Op, registers: [Register; 3] = [0, 0, 0], value: i32 = 0 }
