@@ -71,3 +71,61 @@ test flaw_in {
   Instruction { op: :addr, value: 16 } => Flaw { at: 0, problem: :bad_address }
   Instruction { op: :ret, value: 1 }   => Flaw { at: 0, problem: :bad_instruction }
 }
+
+test "a swap is no edit where both variables first appear, and are only written later" {
+  first = each("add r0, X, Y", "beq X, Y, b", "xor r0, X, Y/mul r1, r9, r8")
+  code = "a:/{first}/b:/set r8, 1/set r9, 2/blt r0, r1, a/ret"
+  before = code.replace("X, Y", "r8, r9")
+  after = code.replace("X, Y", "r9, r8")
+  expect is_same(before, after)
+  expect not is_same(before.replace("r0, r1", "r8, r9"), after.replace("r0, r1", "r9, r8"))
+}
+
+// An add or a sub that reads two of r8 to r11. Nothing writes those, so only reads tell them apart.
+data Read { is_sum: Bool, first: Int, second: Int }
+
+fn steps_of_reads(reads: [Read]) -> List<Operands> {
+  code = reads.map(each => Instruction {
+    op: if each.is_sum { :add } else { :sub },
+    registers: [0, u8(8 + each.first), u8(8 + each.second)],
+  })
+
+  bytes = (code + [Instruction { op: :ret }]).flat_map(each => copy each.word().le_bytes()[..])
+  symbol = Symbol { kind: :function, name: "", address: 0, bytes }
+  normalize(symbol, [symbol]).steps.map(step => step.operands)
+}
+
+// Tries every renaming, and returns the least number that stands for the reads.
+fn least_spelling(reads: [Read], renamings: [[Int; 4]]) -> Int {
+  spellings = renamings.map(names => {
+    var number = 0
+    for each in reads {
+      (x, y) = (names[each.first], names[each.second])
+      number = 16 * number + if each.is_sum { 4 * min(x, y) + max(x, y) } else { 4 * x + y }
+    }
+
+    number
+  })
+
+  spellings.min() else panic("there's a renaming")
+}
+
+test "any three reads have the same form just when renaming and swapping makes them equal" {
+  kinds = each(0..8)
+  renamings = List
+    .filled_by(256, n => [n & 3, (n >> 2) & 3, (n >> 4) & 3, n >> 6])
+    .filter(names => Set.of(names).size == 4)
+  var forms = Map<Int, List<Operands>>()
+  for bits in 0..4096 {
+    reads = List.filled_by(3, at => Read {
+      is_sum: ((kinds >> at) & 1) == 1,
+      first: (bits >> (4 * at)) & 3,
+      second: (bits >> (4 * at + 2)) & 3,
+    })
+
+    form = steps_of_reads(reads)
+    expect forms.get_or_insert(least_spelling(reads, renamings), form) == form
+  }
+
+  expect Set.of(forms.values()).size == forms.size
+}

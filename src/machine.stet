@@ -55,6 +55,12 @@ pub table Op | mnemonic: Str | registers: Size | writes: Bool | commutes: Bool |
   bge        | "bge"         | 2               | false        | false          | :jump_distance
 }
 
+// Which of a, b and c this one can trade places with, or else the same one. They count from 0.
+pub fn Op.counterpart(self, k: Size) -> Size {
+  if not @commutes { return k }
+  if k == @registers - 2 { k + 1 } else if k > 0 and k == @registers - 1 { k - 1 } else { k }
+}
+
 pub data Instruction { op: Op, registers: [Register; 3] = [0, 0, 0], value: i32 = 0 }
 
 pub fn Instruction.has_stray_fields(self) -> Bool {

@@ -2,12 +2,13 @@
 // the reads that they can reach. So it makes no difference which register a compiler chose for
 // each, or which of them it made share one.
 
+import arrays
 import graph { UnionFind }
 import ./flow { Flow }
 import ./machine { Instruction, first_private, register_count }
 
 // An instruction's a, b and c. One below `first_private` is that register. The rest are variables,
-// numbered in the order that they first appear.
+// numbered in the order that they first appear, but never by the order of operands that commute.
 pub type Operands = [u32; 3]
 
 const private_count = register_count - first_private
@@ -72,7 +73,37 @@ pub fn name_variables(code: [Instruction], flow: Flow) -> List<Operands> {
     }
   }
 
-  operands
+  trades = break_ties(code, flow.order, operands)
+  if trades.is_empty() { return operands }
+  operands.map(step => arrays.map(step, name => trades.get(name) else name))
+}
+
+// Two variables tie if they first appear together, as operands that commute. The lower number
+// belongs to the first that appears in some other way. If neither does, it makes no difference.
+// Returns the right number for each variable that has the wrong one.
+fn break_ties(code: [Instruction], order: [u32], operands: [Operands]) -> Map<u32, u32> {
+  var rivals = Map<u32, u32>(), trades = Map<u32, u32>(), unseen: u32 = first_private
+  for step, at in order {
+    for k, name in operands[step] {
+      beside = operands[step][code[at].op.counterpart(k)]
+      if name == unseen {
+        unseen += 1
+        if beside == unseen {
+          rivals[name] = beside
+          rivals[beside] = name
+        }
+      } else if rivals.get(name) is some(rival) and rival != beside {
+        _ = rivals.swap_remove(name)
+        _ = rivals.swap_remove(rival)
+        if name > rival {
+          trades[name] = rival
+          trades[rival] = name
+        }
+      }
+    }
+  }
+
+  trades
 }
 
 // Whether r0 to r7 stand for themselves, and nothing else stands for one of them.
