@@ -94,21 +94,19 @@ fn check_variables(edit aligned: List<AlignedBlock>, before: Item, after: Item) 
     }
   }
 
-  var forward = Map<Size, Size>(), backward = Map<Size, Size>()
+  var pairing = Pairing {}
   for edit block in aligned {
     var checked = List<ItemChange>()
     for change in block.changes {
       if change is :same(i, j) and before.body.can_run(i) and after.body.can_run(j) {
         var agrees = true
-        for k, operand in before.body.steps[i].operands {
+        (was, now) = (before.body.steps[i], after.body.steps[j])
+        for k, operand in was.operands {
           if operand < first_private { continue }
-          (a, b) = (old_sets.find(operand), new_sets.find(after.body.steps[j].operands[k]))
-          if not forward.has(a) and not backward.has(b) {
-            forward[a] = b
-            backward[b] = a
-          }
-
-          if forward.get(a) != b { agrees = false }
+          beside = was.op.counterpart(k)
+          olds = (old_sets.find(operand), old_sets.find(was.operands[beside]))
+          news = (new_sets.find(now.operands[k]), new_sets.find(now.operands[beside]))
+          if not pairing.add(olds, news) { agrees = false }
         }
 
         if not agrees {
@@ -122,6 +120,35 @@ fn check_variables(edit aligned: List<AlignedBlock>, before: Item, after: Item) 
 
     block.changes = checked
   }
+}
+
+// An old variable can stand for a new one if they have the same label. Usually one of each has it.
+// Two of each do if they've only been met together, as operands that commute.
+type Pairing {
+  olds: Map<Size, Size> = Map(),
+  news: Map<Size, Size> = Map(),
+  last_label: Size = first_private,
+}
+
+// A shared register is its own label, and the variables that haven't been met all have the next.
+fn label_of(labels: Map<Size, Size>, operand: Size) -> Size {
+  labels.get(operand) else min(operand, first_private)
+}
+
+// Pairs two old operands with two new ones, in either order, or returns false if it can't. An
+// operand that doesn't commute is given twice.
+fn Pairing.add(edit self, olds: (Size, Size), news: (Size, Size)) -> Bool {
+  (a, b) = olds
+  labels = (label_of(@olds, a), label_of(@olds, b))
+  (c, d) = if labels.0 == label_of(@news, news.0) { news } else { (news.1, news.0) }
+  if (a == b) != (c == d) or labels != (label_of(@news, c), label_of(@news, d)) { return false }
+  @last_label += 1
+  @olds[a] = @last_label
+  @news[c] = @last_label
+  if labels.0 != labels.1 { @last_label += 1 }
+  @olds[b] = @last_label
+  @news[d] = @last_label
+  true
 }
 
 // An inserted step such as `addi r8, r8, 1` starts a new variable. Joining it to the one before

@@ -42,6 +42,39 @@ test "nor does an inserted sum, whichever operand it adds to" {
   expect marks(difference, longer) == "==+==" and marks(longer, difference) == "==-=="
 }
 
+test "a sum isn't marked when an edit numbers its variables the other way around" {
+  operands = each("r8, r9", "r9, r8")
+  expect marks(
+    "set r8, 1/set r9, 2/mov r1, r1/add r0, r8, r9/ret",
+    "set r9, 2/mov r1, r1/set r8, 1/add r0, {operands}/ret",
+  ) == "-==+=="
+}
+
+test "a sum of two edited variables leaves it to later steps to say which is which" {
+  before = "set r8, 1/set r9, 2/add r0, r8, r9/sub r1, r8, r9/sub r2, r8, r9/ret"
+  start = each("set r8, 3/set r9, 4", "set r9, 4/set r8, 3")
+  sum = each("add r0, r8, r9", "add r0, r9, r8")
+  expect marks(before, "{start}/{sum}/sub r1, r8, r9/sub r2, r8, r9/ret") == "--++===="
+  expect marks(before, "{start}/{sum}/sub r1, r8, r9/sub r2, r9, r8/ret") == "--++==-+="
+  expect marks(before, "{start}/{sum}/sub r1, r8, r10/sub r2, r8, r9/ret") == "--++=-+=="
+}
+
+test "a sum of other variables is marked" {
+  operands = each("r8, r10", "r10, r9", "r8, r8", "r9, r9")
+  start = "set r8, 1/set r9, 2/set r10, 3"
+  expect marks("{start}/add r0, r8, r9/ret", "{start}/add r0, {operands}/ret") == "===-+="
+  expect marks("add r0, r8, r9/ret", "add r0, r8, r8/ret") == "-+="
+}
+
+test "a swapped test for equality isn't marked, and has the same exits" {
+  branch = each("beq r8, r9", "beq r9, r8")
+  rest = "a/set r0, 1/a:/ret"
+  expect marks(
+    "set r8, 1/set r9, 2/mov r1, r1/beq r8, r9, {rest}",
+    "set r9, 2/mov r1, r1/set r8, 1/{branch}, {rest}",
+  ) == "-==+= = ="
+}
+
 test "a call of another function is marked" {
   rest = "ret/function f/ret/function g/ret"
   expect marks("call f/call f/{rest}", "call f/call g/{rest}") == "=-+="
