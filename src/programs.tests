@@ -210,7 +210,8 @@ pub fn two_versions(edit rng: Rng) -> (Program, Program) {
   (before, after)
 }
 
-// Shuffles symbols, blocks and registers, inverts branches, and scatters padding and jumps.
+// Shuffles symbols, blocks, registers and operands that commute, inverts branches, and scatters
+// padding and jumps.
 pub fn lay_out(edit rng: Rng, program: Program) -> Layout {
   count = program.functions.size
   symbols = shuffled(edit rng, count + program.variables.size)
@@ -229,7 +230,30 @@ pub fn lay_out(edit rng: Rng, program: Program) -> Layout {
     text = text.replace("$f{number}$", if function.is_named { "f{number}" } else { ".f{number}" })
   }
 
-  Layout { file: assembler.assemble(text) catch e { panic("{e}") }, symbols }
+  file = assembler.assemble(text) catch e { panic("{e}") }
+  Layout { file: with_swaps(edit rng, file), symbols }
+}
+
+// Swaps the registers of about half of the instructions that allow it, and changes no other byte.
+pub fn with_swaps(edit rng: Rng, file: [u8]) -> List<u8> {
+  var swapped = copy file
+  image = file.size - Int(file.load_le32(12))
+  build = executable.parse(file) catch _ { panic("it was assembled") }
+  for symbol in build.symbols {
+    if symbol.kind is :data { continue }
+    start = image + symbol.address
+    for at in start..start + symbol.bytes.size by 8 {
+      first = match Op.all[file[at]].mnemonic {
+        "add" | "mul" | "and" | "or" | "xor" => at + 2
+        "beq" | "bne" => at + 1
+        else => continue
+      }
+
+      if rng.chance(0.5) { swapped.swap(first, first + 1) }
+    }
+  }
+
+  swapped
 }
 
 fn shuffled(edit rng: Rng, count: Size) -> List<Size> {
