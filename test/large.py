@@ -13,6 +13,7 @@ import time
 
 COUNT = 50_000
 RET, SET, MOV, SUB, ADDI, MULI, STORE, CALL, BEQ, BLT = 1, 2, 3, 5, 10, 11, 16, 18, 21, 23
+ADD, MUL, AND, OR, XOR, BNE = 4, 6, 7, 8, 9, 22
 OPERANDS = list(itertools.product((0, 1, 2, 8, 9, 10, 11, 12), repeat=3))
 rng = random.Random(1)
 instruction = struct.Struct("<4Bi").pack
@@ -227,6 +228,30 @@ giant = random_function(1_000_000, [])
 check("one function of a million steps", [giant], [with_new_step(giant)], [0])
 dead = [(RET, 0, 0, 0, 0), *giant]
 check("a million steps that never run", [dead], [[dead[0], *with_new_constant(giant)]], [0])
+
+
+# Turns subtractions into sums and the like, and tests of order into tests for equality.
+def with_sums(code):
+    kinds = {SUB: (ADD, MUL, AND, OR, XOR), BLT: (BEQ, BNE)}
+    return [(rng.choice(kinds[step[0]]), *step[1:]) if step[0] in kinds else step for step in code]
+
+
+def with_swaps(code, share):
+    swapped = list(code)
+    for at, (op, a, b, c, value) in enumerate(code):
+        if op in (ADD, MUL, AND, OR, XOR) and rng.random() < share:
+            swapped[at] = (op, a, c, b, value)
+        elif op in (BEQ, BNE) and rng.random() < share:
+            swapped[at] = (op, b, a, c, value)
+    return swapped
+
+
+sums = list(map(with_sums, program))
+edited = rng.sample(range(COUNT), 20)
+fixed = with_edits([with_swaps(code, 0.5) for code in sums], set(edited))
+check("20 edits among swapped registers", sums, fixed, edited)
+giant = with_sums(giant)
+check("a million steps, with swaps", [giant], [with_new_step(with_swaps(giant, 0.5))], [0])
 
 # Trying every pairing of small twins could fit in the time limit, but would stand out here. The
 # dearest usually costs two or three times the median.
