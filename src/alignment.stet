@@ -94,7 +94,7 @@ fn check_variables(edit aligned: List<AlignedBlock>, before: Item, after: Item) 
     }
   }
 
-  var pairing = Pairing {}
+  var pairing = Pairing { olds: first_labels(before.body), news: first_labels(after.body) }
   for edit block in aligned {
     var checked = List<ItemChange>()
     for change in block.changes {
@@ -124,28 +124,29 @@ fn check_variables(edit aligned: List<AlignedBlock>, before: Item, after: Item) 
 
 // An old variable can stand for a new one if they have the same label. Usually one of each has it.
 // Two of each do if they've only been met together, as operands that commute.
-type Pairing {
-  olds: Map<Size, Size> = Map(),
-  news: Map<Size, Size> = Map(),
-  last_label: Size = first_private,
-}
+type Pairing { olds: List<Size>, news: List<Size>, last_label: Size = first_private }
 
 // A shared register is its own label, and the variables that haven't been met all have the next.
-fn label_of(labels: Map<Size, Size>, operand: Size) -> Size {
-  labels.get(operand) else min(operand, first_private)
+fn first_labels(body: Body) -> List<Size> {
+  var highest: u32 = 0
+  for step in body.steps {
+    for operand in step.operands { highest = max(highest, operand) }
+  }
+
+  List.filled_by(highest + 1, operand => min(operand, first_private))
 }
 
 // Pairs two old operands with two new ones, in either order, or returns false if it can't. An
 // operand that doesn't commute is given twice.
 fn Pairing.add(edit self, olds: (Size, Size), news: (Size, Size)) -> Bool {
   (a, b) = olds
-  labels = (label_of(@olds, a), label_of(@olds, b))
-  (c, d) = if labels.0 == label_of(@news, news.0) { news } else { (news.1, news.0) }
-  if (a == b) != (c == d) or labels != (label_of(@news, c), label_of(@news, d)) { return false }
+  (c, d) = if @olds[a] == @news[news.0] { news } else { (news.1, news.0) }
+  if (a == b) != (c == d) or @olds[a] != @news[c] or @olds[b] != @news[d] { return false }
+  are_distinct = @olds[a] != @olds[b]
   @last_label += 1
   @olds[a] = @last_label
   @news[c] = @last_label
-  if labels.0 != labels.1 { @last_label += 1 }
+  if are_distinct { @last_label += 1 }
   @olds[b] = @last_label
   @news[d] = @last_label
   true

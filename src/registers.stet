@@ -46,7 +46,9 @@ pub fn name_variables(code: [Instruction], flow: Flow) -> List<Operands> {
 
   var same = join_across_blocks(flow, outputs, edit inputs)
   var names = List.filled(slot_count + operands.size, u32(0)), next_name: u32 = first_private
+  var may_tie = false
   for step, at in flow.order {
+    first_name = next_name
     for k, register in code[at].registers {
       invariant operands.size == flow.order.size and next_name >= first_private
       invariant every name in names { name == 0 or name >= first_private }
@@ -71,10 +73,13 @@ pub fn name_variables(code: [Instruction], flow: Flow) -> List<Operands> {
 
       operands[step][k] = name
     }
+
+    if next_name - first_name >= 2 and code[at].op.commutes { may_tie = true }
   }
 
+  if not may_tie { return operands }
+
   trades = break_ties(code, flow.order, operands)
-  if trades.is_empty() { return operands }
   operands.map(step => arrays.map(step, name => trades.get(name) else name))
 }
 
