@@ -182,6 +182,17 @@ pub fn Step.without_variables(self) -> Step {
   Step { ..self, operands: [min(a, first_private), min(b, first_private), min(c, first_private)] }
 }
 
+// Two lists of operands make the same step just when they're equal, or differ by a swap that's
+// allowed. So no other order is ever ignored, and no register that's written trades places.
+pub proof fn only_allowed_swaps_are_ignored(
+  instruction: Instruction,
+  one: Operands,
+  other: Operands,
+) {
+  claim (step_for(instruction, one) == step_for(instruction, other))
+    == (other == one or other == other_way_around(instruction.op, one))
+}
+
 // The terms that the claims use. They name the operations themselves, so that a slip in the table
 // Op can't change both them and the code.
 

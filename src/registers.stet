@@ -87,9 +87,17 @@ pub fn name_variables(code: [Instruction], flow: Flow) -> List<Operands> {
 // belongs to the first that appears in some other way. If neither does, it makes no difference.
 // Returns the right number for each variable that has the wrong one.
 fn break_ties(code: [Instruction], order: [u32], operands: [Operands]) -> Map<u32, u32> {
+  claim has_only_variables(result)
+
   var rivals = Map<u32, u32>(), trades = Map<u32, u32>(), unseen: u32 = first_private
   for step, at in order {
+    invariant unseen >= first_private and has_only_variables(rivals) and has_only_variables(trades)
+
     for k, name in operands[step] {
+      invariant unseen >= first_private
+        and has_only_variables(rivals)
+        and has_only_variables(trades)
+
       beside = operands[step][code[at].op.counterpart(k)]
       if name == unseen {
         unseen += 1
@@ -109,6 +117,10 @@ fn break_ties(code: [Instruction], order: [u32], operands: [Operands]) -> Map<u3
   }
 
   trades
+}
+
+spec fn has_only_variables(names: Map<u32, u32>) -> Bool {
+  every name, other in names { name >= 8 and other >= 8 }
 }
 
 // Whether r0 to r7 stand for themselves, and nothing else stands for one of them.
