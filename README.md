@@ -16,6 +16,8 @@ The fix in that example comes with an edit that nobody asked for. This is from [
 
 `compare` exits with 0 if nothing changed, 1 if something did, and 2 if a file can't be read or isn't valid, or the report can't be written. A pipe that's closed early ends it with 141. With `--all`, it lists what's unchanged too.
 
+It also ignores the order of the two registers that `add`, `mul`, `and`, `or` and `xor` read, and of the two that `beq` and `bne` compare. So `add r0, r1, r2` is the same code as `add r0, r2, r1`. Order matters in every other instruction, and regrouping a sum is an edit.
+
 ## Checking a release
 Write down what you meant to change, as in [meant.txt](examples/meant.txt), and have that checked:
 
@@ -43,7 +45,7 @@ The report lists the unexpected changes, then the allowed ones with the first li
 It exits with 0 if every change is allowed and every line allows some change, and otherwise with 1. It exits with 2 and no report if the file can't be read, if a line has none of these forms, or if several things have a line's name in a build where it's looked up. With 500 lines, 50,000 functions take about a second.
 
 ## How it pairs them
-1. Each function is put in a normal form, with no layout, addresses or choice of registers. Its *shape* is that form without the constants.
+1. Each function is put in a normal form, with no layout, addresses or choice of registers, and with those operands in a fixed order. Its *shape* is that form without the constants.
 2. Names and distinctive fingerprints give the first pairs, which spread through callers and callees.
 3. What's left is paired by resemblance, found through rare features, or else by where it's used.
 4. If most of a function's call sites are against its partner, the matching is done again, with the partner that they vote for. Equal code breaks a tie.
@@ -70,10 +72,11 @@ These hold for every run that ends without a panic. That a valid build is accept
 
 - **Reading.** A file gives as many symbols as its header says, each with its own bytes of the image, and every other byte is zero. Decoding an instruction loses no bit. Neither can panic. Reading each symbol's name, kind and place from the table is only tested.
 - **Nothing drops out of a function.** Every instruction but a nop or a jump has a step in the normal form, with its operation, its whole constant and its use of r0 to r7. The blocks lead just where the machine would go, whichever way each test turns out, so nothing that can run is set aside. Each call and address that can run is tied to the symbol and offset that it names. Turning r8 to r31 into variables is only tested.
+- **Swapped registers.** A step forgets the order of its operands just where it's to be ignored: the two that those five operations read, and the two that `beq` and `bne` compare. That a swap doesn't renumber the variables for r8 to r31, and so leaves the whole function's form alone, is only tested.
 - **Everything is counted once.** Every function and piece of data of both builds is in exactly one entry, so none has two partners. That the matcher never tries to enter one twice is checked on every call.
 - **Verdicts.** A pair is edited just when its steps, blocks or bytes of data differ, or one of its calls or addresses leads to a different entry. An entry from one build alone is removed or added, and one with more than two candidates from both is ambiguous. That passes as identical only if they're all copies, and as many as before. Which candidates share an entry is only tested.
 - **"Nothing changed."** Without `--expect`, that's the last line, and the exit code is 0, only if everything has a copy in the other build, the builds start in partners, and each call and address that they can get to from there leads to partners again. So twins can't be mixed up. The matcher isn't trusted for any of this, since it's checked on every call. Any other comparison ends with "The builds differ." and 1, and trouble gives 2.
-- **"Everything is as expected."** With `--expect`, that's the last line, and the exit code is 0, just when every change is allowed by some line, every line allows some change, and the entry point is the same. With no lines, that's just when nothing changed. The file has no say in the pairs or the verdicts. Each name and address is tied to what has it in the right build. Parsing the lines, and refusing a name that several things have, are only tested.
+- **"Everything is as expected."** With `--expect`, that's the last line, and the exit code is 0, just when every change is allowed by some line, every line allows some change, and the entry point is the same. With no lines, that's just when nothing changed. The file has no say in the pairs or the verdicts. Each name and address is tied to what has it in the right build. Parsing the lines and their comments, and refusing a name that several things have, are only tested.
 - **Areas.** `inside` never allows a change to something with another name, to an unnamed entry point, or to unnamed code or data that something outside its area uses, in either build. That's checked on every call. That an area has all of its helpers, and only those that its names lead to, is only tested.
 
 The proofs stop at normal forms. They don't say that equal ones compute the same values, or that moved code gets an equal one. Nor do they say what order the steps that never run are in, so they allow constants to trade places there.
@@ -81,6 +84,7 @@ The proofs stop at normal forms. They don't say that equal ones compute the same
 ## What's only tested
 On random programs that use every operation, are full of twins and are laid out at random (src/rules.tests, src/runs.tests, src/majority.tests, src/sites.tests and src/fixes.tests):
 - Moving code and renaming registers is never an edit, and never changes which functions are paired.
+- Nor is swapping the registers whose order is ignored. In either build, it changes nothing in the report but how those instructions are printed.
 - Flipping any bit of a constant is always reported, from end to end.
 - So is trading two constants in code that never runs, within the limits in NOTES.md.
 - Builds that are said to be the same run alike from their entry points in a separate interpreter, even after twins are rewired or a bit of the file is flipped. So do functions that are reported as the same, one at a time.
@@ -89,6 +93,8 @@ On random programs that use every operation, are full of twins and are laid out 
 - Inverting a test, adding or dropping a call, or moving one to another block, doesn't make the caller's untouched callees look edited, unless the caller keeps its shape.
 - The rest of the report follows the entries. Each edited pair shows a difference, and each of its blocks is aligned once.
 
+Every run of three `add`s and `sub`s that read four private registers is checked against a model that tries every renaming (src/body.tests).
+
 On small random releases, the whole report of `--expect`, totals included, is compared with that of a model that tries every set of helpers (src/releases.tests).
 
-test/large.py runs the built program on 50,000 functions, including long chains of twins, call sites that tie everywhere and builds with nothing in common. It checks the answers, and that no kind of input costs far more than the rest. It also checks releases of that size against 500 lines, some of which lead to a million calls.
+test/large.py runs the built program on 50,000 functions, including long chains of twins, call sites that tie everywhere, swapped registers and builds with nothing in common. It checks the answers, and that no kind of input costs far more than the rest. It also checks releases of that size against 500 lines, some of which lead to a million calls.
