@@ -2,7 +2,6 @@
 // the reads that they can reach. So it makes no difference which register a compiler chose for
 // each, or which of them it made share one.
 
-import arrays
 import graph { UnionFind }
 import ./flow { Flow }
 import ./machine { Instruction, first_private, register_count }
@@ -80,7 +79,7 @@ pub fn name_variables(code: [Instruction], flow: Flow) -> List<Operands> {
   if not may_tie { return operands }
 
   trades = break_ties(code, flow.order, operands)
-  operands.map(step => arrays.map(step, name => trades.get(name) else name))
+  operands.map(([a, b, c]) => [trades.get(a) else a, trades.get(b) else b, trades.get(c) else c])
 }
 
 // Two variables tie if they first appear together, as operands that commute. The lower number
