@@ -71,15 +71,19 @@ It has 32 registers of 32 bits. r0 to r7 carry arguments and results, so they ca
 These hold for every run that ends without a panic. That a valid build is accepted, and that a comparison ends without one, are only tested.
 
 - **Reading.** A file gives as many symbols as its header says, each with its own bytes of the image, and every other byte is zero. Decoding an instruction loses no bit. Neither can panic. Reading each symbol's name, kind and place from the table is only tested.
-- **Nothing drops out of a function.** Every instruction but a nop or a jump has a step in the normal form, with its operation, its whole constant and its use of r0 to r7. The blocks lead just where the machine would go, whichever way each test turns out, so nothing that can run is set aside. Each call and address that can run is tied to the symbol and offset that it names. Turning r8 to r31 into variables is only tested.
-- **Swapped registers.** A step forgets the order of its operands just where it's to be ignored: the two that those five operations read, and the two that `beq` and `bne` compare. That a swap doesn't renumber the variables for r8 to r31, and so leaves the whole function's form alone, is only tested.
-- **Everything is counted once.** Every function and piece of data of both builds is in exactly one entry, so none has two partners. That the matcher never tries to enter one twice is checked on every call.
-- **Verdicts.** A pair is edited just when its steps, blocks or bytes of data differ, or one of its calls or addresses leads to a different entry. An entry from one build alone is removed or added, and one with more than two candidates from both is ambiguous. That passes as identical only if they're all copies, and as many as before. Which candidates share an entry is only tested.
-- **"Nothing changed."** Without `--expect`, that's the last line, and the exit code is 0, only if everything has a copy in the other build, the builds start in partners, and each call and address that they can get to from there leads to partners again. So twins can't be mixed up. The matcher isn't trusted for any of this, since it's checked on every call. Any other comparison ends with "The builds differ." and 1, and trouble gives 2.
-- **"Everything is as expected."** With `--expect`, that's the last line, and the exit code is 0, just when every change is allowed by some line, every line allows some change, and the entry point is the same. With no lines, that's just when nothing changed. The file has no say in the pairs or the verdicts. Each name and address is tied to what has it in the right build. Parsing the lines and their comments, and refusing a name that several things have, are only tested.
-- **Areas.** `inside` never allows a change to something with another name, to an unnamed entry point, or to unnamed code or data that something outside its area uses, in either build. That's checked on every call. That an area has all of its helpers, and only those that its names lead to, is only tested.
+- **Nothing drops out of a function.** Every instruction but a nop or a jump is kept in the normal form, with its operation, its whole constant and its use of r0 to r7. The blocks lead just where the machine would go, whichever way each test turns out, so nothing that can run is set aside. Each call and address that can run is tied to the symbol and offset that it names.
+- **Swapped registers.** Taken by itself, an instruction loses the order of two registers only if it's an `add`, `mul`, `and`, `or`, `xor`, `beq` or `bne`, and then it always does. The register that's written never trades places.
+- **Everything is counted once.** Every function and piece of data of both builds is in exactly one *group*: alone, in a pair, or among ambiguous candidates. So none has two partners. That the matcher never tries to place one twice is checked on every call.
+- **Verdicts.** A pair is edited just when its normal forms or its bytes of data differ, or one of its calls or addresses leads to a different group. A group from one build alone is removed or added, and one with more than two candidates from both is ambiguous. Those pass as identical twins only if none differs from another in those ways, and there are as many as before.
+- **"Nothing changed."** Without `--expect`, that's the last line, and the exit code is 0, only if everything has a copy in the other build, the builds start in partners, and each call and address that they can get to from there leads to partners again. So this answer never mixes up twins. That's checked on every call, without trusting the matcher. Any other comparison ends with "The builds differ." and 1, and trouble gives 2.
+- **"Everything is as expected."** With `--expect`, that's the last line, and the exit code is 0, just when every change that was found is allowed by some line, every line allows some change, and the entry point is the same. With no lines, that's just when it would say "Nothing changed." The file has no say in the pairs or the verdicts. Each name and address is tied to what has it in the right build. Parsing the lines and their comments, and refusing a name that several things have, are only tested.
+- **Areas.** `inside` never allows a change that was found in something with another name, in an unnamed entry point, or in unnamed code or data that something outside its area uses, in either build. That's checked on every call. That an area has all of its helpers, and only those that its names lead to, is only tested.
 
-The proofs stop at normal forms. They don't say that equal ones compute the same values, or that moved code gets an equal one. Nor do they say what order the steps that never run are in, so they allow constants to trade places there.
+What the proofs leave out:
+- **A change among twins can be missed, once there's any other change.** If an edited caller leaves two identical functions ambiguous, one can start to use the other's identical data and still pass as identical, even with `--expect`. REVIEWS.md has an example.
+- **They stop at normal forms.** They don't say that equal ones compute the same values, or that moved code gets an equal one. How r8 to r31 are followed through a function is only tested. So for those registers, it's only tested that renaming them or swapping them in an `add` is no edit, and that swapping them in a `sub` is one.
+- **Code that never runs is compared loosely.** Its r8 to r31, and where its calls and addresses lead, aren't compared at all. Nothing is proved about its order, so the proofs allow its constants to trade places.
+- **They don't say that the right things are paired,** or that the right blocks and lines of an edited function are marked. Both are only tested, and REVIEWS.md has cases where each goes wrong.
 
 ## What's only tested
 On random programs that use every operation, are full of twins and are laid out at random (src/rules.tests, src/runs.tests, src/majority.tests, src/sites.tests and src/fixes.tests):
@@ -91,7 +95,7 @@ On random programs that use every operation, are full of twins and are laid out 
 - A name makes a pair. The majority of call sites wins, equal code breaks a tie, and any other tie is ambiguous.
 - A caller whose call was sent to different code is reported as edited, if a paired function still calls the old callee. NOTES.md has the limits of that among unnamed lookalikes.
 - Inverting a test, adding or dropping a call, or moving one to another block, doesn't make the caller's untouched callees look edited, unless the caller keeps its shape.
-- The rest of the report follows the entries. Each edited pair shows a difference, and each of its blocks is aligned once.
+- The rest of the report follows the groups. Each edited pair shows a difference, and each of its blocks is aligned once.
 
 Every run of three `add`s and `sub`s that read four private registers is checked against a model that tries every renaming (src/body.tests).
 
