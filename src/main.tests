@@ -723,3 +723,59 @@ test "a line that expects a swap matches nothing, and is shown without its comme
     }
   })
 }
+
+const calls_neither = "entry main/function main/ret"
+const calls_twins = "entry main/function main/call .a/call .b/ret"
+
+test "a twin that starts to use the other's byte stops the release" with scenarios {
+  rest = "function .a/addr r0, .x/ret/function .b/addr r0, .y/ret/data .x 0/data .y 0"
+  after = "{calls_twins}/{rest.replace("r0, .y", "r0, .x")}"
+  with_release("{calls_neither}/{rest}", after, "edited main\n", () => {
+    expect run_command("compare old new --expect meant") == CommandResult {
+      exit_code: 1,
+      stdout: """
+        unexpected: ambiguous function candidates, with a change among them
+          old 0x0008
+          old 0x0018
+          new 0x0018
+          new 0x0028
+        line 1 allows: edited function 0x0000 <main> -> 0x0000 <main>, paired by its name
+          edited block 0x0000 -> 0x0000
+            + 0x0000  call 0x0018
+            + 0x0008  call 0x0028
+              0x0010  ret
+
+        old functions: 3 = 0 unchanged + 1 edited + 0 removed + 2 ambiguous
+        new functions: 3 = 0 unchanged + 1 edited + 0 added + 2 ambiguous
+        old data: 2 = 0 unchanged + 0 edited + 0 removed + 2 ambiguous
+        new data: 2 = 0 unchanged + 0 edited + 0 added + 2 ambiguous
+        changes: 2 = 1 allowed + 1 unexpected
+        The builds aren't as expected.
+
+        """,
+    }
+  })
+}
+
+test "twins that use nothing ambiguous don't stop it" with scenarios {
+  rest = "function .a/addr r0, count/ret/function .b/addr r0, count/ret/data count 0"
+  with_release("{calls_neither}/{rest}", "{calls_twins}/{rest}", "edited main\n", () => {
+    expect run_command("compare old new --expect meant") == CommandResult {
+      stdout: """
+        line 1 allows: edited function 0x0000 <main> -> 0x0000 <main>, paired by its name
+          edited block 0x0000 -> 0x0000
+            + 0x0000  call 0x0018
+            + 0x0008  call 0x0028
+              0x0010  ret
+
+        old functions: 3 = 0 unchanged + 1 edited + 0 removed + 2 ambiguous
+        new functions: 3 = 0 unchanged + 1 edited + 0 added + 2 ambiguous
+        old data: 1 = 1 unchanged + 0 edited + 0 removed + 0 ambiguous
+        new data: 1 = 1 unchanged + 0 edited + 0 added + 0 ambiguous
+        changes: 1 = 1 allowed + 0 unexpected
+        Everything is as expected.
+
+        """,
+    }
+  })
+}
