@@ -35,6 +35,10 @@ pub fn compare(take before: Build, take after: Build) -> Comparison {
   claim result.old_count == (old before).items.size
   claim result.roots == ((old before).entry, result.old_count + (old after).entry)
 
+  // Code that either build can get to, and that isn't a change, never uses twins that pass as
+  // identical. It could be using the wrong one.
+  claim result.marks_all_that_runs() and result.avoids_identical_twins()
+
   graph = Graph.new(
     parallel.map(before.items, item => fingerprint.of_item(item)),
     parallel.map(after.items, item => fingerprint.of_item(item)),
@@ -245,6 +249,33 @@ spec fn Comparison.leads_to_partners(self, first: Int, second: Int) -> Bool {
   (olds, news) = (one.body.references, other.body.references)
   olds.size == news.size and every slot, mine in olds {
     @are_live_partners(mine.symbol, @old_count + news[slot].symbol)
+  }
+}
+
+// Whether both entry points are live, and so is all that anything live calls or addresses.
+spec fn Comparison.marks_all_that_runs(self) -> Bool {
+  @is_live.get(@roots.0) == true and @is_live.get(@roots.1) == true and every node, item in @items {
+    if @is_live.get(node) == true {
+      every reference in item.body.references { @is_live.get(@referent(node, reference)) == true }
+    }
+  }
+}
+
+spec fn Comparison.avoids_identical_twins(self) -> Bool {
+  every entry in @ledger.entries {
+    every node in entry.members {
+      if @is_live.get(node) == true and @is_intact(entry) {
+        every reference in @items[node].body.references {
+          not @is_identical_twin(@referent(node, reference))
+        }
+      }
+    }
+  }
+}
+
+spec fn Comparison.is_identical_twin(self, node: Int) -> Bool {
+  any entry in @ledger.entries {
+    entry.members.any(n => n == node) and entry.members.size > 2 and @is_intact(entry)
   }
 }
 

@@ -334,3 +334,63 @@ test "in code that never runs, moving is no edit, but trading two constants is" 
   blocks[other].lines[second].constant = constant
   expect outcomes(before, lay_out(edit rng, program)).map(each => each.verdict) == [:edited]
 }
+
+// The symbols that a function calls or addresses. These programs have no code that never runs.
+fn used_by(program: Program, symbol: Size) -> List<Size> {
+  function = program.functions.get(symbol) else return []
+  count = program.functions.size
+  all: List<Size> = List.filled_by(count + program.variables.size, number => number)
+  all.filter(number => {
+    label = if number < count { "$f{number}$" } else { ".d{number - count}" }
+    function.blocks[0].lines.any(line => line.text.contains(label))
+  })
+}
+
+fn reachable(program: Program) -> Set<Size> {
+  var found = Set<Size>(), pending: List<Size> = [0]
+  while pending.pop() is some(symbol) {
+    if not found.has(symbol) { pending.append(used_by(program, symbol)) }
+    found.add(symbol)
+  }
+
+  found
+}
+
+// Copies of two functions, which the entry point starts to call, or stops calling.
+fn twins_that_come_into_use(edit rng: Rng) -> [Program; 2] {
+  var busy = programs.program_of_twins(edit rng)
+  busy.functions[0].is_named = true
+  var idle = busy
+  idle.functions[0].blocks[0].lines.clear()
+  if rng.chance(0.5) { programs.rewire(edit rng, edit busy) }
+  if rng.chance(0.5) { [idle, busy] } else { [busy, idle] }
+}
+
+test "twins pass as identical just when no run could use them in a new pattern" (seed: u32) {
+  var rng = random.new(seed)
+  versions = twins_that_come_into_use(edit rng)
+  layouts = versions.map(version => lay_out(edit rng, version))
+  all = outcomes(layouts[0], layouts[1])
+  found = compared(layouts[0], layouts[1])
+  var at_risk = List<Outcome>()
+  for side, version in versions {
+    members = all.map(outcome => if side == 0 { outcome.olds } else { outcome.news })
+    for symbol in reachable(version) {
+      user = all[members.find_where(each => each.has(symbol)) else panic("it has an entry")]
+      for target in used_by(version, symbol) {
+        used = all[members.find_where(each => each.has(target)) else panic("it has an entry")]
+        if used.verdict is not :ambiguous_changed | :ambiguous_identical { continue }
+        expect user.verdict is not :ambiguous_identical
+        expect user.verdict.is_change or used.verdict.is_change
+        at_risk.push(user)
+        if user.verdict is :unchanged { at_risk.push(used) }
+      }
+    }
+  }
+
+  for entry in found.ledger.entries {
+    if entry.basis is :twins and found.verdict(entry).is_change {
+      expect at_risk.any(outcome => outcome.olds.has(layouts[0].symbols[entry.members[0]]))
+    }
+  }
+}
