@@ -17,6 +17,7 @@
 11. The `--expect` file never affects what's paired, the verdicts or the totals.
 12. Swapping the two registers that an `add`, `mul`, `and`, `or` or `xor` reads, or that a `beq` or `bne` compares, in either build, never changes what's paired, the verdicts, the totals or the exit code.
 13. The order of any other instruction's registers matters, and the one that's written never trades places with one that's read.
+14. Code that the program can get to, and that isn't listed as a change, never calls or addresses twins that pass as identical.
 
 ## Other rules
 - The machine and its files are this project's own, and README.md defines them.
@@ -28,7 +29,7 @@
 - Nops, jumps, and a branch that's inverted along with its arms are layout. Reordering other instructions that can run, or regrouping a sum, is an edit.
 - In an edited function, an instruction that only had its registers swapped as in rule 12 gets no `-` and `+`, and doesn't make its block edited. Each line is printed as its own build has it, and an unmarked one comes from the new build.
 - Code that can't be reached from its function's start is compared by its instructions and their constants, and by which constant is where. Its private registers, and where its calls and addresses lead, aren't compared. Reordering it is only sure to be an edit if that exchanges two constants.
-- Ambiguous candidates count as a change if they differ, if their number changed, or if the evidence about them conflicts. Otherwise they're identical twins, which don't stop a release, unless the program can get to them from its entry point and no other change was found. Rule 6 needs that, so with `--expect` it's a change that no line allows.
+- Ambiguous candidates count as a change if they differ, if their number changed, or if the evidence about them conflicts. So do twins that the program can get to, in either build, and that call or address anything ambiguous, themselves included. So do twins that a pair calls or addresses, if it's unchanged and the program can get to it, as rule 14 needs. Otherwise they're identical twins, which don't stop a release, unless the program can get to them from its entry point and no other change was found. Rule 6 needs that, so with `--expect` it's a change that no line allows.
 - If two unnamed functions differ only in a constant, swapping their constants is the same as swapping them and their calls. It's reported as two edited functions if a paired function calls them, and may pass for a move if none does.
 - In a caller that was edited, a call is known by its position. If calls were added, dropped or moved, it's known by its callee's code and the steps on one side of it, or else by the steps alone.
 - When call sites disagree about a function's partner, the majority wins, even if the others lead to the very same code. Only a name or a distinctive fingerprint outweighs them. The sites that vote are those in paired callers, and taking an address counts as one.

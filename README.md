@@ -42,6 +42,8 @@ The report lists the unexpected changes, then the allowed ones with the first li
     changes: 4 = 3 allowed + 1 unexpected
     The builds aren't as expected.
 
+Identical twins count as an ambiguous change if the program can get to any of them, in either build, and they call or address anything ambiguous. One of them might have started to use another's data, and that wouldn't show. **This can stop a release whose twins are untouched,** as when a fix starts to call two equal functions that each have their own zero byte. `inside` can allow that, like any ambiguous change, if the twins lie in its area in both builds.
+
 It exits with 0 if every change is allowed and every line allows some change, and otherwise with 1. It exits with 2 and no report if the file can't be read, if a line has none of these forms, or if several things have a line's name in a build where it's looked up. With 500 lines, 50,000 functions take about a second.
 
 ## How it pairs them
@@ -75,12 +77,12 @@ These hold for every run that ends without a panic. That a valid build is accept
 - **Swapped registers.** Taken by itself, an instruction loses the order of two registers only if it's an `add`, `mul`, `and`, `or`, `xor`, `beq` or `bne`, and then it always does. The register that's written never trades places.
 - **Everything is counted once.** Every function and piece of data of both builds is in exactly one *group*: alone, in a pair, or among ambiguous candidates. So none has two partners. That the matcher never tries to place one twice is checked on every call.
 - **Verdicts.** A pair is edited just when its normal forms or its bytes of data differ, or one of its calls or addresses leads to a different group. A group from one build alone is removed or added, and one with more than two candidates from both is ambiguous. Those pass as identical twins only if none differs from another in those ways, and there are as many as before.
+- **Twins.** Code that either build can get to from its entry point, and that isn't listed as a change, never calls or addresses twins that pass as identical. Twins that it can get to never pass if they call or address anything ambiguous. That other twins do pass is only tested.
 - **"Nothing changed."** Without `--expect`, that's the last line, and the exit code is 0, only if everything has a copy in the other build, the builds start in partners, and each call and address that they can get to from there leads to partners again. So this answer never mixes up twins. That's checked on every call, without trusting the matcher. Any other comparison ends with "The builds differ." and 1, and trouble gives 2.
 - **"Everything is as expected."** With `--expect`, that's the last line, and the exit code is 0, just when every change that was found is allowed by some line, every line allows some change, and the entry point is the same. With no lines, that's just when it would say "Nothing changed." The file has no say in the pairs or the verdicts. Each name and address is tied to what has it in the right build. Parsing the lines and their comments, and refusing a name that several things have, are only tested.
 - **Areas.** `inside` never allows a change that was found in something with another name, in an unnamed entry point, or in unnamed code or data that something outside its area uses, in either build. That's checked on every call. That an area has all of its helpers, and only those that its names lead to, is only tested.
 
 What the proofs leave out:
-- **A change among twins can be missed, once there's any other change.** If an edited caller leaves two identical functions ambiguous, one can start to use the other's identical data and still pass as identical, even with `--expect`. REVIEWS.md has an example.
 - **They stop at normal forms.** They don't say that equal ones compute the same values, or that moved code gets an equal one. How r8 to r31 are followed through a function is only tested. So for those registers, it's only tested that renaming them or swapping them in an `add` is no edit, and that swapping them in a `sub` is one.
 - **Code that never runs is compared loosely.** Its r8 to r31, and where its calls and addresses lead, aren't compared at all. Nothing is proved about its order, so the proofs allow its constants to trade places.
 - **They don't say that the right things are paired,** or that the right blocks and lines of an edited function are marked. Both are only tested, and REVIEWS.md has cases where each goes wrong.

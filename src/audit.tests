@@ -55,3 +55,11 @@ test "identical twins aren't a change, even if an edit stops calling them" {
   before = "function main/call .x/call .y/ret/{twins}"
   expect outcome(before, "function main/ret/{twins}", "edited main") == "edited 1, passes"
 }
+
+test "twins that run and use something ambiguous are a change, which only inside allows" {
+  rest = "function .a/addr r0, .x/ret/function .b/addr r0, .y/ret/data .x 0/data .y 0"
+  before = "function main/call .a/call .b/ret/{rest}"
+  after = "function main/set r0, 1/call .a/set r0, 2/call .b/set r0, 3/call .a/set r0, 4/ret/{rest}"
+  expect outcome(before, after, "edited main") == "ambiguous_changed unexpected, edited 1, fails"
+  expect outcome(before, after, "inside main") == "ambiguous_changed 1, edited 1, passes"
+}

@@ -24,7 +24,8 @@ pub type Comparison {
   pub readonly old_count: Size,
   pub readonly roots: (Size, Size),
   pub readonly ledger: Ledger,
-  is_live: List<Bool>,  // for each node, whether the old build can get to it from its entry point
+  is_live: List<Bool>,       // for each node, whether its build can get to it from its entry point
+  is_relied_on: List<Bool>,  // for each ambiguous node, whether a live, unchanged pair uses it
 }
   // Every function and all the data of both builds have an entry.
   claim @ledger.entry_of.size == @items.size
@@ -47,13 +48,85 @@ pub fn compare(take before: Build, take after: Build) -> Comparison {
   var items = take before.items
   items.append(take after.items)
   ledger = matcher.match_with_recounts(graph, node => fingerprint.sketch_of_item(items[node]))
-  Comparison {
-    items,
-    old_count: graph.old_count,
-    roots: graph.roots,
-    ledger,
-    is_live: graph.reach_of(graph.roots.0),
+  judge(items, graph.old_count, graph.roots, ledger)
+}
+
+fn judge(
+  take items: List<Item>,
+  old_count: Size,
+  roots: (Size, Size),
+  take ledger: Ledger,
+) -> Comparison {
+  proved require ledger.entry_of.size == items.size
+  proved require every place in ledger.entry_of { place is not none }
+
+  claim result.items == old items and result.old_count == old_count and result.roots == roots
+  claim result.marks_all_that_runs() and result.covers_pairs(result.is_relied_on)
+
+  var found = Comparison { items, old_count, roots, ledger, is_live: [], is_relied_on: [] }
+  found.is_live = found.reached()
+  found.is_relied_on = found.relied_on()
+  found
+}
+
+// For each node, whether some chain of calls and addresses leads to it from an entry point.
+fn Comparison.reached(self) -> List<Bool> {
+  claim @covers_runs(result)
+
+  var is_reached = List.filled(@items.size, false), pending: List<Size> = [@roots.0, @roots.1]
+  is_reached[@roots.0] = true
+  is_reached[@roots.1] = true
+  while pending.pop() is some(node) {
+    invariant is_reached.size == @items.size and is_reached[@roots.0] and is_reached[@roots.1]
+    invariant every other, is_marked in is_reached {
+      if is_marked { pending.has(other) or @marks_uses(is_reached, other) }
+    }
+
+    for slot in 0..@items[node].body.references.size {
+      invariant is_reached.size == @items.size and is_reached[@roots.0] and is_reached[@roots.1]
+      invariant every other, is_marked in is_reached {
+        if is_marked {
+          other == node or pending.has(other) or @marks_uses(is_reached, other)
+        }
+      }
+
+      invariant every done in 0..slot {
+        is_reached.get(@referent(node, @items[node].body.references[done])) == true
+      }
+
+      used = @target(node, slot)
+      if not is_reached[used] { pending.push(used) }
+      is_reached[used] = true
+    }
   }
+
+  is_reached
+}
+
+// The matcher tells twins apart by their sites in a pair, but not in one of the last that it makes.
+fn Comparison.relied_on(self) -> List<Bool> {
+  claim @covers_pairs(result)
+
+  var is_used = List.filled(@items.size, false)
+  for number, entry in @ledger.entries {
+    invariant every done in 0..number { @covers_pair(is_used, @ledger.entries[done]) }
+
+    [first, second] = entry.members else continue
+    is_live = @is_live[first] or @is_live[second]
+    if not (is_live and @uses_ambiguous(first) and @are_alike(first, second)) { continue }
+    @mark_uses(first, edit is_used)
+  }
+
+  is_used
+}
+
+fn Comparison.mark_uses(self, node: Size, edit marks: List<Bool>) {
+  claim @marks_uses(marks, node)
+  claim marks.size == old marks.size and every other, was_marked in old marks {
+    if was_marked { marks[other] }
+  }
+
+  for slot in 0..@items[node].body.references.size { marks[@target(node, slot)] = true }
 }
 
 // The node that one of this node's references leads to.
@@ -82,6 +155,24 @@ fn Comparison.are_alike(self, first: Size, second: Size) -> Bool {
     }
 }
 
+// Whether the node calls or addresses anything that's ambiguous.
+fn Comparison.uses_ambiguous(self, node: Size) -> Bool {
+  claim result == @leads_to_ambiguity(node)
+
+  any slot in 0..@items[node].body.references.size {
+    @destination(node, slot) is some(number) and @ledger.entries[number].members.size > 2
+  }
+}
+
+// Twins that use something ambiguous look the same whichever candidate each of them uses, and so
+// does a pair that uses twins. That only matters if the program can get there.
+fn Comparison.could_be_rewired(self, twins: [Size]) -> Bool {
+  claim result == @are_in_doubt(twins)
+
+  twins.any(twin => @is_relied_on[twin])
+    or (twins.any(twin => @is_live[twin]) and twins.any(twin => @uses_ambiguous(twin)))
+}
+
 pub fn Comparison.verdict(self, entry: Entry) -> Verdict {
   // A pair is called edited just when it differs.
   claim if entry.members is [a, b] and a < @old_count <= b {
@@ -98,7 +189,8 @@ pub fn Comparison.verdict(self, entry: Entry) -> Verdict {
   claim (result is :added) == (result is not :removed and not @spans_both(entry))
 
   // Nothing passes as unchanged if any step, constant, branch, target or byte of data differs, or
-  // if one build has more copies than the other. Nothing else is a change, except for a conflict.
+  // if one build has more copies than the other. Nothing else is a change, except for a conflict,
+  // or twins that are in doubt.
   claim result.is_change == not @is_intact(entry)
 
   members = entry.members
@@ -112,7 +204,10 @@ pub fn Comparison.verdict(self, entry: Entry) -> Verdict {
   }
 
   // Equal candidates that are in conflict are used in different ways by the two builds.
-  if all_alike and olds == news and entry.basis is not :conflict {
+  if all_alike
+      and olds == news
+      and entry.basis is not :conflict
+      and not @could_be_rewired(members) {
     :ambiguous_identical
   } else {
     :ambiguous_changed
@@ -202,14 +297,29 @@ spec fn Comparison.is_copy(self, first: Int, second: Int) -> Bool {
     }
 }
 
-// Whether the entry has as many new nodes as old ones, all copies of its first, and isn't a
-// conflict.
+// Whether the entry has as many new nodes as old ones, all copies of its first, and is neither
+// a conflict nor twins that are in doubt.
 spec fn Comparison.is_intact(self, entry: Entry) -> Bool {
   entry.members.size > 0
     and entry.members.count(member => member < @old_count)
       == entry.members.count(member => member >= @old_count)
     and (every at in 1..entry.members.size { @is_copy(entry.members[0], entry.members[at]) })
-    and (entry.members.size == 2 or entry.basis is not :conflict)
+    and (entry.members.size == 2
+      or (entry.basis is not :conflict and not @are_in_doubt(entry.members)))
+}
+
+spec fn Comparison.are_in_doubt(self, twins: [Size]) -> Bool {
+  twins.any(twin => @is_relied_on.get(twin) == true)
+    or (twins.any(twin => @is_live.get(twin) == true)
+      and twins.any(twin => @leads_to_ambiguity(twin)))
+}
+
+spec fn Comparison.leads_to_ambiguity(self, node: Int) -> Bool {
+  @items.get(node) is some(item) and any reference in item.body.references {
+    any entry in @ledger.entries {
+      entry.members.size > 2 and entry.members.any(n => n == @referent(node, reference))
+    }
+  }
 }
 
 spec fn Comparison.spans_both(self, entry: Entry) -> Bool {
@@ -252,13 +362,29 @@ spec fn Comparison.leads_to_partners(self, first: Int, second: Int) -> Bool {
   }
 }
 
-// Whether both entry points are live, and so is all that anything live calls or addresses.
-spec fn Comparison.marks_all_that_runs(self) -> Bool {
-  @is_live.get(@roots.0) == true and @is_live.get(@roots.1) == true and every node, item in @items {
-    if @is_live.get(node) == true {
-      every reference in item.body.references { @is_live.get(@referent(node, reference)) == true }
-    }
+spec fn Comparison.marks_all_that_runs(self) -> Bool { @covers_runs(@is_live) }
+
+// Whether both entry points are marked, and so is all that anything marked calls or addresses.
+spec fn Comparison.covers_runs(self, marks: [Bool]) -> Bool {
+  marks.get(@roots.0) == true and marks.get(@roots.1) == true and every node in 0..@items.size {
+    if marks.get(node) == true { @marks_uses(marks, node) }
   }
+}
+
+spec fn Comparison.marks_uses(self, marks: [Bool], node: Int) -> Bool {
+  @items.get(node) is some(item)
+    and every reference in item.body.references { marks.get(@referent(node, reference)) == true }
+}
+
+// Whether the marks include what's used by each live, unchanged pair that uses anything ambiguous.
+spec fn Comparison.covers_pairs(self, marks: [Bool]) -> Bool {
+  every entry in @ledger.entries { @covers_pair(marks, entry) }
+}
+
+spec fn Comparison.covers_pair(self, marks: [Bool], entry: Entry) -> Bool {
+  [a, b] = entry.members else return true
+  is_live = @is_live.get(a) == true or @is_live.get(b) == true
+  if is_live and @leads_to_ambiguity(a) and @is_copy(a, b) { @marks_uses(marks, a) }
 }
 
 spec fn Comparison.avoids_identical_twins(self) -> Bool {

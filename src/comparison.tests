@@ -99,16 +99,34 @@ test "a tower of twins that nothing calls is the same as itself" {
   expect not found.has_changes(found.verdicts())
 }
 
+test "a build gets to all that its entry point leads to, around loops too" {
+  file = file_of(
+    "function main/call .b/ret/function .a/call main/ret/function .b/call main/addr r0, .d/ret/{d}"
+  )
+  expect compare(build.load(file), build.load(file)).is_live
+    == [true, false, true, true, true, false, true, true]
+}
+
+// Judges these entries, in place of the matcher's.
+fn misjudged(old_file: [u8], new_file: [u8], entries: [(List<Size>, ledger.Basis)]) -> Comparison {
+  found = compare(build.load(old_file), build.load(new_file))
+  var careless = Ledger.new(found.items.size)
+  for (members, basis) in entries { careless.record(members, basis) }
+  judge(found.items, found.old_count, found.roots, careless)
+}
+
 // The matcher would find a conflict here, unless its hashes collided.
-test "twins that the program can reach aren't passed as identical, whatever the matcher says" {
-  data = "ret/data .x 0/data .y 0"
-  old_file = file_of("function main/addr r0, .x/addr r1, .x/{data}")
-  new_file = file_of("function main/addr r0, .x/addr r1, .y/{data}")
-  var careless = Ledger.new(6)
-  careless.record([0, 3], :name)
-  careless.record([1, 2, 4, 5], :twins)
-  found = Comparison { ..compare(build.load(old_file), build.load(new_file)), ledger: careless }
-  expect found.verdicts() == [:unchanged, :ambiguous_identical]
+test "twins that an unchanged function uses aren't passed as identical, whatever the matcher says" {
+  before = "function main/addr r0, .x/addr r1, .x/ret/data .x 0/data .y 0"
+  (old_file, new_file) = (file_of(before), file_of(before.replace("r1, .x", "r1, .y")))
+  found = misjudged(old_file, new_file, [([0, 3], :name), ([1, 2, 4, 5], :twins)])
+  expect found.verdicts() == [:unchanged, :ambiguous_changed]
+}
+
+test "builds that start in twins aren't the same, whatever the matcher says" {
+  twins = file_of("function main/ret/function .twin/ret")
+  found = misjudged(twins, twins, [([0, 1, 2, 3], :twins)])
+  expect found.verdicts() == [:ambiguous_identical]
   expect found.has_changes(found.verdicts())
 
   // Nor do they pass for a release with no changes.

@@ -68,20 +68,6 @@ pub fn Graph.callers(self, node: Size) -> [Caller] {
   @all_callers[@caller_starts[node]..@caller_starts[node + 1]]
 }
 
-// For each node, whether some chain of links leads to it from this one.
-pub fn Graph.reach_of(self, start: Size) -> List<Bool> {
-  var is_reached = List.filled(@nodes.size, false), pending: List<Size> = [start]
-  is_reached[start] = true
-  while pending.pop() is some(node) {
-    for link in @nodes[node].links {
-      if not is_reached[link.target] { pending.push(link.target) }
-      is_reached[link.target] = true
-    }
-  }
-
-  is_reached
-}
-
 // 0 for an old node, and 1 for a new one.
 pub fn Graph.side(self, node: Size) -> Size { Int(node >= @old_count) }
 

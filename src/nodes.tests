@@ -9,9 +9,3 @@ test "the new side is numbered after the old, and links can be followed back" {
   expect graph.callers(2) == [Caller { node: 3, slot: 0 }]
   expect graph.callers(0).is_empty() and graph.callers(3).is_empty()
 }
-
-test "a node's reach is all that its links lead to, around loops too" {
-  graph =
-    Graph.new([linking_to([2]), linking_to([0]), linking_to([0, 3]), linking_to([])], [], (0, 0))
-  expect graph.reach_of(0) == [true, false, true, true]
-}
