@@ -565,6 +565,18 @@ test "a file of expected changes that can't be used exits with 2, and no report"
   })
 }
 
+test "so does a second --expect" with scenarios {
+  file = file_of("function main/ret")
+  with_files([("build", file), ("meant", "edited main\n"), ("more", "; nothing else\n")], () => {
+    for second in ["--expect more", "--expect meant", "--all --expect=more"] {
+      expect run_command("compare build build --expect meant {second}")
+        == refusal("--expect was given twice (see --help)")
+    }
+
+    expect run_command("compare build build --all --expect more --all").exit_code == 0
+  })
+}
+
 test "so does a line whose names are all in its comment" with scenarios {
   with_release(old_leaves, new_leaves, "inside a b; both\ninside ; a\n", () => {
     expect run_command("compare old new --expect meant")
