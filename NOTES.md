@@ -48,7 +48,7 @@ With `--expect`:
 - A word is an address if it's `0x` and then hex digits in either case, however many. Any other word is a name, even `0x` or `0X10`. So a function whose name looks like an address can only be given by its address.
 - A `;` begins a comment even in the middle of a word, and the comment isn't printed after `matched nothing:`.
 - Lines end with LF or CR LF, and any Unicode white space parts words. A byte-order mark is skipped, and bytes that aren't UTF-8 are read as U+FFFD, which no name has.
-- Only one fault is reported. Trouble with the builds comes first, then the first line that has none of the forms, and then the first with a name that several things have.
+- Only one fault is reported. A wrong command line comes first, then trouble with the builds, then the first line that has none of the forms, and then the first with a name that several things have.
 
 Limits that the owner has accepted:
 - In rule 8, a function counts as paired if the report pairs it with itself. An unnamed function among lookalikes may be ambiguous or paired with one of them, and then it doesn't vouch for the old callee. An edited caller like that can also be taken for its lookalike, as when the new callee is a copy of what the caller was. The builds are still said to differ.

@@ -44,7 +44,7 @@ The report lists the unexpected changes, then the allowed ones with the first li
 
 Identical twins count as an ambiguous change if the program can get to any of them, in either build, and they call or address anything ambiguous. One of them might have started to use another's data, and that wouldn't show. **This can stop a release whose twins are untouched,** as when a fix starts to call two equal functions that each have their own zero byte. `inside` can allow that, like any ambiguous change, if the twins lie in its area in both builds.
 
-It exits with 0 if every change is allowed and every line allows some change, and otherwise with 1. It exits with 2 and no report if the file can't be read, if a line has none of these forms, or if several things have a line's name in a build where it's looked up. With 500 lines, 50,000 functions take about a second.
+It exits with 0 if every change is allowed and every line allows some change, and otherwise with 1. It exits with 2 and no report if `--expect` is given twice, if the file can't be read, if a line has none of these forms, or if several things have a line's name in a build where it's looked up. With 500 lines, 50,000 functions take about a second.
 
 ## How it pairs them
 1. Each function is put in a normal form, with no layout, addresses or choice of registers, and with those operands in a fixed order. Its *shape* is that form without the constants.

@@ -136,7 +136,7 @@ fn main() -> u8 {
   claim every compare(_, _, _) returned code { result == code }
   claim if compare failed _ { result == 2 }
 
-  command = cli.read<Command>("builddiff") catch e { return cli.report(e) }
+  command = cli.read<Command>("builddiff", reject_repeats: true) catch e { return cli.report(e) }
   match command {
     :compare(before, after, listing) => compare(before, after, listing)
     :assemble(source) => assemble(source)
