@@ -791,3 +791,63 @@ test "twins that use nothing ambiguous don't stop it" with scenarios {
     }
   })
 }
+
+test "a longer function is paired by its callers, and not with a new one of its old shape"
+    with scenarios {
+  callers = "function a/call .f/ret/function b/call .f/ret"
+  before = "{calls_both}/{callers}/function .f/load r0, r0, 4/ret"
+  after = "entry main/function main/call a/call b/call .g/ret/{callers}"
+    + "/function .f/load r0, r0, 4/addi r0, r0, 1/ret/function .g/load r0, r0, 64/ret"
+  with_release(before, after, "edited main\nedited 0x38\nadded 0x58\n", () => {
+    expect run_command("compare old new --expect meant") == CommandResult {
+      stdout: """
+        line 1 allows: edited function 0x0000 <main> -> 0x0000 <main>, paired by its name
+          edited block 0x0000 -> 0x0000
+              0x0000  call 0x0020 <a>
+              0x0008  call 0x0030 <b>
+            + 0x0010  call 0x0058
+              0x0018  ret
+        line 2 allows: edited function 0x0038 -> 0x0040, paired by most of its call sites
+          edited block 0x0038 -> 0x0040
+              0x0040  load r0, r0, 4
+            + 0x0048  addi r0, r0, 1
+              0x0050  ret
+        line 3 allows: added function 0x0058
+
+        old functions: 4 = 2 unchanged + 2 edited + 0 removed + 0 ambiguous
+        new functions: 5 = 2 unchanged + 2 edited + 1 added + 0 ambiguous
+        changes: 3 = 3 allowed + 0 unexpected
+        Everything is as expected.
+
+        """,
+    }
+  })
+}
+
+test "the same fix in two copies is two edits" with scenarios {
+  before = "{calls_both}/function a/call .f/ret/function b/call .g/ret"
+    + "/function .f/load r0, r0, 4/ret/function .g/load r0, r0, 4/ret"
+  after = before.replace("r0, 4", "r0, 4/andi r0, r0, 127")
+  with_release(before, after, "inside a\ninside b\n", () => {
+    expect run_command("compare old new --expect meant") == CommandResult {
+      stdout: """
+        line 1 allows: edited function 0x0038 -> 0x0038, paired by most of its call sites
+          edited block 0x0038 -> 0x0038
+              0x0038  load r0, r0, 4
+            + 0x0040  andi r0, r0, 127
+              0x0048  ret
+        line 2 allows: edited function 0x0048 -> 0x0050, paired by most of its call sites
+          edited block 0x0048 -> 0x0050
+              0x0050  load r0, r0, 4
+            + 0x0058  andi r0, r0, 127
+              0x0060  ret
+
+        old functions: 5 = 3 unchanged + 2 edited + 0 removed + 0 ambiguous
+        new functions: 5 = 3 unchanged + 2 edited + 0 added + 0 ambiguous
+        changes: 2 = 2 allowed + 0 unexpected
+        Everything is as expected.
+
+        """,
+    }
+  })
+}

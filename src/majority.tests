@@ -129,6 +129,34 @@ test "most call sites can't pair a function with data" {
     == ["added |.f", "edited b|b", "edited c|c", "removed .g|"]
 }
 
+test "data that grows is paired by its sites, though it's now the size or the like of another" {
+  (x, y) = each(("1 2 3", "4 5 6 7"), ("1", "2"), ("1 2 3 4 5", "1 2 3 4 5"))
+  user = "function main/addr r0, .x/addr r1, .y/ret"
+  expect changes("{user}/data .x {x}/data .y {y}", "{user}/data .x {x} 0/data .y {y} 0")
+    == ["edited .x|.x", "edited .y|.y"]
+}
+
+test "call sites win though a function resembles two others equally" {
+  before = "function main/call .f/call .h/ret/{f}/function .h/load r0, r0, 8/ret"
+  expect changes(before, "function main/call .f/call .h/ret/{longer_f}/function .h/ret")
+    == ["edited .f|.f", "edited .h|.h"]
+}
+
+test "a function can't keep a partner of its old shape by voting for itself" {
+  calls = each("call .f", "call .f/call .f")
+  before = "function .f/load r0, r0, 4/{calls}/ret"
+  other = before.replace(".f", ".h").replace("r0, 4", "r0, 8")
+  after = "{before.replace("r0, 4", "r0, 4/andi r0, r0, 127")}/{other}"
+  expect changes("{callers("f")}/{before}", "{callers("f")}/{after}")
+    == ["added |.h", "edited .f|.f"]
+}
+
+test "equal code outweighs call sites that agree" {
+  rest = "function .lookalike/load r0, r0, 8/ret"
+  expect changes("{callers("ff")}/{f}/{rest}", "{callers("ff")}/{longer_f}/{g}/{rest}")
+    == ["added |.f", "edited a|a", "edited b|b"]
+}
+
 // Six named callers of .f, .g and .h. Each leaf has the shape of .x or .y as well, so none has a
 // distinctive fingerprint.
 data Election { callees: Text, bodies: List<Size> }
