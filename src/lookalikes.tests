@@ -1,0 +1,98 @@
+// Known fixes to builds that are full of lookalikes. Each report has to list just what was done.
+import random { Rng }
+import ./samples { changes }
+
+// A function of some steps and then its uses of other pieces, or else some bytes of data.
+data Piece {
+  is_data: Bool = false,
+  is_named: Bool = false,
+  steps: List<Int>,
+  uses: List<Size> = [],
+}
+
+// The first piece is the entry point.
+fn label(pieces: [Piece], number: Size) -> Text {
+  if number == 0 { "main" } else if pieces[number].is_named { "p{number}" } else { ".p{number}" }
+}
+
+fn text_of(pieces: [Piece]) -> Text {
+  var lines = List<Text>()
+  for number, piece in pieces {
+    if piece.is_data {
+      lines.push("data {label(pieces, number)} {piece.steps.map(byte => "{byte}").join(" ")}")
+      continue
+    }
+
+    lines.push("function {label(pieces, number)}")
+    for step in piece.steps { lines.push("load r0, r0, {step}") }
+    for used in piece.uses {
+      lines.push("{if pieces[used].is_data { "addr r1," } else { "call" }} {label(pieces, used)}")
+    }
+
+    lines.push("ret")
+  }
+
+  lines.join("/")
+}
+
+// Each piece is used by an earlier one, often the one just before, so that there are long chains.
+fn random_pieces(edit rng: Rng) -> List<Piece> {
+  var pieces: List<Piece> = [Piece { steps: [] }], functions: List<Size> = [0]
+  for number in 1..rng.between(3, 14) {
+    for _ in 0..if rng.chance(0.2) { 2 } else { 1 } {
+      user = functions[if rng.chance(0.5) { functions.size - 1 } else { rng.below(functions.size) }]
+      pieces[user].uses.push(number)
+    }
+
+    is_data = rng.chance(0.25)
+    steps = List.filled_by(rng.between(1, 3), _ => rng.below(2))
+    pieces.push(Piece { is_data, is_named: rng.chance(0.1), steps })
+    if not is_data { functions.push(number) }
+  }
+
+  pieces
+}
+
+// A fix gives its piece a constant that the old build lacks, and so does a new piece. Equal code
+// would outweigh the sites.
+test "what's used at the same sites is paired, whatever else has its shape or is like it" (
+  seed: u32,
+) {
+  var rng = random.new(seed)
+  before = random_pieces(edit rng)
+  var after = copy before, expected = List<Text>()
+  for number in 1..before.size {
+    if rng.chance(0.4) { continue }
+    expected.push("edited {label(before, number)}|{label(before, number)}")
+    if rng.chance(0.8) { after[number].steps.push(7) } else { after[number].steps[0] = 8 }
+    if rng.chance(0.7) { continue }
+    var stranger = Piece { ..before[number], is_named: false }
+    stranger.steps[0] = 10 + number
+    for edit used in stranger.uses {
+      if rng.chance(0.5) { used = rng.between(1, after.size - 1) }
+    }
+
+    after.push(stranger)
+    expected.push("added |{label(after, after.size - 1)}")
+  }
+
+  expect changes(text_of(before), text_of(after)) == expected.sorted()
+}
+
+test "the same fix is found all the way down two equal chains" {
+  var before: List<Piece> = [Piece { steps: [], uses: [1, 2] }]
+  for number in 1..=40 {
+    uses: List<Size> = if number <= 38 { [number + 2] } else { [] }
+    level = (number + 1) / 2
+    before.push(Piece { steps: List.filled_by(2 * level, at => 100 * level + at), uses })
+  }
+
+  var after = copy before, expected = List<Text>()
+  for number in 1..=40 {
+    if number % 6 is 3 | 4 { continue }
+    after[number].steps.push(7)
+    expected.push("edited .p{number}|.p{number}")
+  }
+
+  expect changes(text_of(before), text_of(after)) == expected.sorted()
+}
