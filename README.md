@@ -50,7 +50,7 @@ It exits with 0 if every change is allowed and every line allows some change, an
 1. Each function is put in a normal form, with no layout, addresses or choice of registers, and with those operands in a fixed order. Its *shape* is that form without the constants.
 2. Names and distinctive fingerprints give the first pairs, which spread through callers and callees.
 3. What's left is paired by resemblance, found through rare features, or else by where it's used.
-4. If most of a function's call sites are against its partner, the matching is done again, with the partner that they vote for. Equal code breaks a tie.
+4. If most of a function's call sites are against its partner, the matching is done again, with the partner that they vote for. Equal code breaks a tie. Sites that all agree beat shape, size and resemblance, but not equal code.
 5. Candidates that the evidence doesn't tell apart are listed together as ambiguous.
 6. Each pair is judged by its code, and not by hashes. An edited pair's blocks go through the same matcher, and their instructions are lined up.
 
@@ -88,13 +88,14 @@ What the proofs leave out:
 - **They don't say that the right things are paired,** or that the right blocks and lines of an edited function are marked. Both are only tested, and REVIEWS.md has cases where each goes wrong.
 
 ## What's only tested
-On random programs that use every operation, are full of twins and are laid out at random (src/rules.tests, src/runs.tests, src/majority.tests, src/sites.tests and src/fixes.tests):
+On random programs that use every operation, are full of twins and are laid out at random (src/rules.tests, src/runs.tests, src/majority.tests, src/sites.tests, src/lookalikes.tests and src/fixes.tests):
 - Moving code and renaming registers is never an edit, and never changes which functions are paired.
 - Nor is swapping the registers whose order is ignored. In either build, it changes nothing in the report but how those instructions are printed.
 - Flipping any bit of a constant is always reported, from end to end.
 - So is trading two constants in code that never runs, within the limits in NOTES.md.
 - Builds that are said to be the same run alike from their entry points in a separate interpreter, even after twins are rewired or a bit of the file is flipped. So do functions that are reported as the same, one at a time.
 - A name makes a pair. The majority of call sites wins, equal code breaks a tie, and any other tie is ambiguous.
+- Edited functions and data are paired by their sites, at any depth, though others have their old shape or size, or got the same fix.
 - A caller whose call was sent to different code is reported as edited, if a paired function still calls the old callee. NOTES.md has the limits of that among unnamed lookalikes.
 - Inverting a test, adding or dropping a call, or moving one to another block, doesn't make the caller's untouched callees look edited, unless the caller keeps its shape.
 - The rest of the report follows the groups. Each edited pair shows a difference, and each of its blocks is aligned once.

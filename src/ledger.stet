@@ -6,6 +6,7 @@
 pub table Basis     | description: Str {
   name              | "its name"
   fingerprint       | "its fingerprint"
+  agreement         | "most of its call sites"
   majority          | "most of its call sites"
   site_and_code     | "its code and where it's used"
   site_and_shape    | "its shape and where it's used"

@@ -53,16 +53,21 @@ fn random_pieces(edit rng: Rng) -> List<Piece> {
   pieces
 }
 
-// A fix gives its piece a constant that the old build lacks, and so does a new piece. Equal code
-// would outweigh the sites.
+// Equal code would outweigh the sites. So a fix gives its piece a constant that the old build
+// lacks, and a piece that's new or untouched has one of its own.
 test "what's used at the same sites is paired, whatever else has its shape or is like it" (
   seed: u32,
 ) {
   var rng = random.new(seed)
-  before = random_pieces(edit rng)
+  var before = random_pieces(edit rng)
   var after = copy before, expected = List<Text>()
   for number in 1..before.size {
-    if rng.chance(0.4) { continue }
+    if rng.chance(0.4) {
+      before[number].steps[0] = 40 + number
+      after[number].steps[0] = 40 + number
+      continue
+    }
+
     expected.push("edited {label(before, number)}|{label(before, number)}")
     if rng.chance(0.8) { after[number].steps.push(7) } else { after[number].steps[0] = 8 }
     if rng.chance(0.7) { continue }

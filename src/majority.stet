@@ -2,6 +2,8 @@
 // matcher can't do that as it goes, since it acts on the first and strongest clue, and the sites
 // that would outvote it may have a weaker one, or be in callers that aren't paired yet.
 
+part agreement
+
 import ./ledger { Entry, Ledger }
 import ./nodes { Graph }
 import ./proposals { Proposal }
@@ -12,14 +14,21 @@ import ./twins
 // it. If the ledger was matched with some votes `suspended`, each of those keeps at least one site,
 // since its voters may have been suspended too.
 pub fn disputes(graph: Graph, ledger: Ledger, suspended: [Proposal] = []) -> List<Proposal> {
-  var counts = count_votes(graph, ledger)
+  // What the sites agreed on is only reopened by `against_looks`.
+  is_eligible = ledger.entry_of.map(place => {
+    place is some(number)
+      and not is_sure(ledger.entries[number])
+      and ledger.entries[number].basis is not :agreement
+  })
+
+  var counts = count_votes(graph, ledger, is_eligible)
   for vote in suspended { _ = counts.get_or_insert(vote.pair(), 1) }
-  votes =
-    with_rivals(counts.map((pair, score) => Proposal { before: pair.0, after: pair.1, score }))
+  votes = with_rivals(as_proposals(counts))
   if votes.is_empty() { return [] }
 
   // Equal code keeps its vote if its rivals have none, since the matcher may have followed one.
-  valid = valid_votes(graph, votes)
+  surplus = surplus_of(graph)
+  valid = votes.filter(vote => is_valid(graph, surplus, vote))
   contested = Set.of(with_rivals(valid).map(vote => vote.pair()))
   var ranked = with_likeness(
     graph,
@@ -39,23 +48,25 @@ pub fn disputes(graph: Graph, ledger: Ledger, suspended: [Proposal] = []) -> Lis
   ranked
 }
 
-fn valid_votes(graph: Graph, votes: [Proposal]) -> List<Proposal> {
-  // How many more old nodes than new ones have each code.
+// How many more old nodes than new ones have each code.
+fn surplus_of(graph: Graph) -> Map<u64, Int> {
   var surplus = Map<u64, Int>()
   for number, node in graph.nodes {
     surplus.get_or_insert(node.code, 0) += 1 - 2 * graph.side(number)
   }
 
-  votes.filter(vote => {
-    (before, after) = (graph.nodes[vote.before], graph.nodes[vote.after])
+  surplus
+}
 
-    // If both callees are in both builds, it's the caller that was edited.
-    is_redirected =
-      before.code != after.code and surplus[before.code] == 0 and surplus[after.code] == 0
-    not is_redirected
-      and before.is_data == after.is_data
-      and (before.shape == after.shape or not before.is_named_unlike(after))
-  })
+fn is_valid(graph: Graph, surplus: Map<u64, Int>, vote: Proposal) -> Bool {
+  (before, after) = (graph.nodes[vote.before], graph.nodes[vote.after])
+
+  // If both callees are in both builds, it's the caller that was edited.
+  is_redirected =
+    before.code != after.code and surplus[before.code] == 0 and surplus[after.code] == 0
+  not is_redirected
+    and before.is_data == after.is_data
+    and (before.shape == after.shape or not before.is_named_unlike(after))
 }
 
 // Among tied votes, those that lead to the very same code beat the rest.
@@ -112,9 +123,7 @@ fn keeps_code(graph: Graph, vote: Proposal) -> Bool {
 // wins.
 pub fn suspend(graph: Graph, votes: [Proposal]) -> List<Proposal> {
   kept = nodes_of(with_rivals(votes).filter(vote => keeps_code(graph, vote)))
-  votes
-    .filter(vote => kept.has(vote.before) or kept.has(vote.after))
-    .map(vote => Proposal { ..vote, score: 1, likeness: 0 })
+  votes.filter(vote => vote.involves(kept)).map(vote => Proposal { ..vote, score: 1, likeness: 0 })
 }
 
 // Whether the ledger already has the entries that these votes would make.
@@ -135,23 +144,32 @@ fn elect(node_count: Size, votes: [Proposal]) -> Ledger {
   elected
 }
 
-fn count_votes(graph: Graph, ledger: Ledger) -> Map<(Size, Size), Int> {
-  is_eligible =
-    ledger.entry_of.map(place => place is some(number) and not is_sure(ledger.entries[number]))
-  var votes = Map<(Size, Size), Int>()
-  if is_eligible[graph.roots.0] and is_eligible[graph.roots.1] { votes.increment(graph.roots) }
+fn count_votes(graph: Graph, ledger: Ledger, is_eligible: [Bool]) -> Map<(Size, Size), Int> {
+  var counts = Map<(Size, Size), Int>()
+  if is_eligible[graph.roots.0] and is_eligible[graph.roots.1] { counts.increment(graph.roots) }
   for entry in ledger.entries {
     [before, after] = entry.members else continue
-    var uses = sites.of_pair(graph, before, after)
-    uses.retain(used => is_eligible[used.target])
-    for site in uses.chunks_by(used => used.site) {
-      if site is [was, now] and graph.side(was.target) < graph.side(now.target) {
-        votes.increment((was.target, now.target))
-      }
+    for vote in votes_of(graph, (before, after), is_eligible) { counts.increment(vote) }
+  }
+
+  counts
+}
+
+// The old and the new node of each of a pair's sites that has one of each.
+fn votes_of(graph: Graph, pair: (Size, Size), is_eligible: [Bool]) -> List<(Size, Size)> {
+  var uses = sites.of_pair(graph, pair.0, pair.1), votes = List<(Size, Size)>()
+  uses.retain(used => is_eligible[used.target])
+  for site in uses.chunks_by(used => used.site) {
+    if site is [was, now] and graph.side(was.target) < graph.side(now.target) {
+      votes.push((was.target, now.target))
     }
   }
 
   votes
+}
+
+fn as_proposals(counts: Map<(Size, Size), Int>) -> List<Proposal> {
+  counts.map((pair, score) => Proposal { before: pair.0, after: pair.1, score })
 }
 
 fn with_rivals(votes: [Proposal]) -> List<Proposal> {

@@ -30,25 +30,46 @@ const max_searches = 4
 // matching again, so their number is limited too.
 const max_recounts = 4
 
+// Overruling one pair can leave two other nodes alone with their shape, and those may have to be
+// overruled in turn.
+const max_overrulings = 8
+
 // Matches again for as long as most of some node's call sites are against its partner.
 pub fn match_with_recounts(graph: Graph, sketch_of: pure fn(Size) -> Sketch) -> Ledger {
   claim result.entry_of.size == graph.nodes.size
   claim every place in result.entry_of { place is not none }
 
-  var ledger = match_up(graph, [], sketch_of)
-  var votes = unbiased_votes(graph, ledger, sketch_of)
+  var agreed = List<Proposal>()
+  var ledger = settle_disputes(graph, agreed, sketch_of)
+  for _ in 0..max_overrulings {
+    next = majority.against_looks(graph, ledger)
+    if next == agreed { break }
+    agreed = next
+    ledger = settle_disputes(graph, agreed, sketch_of)
+  }
+
+  ledger
+}
+
+// Matches, and recounts where call sites disagree with one another.
+fn settle_disputes(graph: Graph, agreed: [Proposal], sketch_of: pure fn(Size) -> Sketch) -> Ledger {
+  claim result.entry_of.size == graph.nodes.size
+  claim every place in result.entry_of { place is not none }
+
+  var ledger = match_up(graph, [], agreed, sketch_of)
+  var votes = unbiased_votes(graph, ledger, agreed, sketch_of)
 
   // A pair that loses to twins was wrong, and so may be any vote that it cast or led to. So the
   // twins are paired first, and the other disputes are counted again.
   winners = majority.won_by_twins(graph, votes)
   if not majority.is_followed(ledger, winners) {
-    ledger = match_up(graph, winners, sketch_of)
-    votes = unbiased_votes(graph, ledger, sketch_of)
+    ledger = match_up(graph, winners, agreed, sketch_of)
+    votes = unbiased_votes(graph, ledger, agreed, sketch_of)
   }
 
   for _ in 0..max_recounts {
     if majority.is_followed(ledger, votes) { break }
-    ledger = match_up(graph, votes, sketch_of)
+    ledger = match_up(graph, votes, agreed, sketch_of)
     votes = majority.disputes(graph, ledger)
   }
 
@@ -61,17 +82,23 @@ pub fn match_with_recounts(graph: Graph, sketch_of: pure fn(Size) -> Sketch) -> 
 fn unbiased_votes(
   graph: Graph,
   ledger: Ledger,
+  agreed: [Proposal],
   sketch_of: pure fn(Size) -> Sketch,
 ) -> List<Proposal> {
   votes = majority.disputes(graph, ledger)
   suspended = majority.suspend(graph, votes)
   if suspended.is_empty() { return votes }
-  unbiased = majority.disputes(graph, match_up(graph, suspended, sketch_of), suspended)
+  unbiased = majority.disputes(graph, match_up(graph, suspended, agreed, sketch_of), suspended)
   if majority.is_followed(ledger, unbiased) { votes } else { unbiased }
 }
 
-// Only names and distinctive fingerprints come before `votes`.
-pub fn match_up(graph: Graph, votes: [Proposal], sketch_of: pure fn(Size) -> Sketch) -> Ledger {
+// Only names and distinctive fingerprints come before the `agreed` pairs, and then come `votes`.
+pub fn match_up(
+  graph: Graph,
+  votes: [Proposal],
+  agreed: [Proposal],
+  sketch_of: pure fn(Size) -> Sketch,
+) -> Ledger {
   claim result.entry_of.size == graph.nodes.size
   claim every place in result.entry_of { place is not none }
 
@@ -83,6 +110,7 @@ pub fn match_up(graph: Graph, votes: [Proposal], sketch_of: pure fn(Size) -> Ske
 
   matcher.give_own_clues(graph)
   matcher.follow_clues(graph, :fingerprint)
+  matcher.accept(graph, agreed, :agreement)
   matcher.accept(graph, votes, :majority)
   matcher.follow_clues(graph, :shape)
   for _ in 0..max_searches {

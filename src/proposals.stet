@@ -10,6 +10,8 @@ pub data Proposal { before: Size, after: Size, score: Int, likeness: Int = 0 }
 
 pub fn Proposal.pair(self) -> (Size, Size) { (@before, @after) }
 
+pub fn Proposal.involves(self, nodes: Set<Size>) -> Bool { nodes.has(@before) or nodes.has(@after) }
+
 // Accepts the best proposals first, by score and then by likeness. Those that are level in both and
 // share a node become one ambiguous entry. So the order of the list doesn't matter. It mustn't have
 // a pair twice.

@@ -54,6 +54,29 @@ test "a dropped call and one that was added elsewhere aren't taken for one site"
   expect changes(before, after) == ["edited .h|.h", "edited main|main"]
 }
 
+test "a call that's added beside that of an edited getter isn't taken for it" {
+  calls = each("call .f/call .h", "call .h/call .f")
+  (start, edited) = (each("", "set r0, 1/"), each("load r0, r0, 8", "load r0, r0, 4/mov r1, r0"))
+  before = "function main/{start}call .f/ret/function .f/load r0, r0, 4/ret"
+  after = "function main/{start}{calls}/ret/function .f/{edited}/ret/function .h/set r1, 9/ret"
+  expect changes(before, after) == ["added |.h", "edited .f|.f", "edited main|main"]
+  expect changes(after, before) == ["edited .f|.f", "edited main|main", "removed .h|"]
+}
+
+test "a caller that gained a call elsewhere still beats its callee's old shape" {
+  before = "function main/set r0, 1/call .f/set r0, 2/call main/ret/function .f/load r0, r0, 4/ret"
+  after = before.replace("call main", "call main/call .h").replace("r0, 4", "r0, 4/mov r1, r0")
+  expect changes(before, "{after}/function .h/load r0, r0, 8/ret")
+    == ["added |.h", "edited .f|.f", "edited main|main"]
+}
+
+test "a call that's added beside another doesn't make a tie with the callee's other site" {
+  before = "function main/call .f/ret/function a/call .f/ret/function .f/load r0, r0, 4/ret"
+  after = before.replace_first("call .f", "call .f/call .h").replace("r0, 4", "r0, 4/mov r1, r0")
+  expect changes(before, "{after}/function .h/load r0, r0, 8/ret")
+    == ["added |.h", "edited .f|.f", "edited main|main"]
+}
+
 // A chain of tests, each of which may skip the next block. Each call is of a getter of its own, and
 // each other line is unlike the rest.
 data Caller { blocks: List<List<Text>>, is_inverted: List<Bool>, getter_count: Size }

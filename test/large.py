@@ -182,6 +182,28 @@ redirected = [n + 1 for n in groups]
 check("call sites that tie everywhere", before, after, redirected, added=range(COUNT, len(after)))
 
 
+# Each callee has a shape of its own. In the new build it's longer, and a new function has that shape.
+def callee(n, constant):
+    a, b, c, d, e = (n >> shift & 7 for shift in range(0, 15, 3))
+    return [(SUB, a, b, c, 0), (ADDI, d, e, 0, constant), (RET, 0, 0, 0, 0)]
+
+
+groups = range(COUNT // 2)
+callers = [[(MULI, 8, 0, 0, n), *leaf(0, COUNT // 2 + n)] for n in groups]
+before = callers + [callee(n, 1) for n in groups]
+after = callers + [with_new_step(callee(n, 1)) for n in groups] + [callee(n, 2) for n in groups]
+edited, added = range(COUNT // 2, COUNT), range(COUNT, len(after))
+check("call sites that agree against shapes everywhere", before, after, edited, added=added)
+
+# Each link of two equal chains gets the same fix, and the two copies resemble each other.
+links = [leaf(1, 1, 2)]
+for n in range(1, COUNT, 2):
+    code = random_function(8, [])[:-1]
+    links += [code + (leaf(0, m) if m <= COUNT else leaf(0)) for m in (n + 2, n + 3)]
+fixed = links[:1] + list(map(with_new_step, links[1:]))
+check("the same fix down two equal chains", links, fixed, range(1, len(links)))
+
+
 # Checks a release against some lines, and expects these counts of changes and of idle lines.
 def check_release(title, before, after, named, lines, allowed, unexpected=0, idle=0):
     write_build("old", before, named), write_build("new", after, named)
