@@ -851,3 +851,26 @@ test "the same fix in two copies is two edits" with scenarios {
     }
   })
 }
+
+test "one more call of a wrapper is the only edit" with scenarios {
+  before = "{calls_twins}/function .a/call lock/ret/function .b/call unlock/ret"
+    + "/function lock/set r0, 1/ret/function unlock/set r0, 0/ret"
+  with_release(before, before.replace("call .b", "call .b/call .a"), "edited main\n", () => {
+    expect run_command("compare old new --expect meant") == CommandResult {
+      stdout: """
+        line 1 allows: edited function 0x0000 <main> -> 0x0000 <main>, paired by its name
+          edited block 0x0000 -> 0x0000
+              0x0000  call 0x0020
+              0x0008  call 0x0030
+            + 0x0010  call 0x0020
+              0x0018  ret
+
+        old functions: 5 = 4 unchanged + 1 edited + 0 removed + 0 ambiguous
+        new functions: 5 = 4 unchanged + 1 edited + 0 added + 0 ambiguous
+        changes: 1 = 1 allowed + 0 unexpected
+        Everything is as expected.
+
+        """,
+    }
+  })
+}

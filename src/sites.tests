@@ -77,6 +77,13 @@ test "a call that's added beside another doesn't make a tie with the callee's ot
     == ["added |.h", "edited .f|.f", "edited main|main"]
 }
 
+test "adding or dropping a call doesn't edit the data that two wrappers address" {
+  rest = "ret/function .a/addr r0, .x/ret/function .b/addr r0, .y/ret/data .x 1/data .y 2"
+  two = "function main/call .a/call .b/{rest}"
+  three = "function main/call .a/call .b/call .a/{rest}"
+  expect changes(two, three) == ["edited main|main"] and changes(three, two) == ["edited main|main"]
+}
+
 // A chain of tests, each of which may skip the next block. Each call is of a getter of its own, and
 // each other line is unlike the rest.
 data Caller { blocks: List<List<Text>>, is_inverted: List<Bool>, getter_count: Size }
