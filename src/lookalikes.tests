@@ -101,3 +101,35 @@ test "the same fix is found all the way down two equal chains" {
 
   expect changes(text_of(before), text_of(after)) == expected.sorted()
 }
+
+// Adds something that's unlike what any other call adds, and wrappers around it. Returns the last.
+fn add_wrapped(edit rng: Rng, edit pieces: List<Piece>) -> Size {
+  number = pieces.size
+  match rng.below(3) {
+    0 => pieces.push(Piece { is_data: rng.chance(0.5), is_named: true, steps: [0] })
+    1 => pieces.push(Piece { is_data: rng.chance(0.5), steps: [number] })
+    else => {
+      // Only its named user tells this data from the rest.
+      pieces.push(Piece { is_data: true, steps: [0, 0] })
+      pieces.push(Piece { is_named: true, steps: [1], uses: [number] })
+    }
+  }
+
+  var wrapped = number
+  for _ in 0..rng.between(1, 3) {
+    pieces.push(Piece { steps: [], uses: [wrapped] })
+    wrapped = pieces.size - 1
+  }
+
+  wrapped
+}
+
+test "a call that's added or dropped is the only edit, whatever its neighbors wrap" (seed: u32) {
+  var rng = random.new(seed), before: List<Piece> = [Piece { steps: [] }]
+  wrappers = List.filled_by(rng.between(2, 4), _ => add_wrapped(edit rng, edit before))
+  before[0].uses = List.filled_by(rng.between(1, 6), _ => wrappers[rng.below(wrappers.size)])
+  var after = copy before
+  after[0].uses.insert(rng.below(before[0].uses.size + 1), wrappers[rng.below(wrappers.size)])
+  expect changes(text_of(before), text_of(after)) == ["edited main|main"]
+  expect changes(text_of(after), text_of(before)) == ["edited main|main"]
+}
