@@ -31,7 +31,7 @@
 - Code that can't be reached from its function's start is compared by its instructions and their constants, and by which constant is where. Its private registers, and where its calls and addresses lead, aren't compared. Reordering it is only sure to be an edit if that exchanges two constants.
 - Ambiguous candidates count as a change if they differ, if their number changed, or if the evidence about them conflicts. So do twins that the program can get to, in either build, and that call or address anything ambiguous, themselves included. So do twins that a pair calls or addresses, if it's unchanged and the program can get to it, as rule 14 needs. Otherwise they're identical twins, which don't stop a release, unless the program can get to them from its entry point and no other change was found. Rule 6 needs that, so with `--expect` it's a change that no line allows.
 - If two unnamed functions differ only in a constant, swapping their constants is the same as swapping them and their calls. It's reported as two edited functions if a paired function calls them, and may pass for a move if none does.
-- In a caller that was edited, a call is known by its position. If calls were added, dropped or moved, it's known by its callee's code and the steps on one side of it, or else by the steps alone.
+- In a caller that was edited, a call is known by its position. If calls were added, dropped or moved, it's known by its callee's code and the steps on one side of it, or else by the steps alone. Callees with the same code, such as wrappers, are first told apart by all the other evidence.
 - When call sites disagree about a function's partner, the majority wins, even if the others lead to the very same code. Only a name or a distinctive fingerprint outweighs them. The sites that vote are those in paired callers, and taking an address counts as one.
 - Call sites that agree, even if there's just one, beat shape, size and resemblance, but not a name, a distinctive fingerprint or equal code. So if a function's only call is sent to a new one, and it's edited too, it's paired with the new one.
 - A site has no such say where a call was added or dropped beside it, and the callee's lookalike is called next to the same steps. Nor has a function's call of itself.

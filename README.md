@@ -97,7 +97,7 @@ On random programs that use every operation, are full of twins and are laid out 
 - A name makes a pair. The majority of call sites wins, equal code breaks a tie, and any other tie is ambiguous.
 - Edited functions and data are paired by their sites, at any depth, though others have their old shape or size, or got the same fix.
 - A caller whose call was sent to different code is reported as edited, if a paired function still calls the old callee. NOTES.md has the limits of that among unnamed lookalikes.
-- Inverting a test, adding or dropping a call, or moving one to another block, doesn't make the caller's untouched callees look edited, unless the caller keeps its shape.
+- Inverting a test, adding or dropping a call, or moving one to another block, doesn't make the caller's untouched callees look edited, unless the caller keeps its shape. Nor does adding or dropping a call of wrappers that only differ in where they lead.
 - The rest of the report follows the groups. Each edited pair shows a difference, and each of its blocks is aligned once.
 
 Every run of three `add`s and `sub`s that read four private registers is checked against a model that tries every renaming (src/body.tests).

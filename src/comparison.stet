@@ -45,10 +45,11 @@ pub fn compare(take before: Build, take after: Build) -> Comparison {
     parallel.map(after.items, item => fingerprint.of_item(item)),
     (before.entry, after.entry),
   )
+  (old_count, roots) = (graph.old_count, graph.roots)
   var items = take before.items
   items.append(take after.items)
   ledger = matcher.match_with_recounts(graph, node => fingerprint.sketch_of_item(items[node]))
-  judge(items, graph.old_count, graph.roots, ledger)
+  judge(items, old_count, roots, ledger)
 }
 
 fn judge(

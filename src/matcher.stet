@@ -17,6 +17,7 @@ type Matcher {
   ledger: Ledger,
   clues: Clues,
   callees: List<u64>,  // for each node, a hash of its links that lead to paired nodes
+  is_wary: Bool,       // whether it leaves out the sites that would be guesses
 }
 
 // Each side's root is treated as if it were called from here.
@@ -35,28 +36,45 @@ const max_recounts = 4
 const max_overrulings = 8
 
 // Matches again for as long as most of some node's call sites are against its partner.
-pub fn match_with_recounts(graph: Graph, sketch_of: pure fn(Size) -> Sketch) -> Ledger {
-  claim result.entry_of.size == graph.nodes.size
+pub fn match_with_recounts(take graph: Graph, sketch_of: pure fn(Size) -> Sketch) -> Ledger {
+  claim result.entry_of.size == (old graph).nodes.size
   claim every place in result.entry_of { place is not none }
 
+  // Where calls were added, dropped or moved, a callee's code may not say which call is which. So
+  // the first match makes no guess at those sites, and its entries then tell the callees apart.
+  var ledger = match_up(graph, [], [], sketch_of, is_wary: true)
+  graph.kin = ledger.entry_of
+  has_guesses = ledger.entries.any(entry => {
+    entry.members is [before, after] and not sites.guessed_codes(graph, before, after).is_empty()
+  })
+
+  if has_guesses { ledger = match_up(graph, [], [], sketch_of) }
+
   var agreed = List<Proposal>()
-  var ledger = settle_disputes(graph, agreed, sketch_of)
+  ledger = settle_disputes(graph, ledger, agreed, sketch_of)
   for _ in 0..max_overrulings {
     next = majority.against_looks(graph, ledger)
     if next == agreed { break }
     agreed = next
-    ledger = settle_disputes(graph, agreed, sketch_of)
+    ledger = settle_disputes(graph, match_up(graph, [], agreed, sketch_of), agreed, sketch_of)
   }
 
   ledger
 }
 
-// Matches, and recounts where call sites disagree with one another.
-fn settle_disputes(graph: Graph, agreed: [Proposal], sketch_of: pure fn(Size) -> Sketch) -> Ledger {
+// Recounts where call sites disagree with one another.
+fn settle_disputes(
+  graph: Graph,
+  take ledger: Ledger,
+  agreed: [Proposal],
+  sketch_of: pure fn(Size) -> Sketch,
+) -> Ledger {
+  proved require ledger.entry_of.size == graph.nodes.size
+  proved require every place in ledger.entry_of { place is not none }
+
   claim result.entry_of.size == graph.nodes.size
   claim every place in result.entry_of { place is not none }
 
-  var ledger = match_up(graph, [], agreed, sketch_of)
   var votes = unbiased_votes(graph, ledger, agreed, sketch_of)
 
   // A pair that loses to twins was wrong, and so may be any vote that it cast or led to. So the
@@ -98,6 +116,7 @@ pub fn match_up(
   votes: [Proposal],
   agreed: [Proposal],
   sketch_of: pure fn(Size) -> Sketch,
+  is_wary: Bool = false,
 ) -> Ledger {
   claim result.entry_of.size == graph.nodes.size
   claim every place in result.entry_of { place is not none }
@@ -106,6 +125,7 @@ pub fn match_up(
     ledger: Ledger.new(graph.nodes.size),
     clues: Clues.new(graph.nodes.size, graph.old_count),
     callees: List.filled(graph.nodes.size, u64(0)),
+    is_wary,
   }
 
   matcher.give_own_clues(graph)
@@ -168,8 +188,9 @@ fn Matcher.accept(edit self, graph: Graph, take proposed: List<Proposal>, basis:
   for number in first_entry..@ledger.entries.size {
     for member in @ledger.entries[number].members { @clues.retire(member) }
     [before, after] = @ledger.entries[number].members else continue
+    guessed = if @is_wary { sites.guessed_codes(graph, before, after) } else { Set<u64>() }
     for used in sites.of_pair(graph, before, after) {
-      if not @ledger.is_open(used.target) { continue }
+      if not @ledger.is_open(used.target) or guessed.has(graph.nodes[used.target].code) { continue }
       @give_site_clues(graph, used.target, combine(u64(number), u64(used.site)))
     }
 

@@ -1,7 +1,7 @@
 // Says which call or address in an old function is which in its partner. An edit can add some, drop
 // some, or change their order, as inverting a test does.
 
-import ./nodes { Graph, Link, combine }
+import ./nodes { Graph, Link, Node, combine }
 
 // A site is a place in a pair of functions, and this is a node that one of them uses there.
 pub data Use { site: Int, target: Size }
@@ -11,14 +11,16 @@ pub data Use { site: Int, target: Size }
 pub fn of_pair(graph: Graph, before: Size, after: Size) -> List<Use> {
   (one, other) = (graph.nodes[before], graph.nodes[after])
   var uses = List<Use>()
-  if one.links.size == other.links.size
-      and (one.shape == other.shape or not have_moved(one.links, other.links)) {
+  if are_in_order(one, other) {
     add_in_order(edit uses, one.links, other.links)
     return uses
   }
 
   // The edit may have changed the steps on either side of a call, so the callee's code helps here.
+  // Wrappers all have the same code, so what else is known about them comes first.
   var rest = Unmatched { olds: one.links, news: other.links }
+  rest.match_by(edit uses, link => combine(identity(graph, link.target), link.lead_in))
+  rest.match_by(edit uses, link => combine(identity(graph, link.target), link.lead_out))
   rest.match_by(edit uses, link => combine(graph.nodes[link.target].code, link.lead_in))
   rest.match_by(edit uses, link => combine(graph.nodes[link.target].code, link.lead_out))
 
@@ -30,6 +32,30 @@ pub fn of_pair(graph: Graph, before: Size, after: Size) -> List<Use> {
   unsure.sort_by(each => (each.site, each.target))
   unsure.dedup()
   uses + unsure
+}
+
+// The codes whose sites `of_pair` can only guess at, until the nodes' kin is known. Each is that of
+// several nodes that one of these functions uses.
+pub fn guessed_codes(graph: Graph, before: Size, after: Size) -> Set<u64> {
+  var codes = Set<u64>()
+  if are_in_order(graph.nodes[before], graph.nodes[after]) { return codes }
+  for user in [before, after] {
+    for code, links in graph.nodes[user].links.group_by(link => graph.nodes[link.target].code) {
+      if links.any(link => link.target != links[0].target) { codes.add(code) }
+    }
+  }
+
+  codes
+}
+
+fn identity(graph: Graph, node: Size) -> u64 {
+  code = graph.nodes[node].code
+  if graph.kin[node] is some(entry) { combine(code, u64(entry)) } else { code }
+}
+
+fn are_in_order(one: Node, other: Node) -> Bool {
+  one.links.size == other.links.size
+    and (one.shape == other.shape or not have_moved(one.links, other.links))
 }
 
 // Whether the links can't be taken in order, since one is in another block, or steps that were next

@@ -203,6 +203,12 @@ for n in range(1, COUNT, 2):
 fixed = links[:1] + list(map(with_new_step, links[1:]))
 check("the same fix down two equal chains", links, fixed, range(1, len(links)))
 
+# One caller of many wrappers, each of a function of its own, calls the first once more at its end.
+wrappers = range(1, COUNT, 2)
+rest = [code for n in wrappers for code in (leaf(0, n + 1), leaf(n))]
+before, after = [leaf(1, *wrappers)] + rest, [leaf(1, *wrappers, 1)] + rest
+check("one more call among wrappers", before, after, [0])
+
 
 # Checks a release against some lines, and expects these counts of changes and of idle lines.
 def check_release(title, before, after, named, lines, allowed, unexpected=0, idle=0):
