@@ -27,6 +27,25 @@ test "a changed constant is the only step marked, though the registers were rena
   expect marks(difference, "set r20, 1/set r8, 3/sub r0, r20, r8/ret") == "=-+=="
 }
 
+test "so is one whose step now writes another register" {
+  rest = "beq r1, r2, a/add r0, r8, r1/a:/ret"
+  expect marks(
+    "mov r8, r0/addi r8, r8, 1/{rest}",
+    "mov r8, r0/addi r9, r8, 2/{rest.replace("r8", "r9")}",
+  ) == "=-+= = ="
+}
+
+test "a step with a new constant or callee isn't mistaken for the next, beside other edits" {
+  loads = "addi r8, r0, 1/addi r9, r1, 2/load r10, r8, 0/load r11, r9, 0/sub r0, r10, r11/ret"
+  expect marks(loads, "set r5, 7/{loads.replace("r8, 0", "r8, 4")}") == "+==-+==="
+  rest = "ret/function f/ret/function g/ret"
+  expect marks("call f/call f/{rest}", "call g/call f/{rest}") == "-+=="
+}
+
+test "steps that only trade places or shift aren't each marked" {
+  expect marks("set r0, 1/set r0, 2/set r0, 3/ret", "set r0, 2/set r0, 3/set r0, 4/ret") == "-==+="
+}
+
 test "swapped operands are marked" {
   expect marks(difference, difference.replace("r8, r9", "r9, r8")) == "==-+="
 }
