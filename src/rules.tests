@@ -394,3 +394,50 @@ test "twins pass as identical just when no run could use them in a new pattern" 
     }
   }
 }
+
+// The blocks that a run can get to.
+fn live_blocks(function: programs.Function) -> List<Size> {
+  var found = List<Size>(), pending: List<Size> = [0]
+  while pending.pop() is some(block) {
+    if found.has(block) { continue }
+    found.push(block)
+    match function.blocks[block].ending {
+      :returns => {}
+      :goes(next) => pending.push(next)
+      :forks(_, _, then, otherwise) => pending.extend([then, otherwise])
+    }
+  }
+
+  found
+}
+
+// A step that's like the next few, and reads what they write.
+fn similar_line(edit rng: Rng) -> programs.Line {
+  op = ["load", "load", "addi"][rng.below(3)]
+  programs.Line { text: "{op} %{rng.below(3)}, %{rng.below(3)}, #", constant: i32(rng.below(2)) }
+}
+
+test "one changed constant in code that can run is all that its listing marks" (seed: u32) {
+  var rng = random.new(seed)
+  var program = random_program(edit rng)
+  for edit function in program.functions { function.is_named = true }
+  block = rng.choice(live_blocks(program.functions[0])) else panic("the first block is live")
+  at = rng.below(program.functions[0].blocks[block].lines.size + 1)
+  count = rng.between(1, 5)
+  for _ in 0..count {
+    program.functions[0].blocks[block].lines.insert(at, similar_line(edit rng))
+  }
+
+  before = lay_out(edit rng, program)
+
+  edit line = program.functions[0].blocks[block].lines[at + rng.below(count)]
+  (was, now) = (line.constant, programs.with_bit_flipped(edit rng, line.constant))
+  line.constant = now
+  after = lay_out(edit rng, program)
+  found = compared(before, after)
+  text = listing.of_pair(found, found.roots.0, found.roots.1, false)
+  marked = text.lines().filter(each => each.starts_with("    -") or each.starts_with("    +"))
+  expect marked.map(each => "{Char(each[4])}{each.cut_last(',').1 else ""}")
+    == ["- {was}", "+ {now}"]
+  expect text.count("edited block") == 1 and not text.contains("now starts")
+}
