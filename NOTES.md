@@ -18,6 +18,7 @@
 12. Swapping the two registers that an `add`, `mul`, `and`, `or` or `xor` reads, or that a `beq` or `bne` compares, in either build, never changes what's paired, the verdicts, the totals or the exit code.
 13. The order of any other instruction's registers matters, and the one that's written never trades places with one that's read.
 14. Code that the program can get to, and that isn't listed as a change, never calls or addresses twins that pass as identical.
+15. If a function's only edit is one constant in code that can run, its listing marks that instruction alone.
 
 ## Other rules
 - The machine and its files are this project's own, and README.md defines them.

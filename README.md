@@ -92,7 +92,8 @@ On random programs that use every operation, are full of twins and are laid out 
 - Moving code and renaming registers is never an edit, and never changes which functions are paired.
 - Nor is swapping the registers whose order is ignored. In either build, it changes nothing in the report but how those instructions are printed.
 - Flipping any bit of a constant is always reported, from end to end.
-- So is trading two constants in code that never runs, within the limits in NOTES.md.
+- If that's a function's only edit, and its code can run, that instruction alone is marked.
+- Trading two constants in code that never runs is reported too, within the limits in NOTES.md.
 - Builds that are said to be the same run alike from their entry points in a separate interpreter, even after twins are rewired or a bit of the file is flipped. So do functions that are reported as the same, one at a time.
 - A name makes a pair. The majority of call sites wins, equal code breaks a tie, and any other tie is ambiguous.
 - Edited functions and data are paired by their sites, at any depth, though others have their old shape or size, or got the same fix.

@@ -28,6 +28,28 @@ pub fn align(comparison: Comparison, old_node: Size, new_node: Size) -> Alignmen
   (before, after) = (comparison.items[old_node], comparison.items[new_node])
   (old_keys, new_keys) = (keys_of(comparison, old_node), keys_of(comparison, new_node))
   pairs = blocks.pair_up(before.body, after.body)
+  exact = line_up(before, after, pairs, old_keys, new_keys)
+  if exact.mark_count() == (old_keys.size - new_keys.size).abs() { return exact }
+
+  // A step whose constant or callee changed can leave its old self to be lined up with a similar
+  // one. So they're lined up without those too, and that wins if it marks fewer. If nothing else
+  // changed, it has each step in its own place, and wins a tie.
+  var loose = line_up(before, after, pairs, outlines(old_keys), outlines(new_keys))
+  for edit block in loose.blocks {
+    block.changes = with_edits(block.changes, old_keys, new_keys)
+  }
+
+  saved = exact.mark_count() - loose.mark_count()
+  if saved > 0 or (saved == 0 and before.body.has_same_shape(after.body)) { loose } else { exact }
+}
+
+fn line_up(
+  before: Item,
+  after: Item,
+  pairs: [BlockPair],
+  old_keys: [StepKey],
+  new_keys: [StepKey],
+) -> Alignment {
   var partners = List<Size?>.filled(before.body.blocks.size, none)
   for pair in pairs {
     if pair.before is some(block) { partners[block] = pair.after }
@@ -46,6 +68,35 @@ pub fn align(comparison: Comparison, old_node: Size, new_node: Size) -> Alignmen
 
   check_variables(edit aligned, before, after)
   Alignment { blocks: aligned, starts_alike: partners[0] == 0 }
+}
+
+fn Alignment.mark_count(self) -> Int {
+  @blocks.sum(block => block.changes.count(change => change is not :same(_, _)))
+}
+
+fn outlines(keys: [StepKey]) -> List<StepKey> {
+  keys.map(key => StepKey { step: Step { ..key.step, value: 0 }, destination: none })
+}
+
+// Marks the steps that are lined up though their keys differ. Each run has its removed steps first.
+fn with_edits(changes: [ItemChange], old_keys: [StepKey], new_keys: [StepKey]) -> List<ItemChange> {
+  var marked = List<ItemChange>(), added = List<ItemChange>()
+  for change in changes {
+    match change {
+      :same(i, j) if old_keys[i] == new_keys[j] => {
+        marked.append(added.take())
+        marked.push(change)
+      }
+      :same(i, j) => {
+        marked.push(:removed(i))
+        added.push(:added(j))
+      }
+      :removed(_) => marked.push(change)
+      :added(_) => added.push(change)
+    }
+  }
+
+  marked + added
 }
 
 fn keys_of(comparison: Comparison, node: Size) -> List<StepKey> {
