@@ -899,3 +899,28 @@ test "of two similar loads, only the one whose offset changed is marked" with sc
     }
   })
 }
+
+test "equal data that's no longer addressed is a candidate too" with scenarios {
+  before = "function main/addr r0, .x/addr r1, .y/ret/data .x 1/data .y 1"
+  after = before.replace("r1, .y", "r1, .x")
+  (first, second) = each((before, after), (after, before))
+  with_builds(first, second, () => {
+    expect run_command("compare old new") == CommandResult {
+      exit_code: 1,
+      stdout: """
+        ambiguous data candidates, with a change among them
+          old 0x0018
+          old 0x0019
+          new 0x0018
+          new 0x0019
+
+        old functions: 1 = 1 unchanged + 0 edited + 0 removed + 0 ambiguous
+        new functions: 1 = 1 unchanged + 0 edited + 0 added + 0 ambiguous
+        old data: 2 = 0 unchanged + 0 edited + 0 removed + 2 ambiguous
+        new data: 2 = 0 unchanged + 0 edited + 0 added + 2 ambiguous
+        The builds differ.
+
+        """,
+    }
+  })
+}

@@ -157,6 +157,28 @@ test "equal code outweighs call sites that agree" {
     == ["added |.f", "edited a|a", "edited b|b"]
 }
 
+test "a copy that lost its calls joins the tie, though something else has its shape" {
+  other = each("", "/function .h/load r0, r0, 8/ret")
+  expect changes("{callers("fg")}/{f}/{g}{other}", "{callers("ff")}/{f}/{g}")
+    == if other == "" {
+      ["ambiguous_changed .f .g|.f .g"]
+    } else {
+      ["ambiguous_changed .f .g|.f .g", "removed .h|"]
+    }
+}
+
+test "what the tie doesn't lack is still added" {
+  expect changes("{callers("ff")}/{f}", "{callers("fg")}/{f}/{g}/{f.replace(".f", ".h")}")
+    == ["added |.h", "ambiguous_changed .f|.f .g"]
+
+  // This wrapper has the instructions of the one that's gone, but calls something else.
+  rest = "function .f/call a/ret"
+  expect changes(
+    "{callers("fg")}/{rest}/function .g/call a/ret",
+    "{callers("ff")}/{rest}/function .h/call b/ret",
+  ) == ["added |.h", "ambiguous_changed .f .g|.f"]
+}
+
 // Six named callers of .f, .g and .h. Each leaf has the shape of .x or .y as well, so none has a
 // distinctive fingerprint.
 data Election { callees: Text, bodies: List<Size> }
