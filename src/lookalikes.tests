@@ -133,3 +133,37 @@ test "a call that's added or dropped is the only edit, whatever its neighbors wr
   expect changes(text_of(before), text_of(after)) == ["edited main|main"]
   expect changes(text_of(after), text_of(before)) == ["edited main|main"]
 }
+
+// Adds two to four equal copies of something, and returns them.
+fn add_copies(edit rng: Rng, edit pieces: List<Piece>) -> List<Size> {
+  (kind, constant) = (rng.below(5), pieces.size)
+  List.filled_by(rng.between(2, 4), _ => {
+    if kind == 4 { pieces.push(Piece { is_data: true, steps: [constant] }) }
+    number = pieces.size
+    uses: List<Size> = match kind {
+      2 => [0]
+      3 => [number]
+      4 => [number - 1]
+      else => []
+    }
+
+    pieces.push(Piece { is_data: kind == 0, steps: [constant], uses })
+    number
+  })
+}
+
+test "when uses move among equal copies, none of those is added, removed or edited" (seed: u32) {
+  var rng = random.new(seed), before: List<Piece> = [Piece { steps: [] }]
+  families = List.filled_by(rng.between(1, 3), _ => add_copies(edit rng, edit before))
+  var after = copy before
+  for _ in 0..rng.between(2, 6) {
+    copies = families[rng.below(families.size)]
+    (was, now) = (copies[rng.below(copies.size)], copies[rng.below(copies.size)])
+    before.push(Piece { is_named: true, steps: [], uses: [was] })
+    after.push(Piece { is_named: true, steps: [], uses: [now] })
+  }
+
+  for change in changes(text_of(before), text_of(after)) {
+    expect change.starts_with("ambiguous") or change.starts_with("edited p")
+  }
+}
