@@ -38,6 +38,7 @@
 - A site has no such say where a call was added or dropped beside it, and the callee's lookalike is called next to the same steps. Nor has a function's call of itself.
 - When call sites tie, those that lead to the very same code, constants included, beat those that don't, whichever build is given first. For data, that means the same bytes. If none of the tied candidates has the same code, they're ambiguous, and if several have, those are.
 - Where several tied candidates have the same instructions, those whose calls lead to partners, or to the same code with no name or distinctive fingerprint, beat the rest. One that's alone in having the same instructions wins wherever its calls lead.
+- If candidates that tie have more copies of something in one build, its spare copies in the other are candidates too. A spare is one that would be added, removed, or paired by its looks alone. It's a copy if its calls and addresses lead to the same things as well. Ties that lack the same spares become one group. A spare that nothing uses is in no area, so `inside` can't allow that group.
 - Where call sites disagree, a call that moved between two different functions, whose code both builds have equally often, is an edit to its caller and has no vote. A site that still leads to the same code then wins unopposed.
 - Where equal code is a candidate, the sites are first counted with the disputed functions unpaired, so that a recursive one can't vote itself in.
 - Where a function wins a tie with the same code all the way down, it's paired first, and the other disputes are counted again.
@@ -52,6 +53,9 @@ With `--expect`:
 - A `;` begins a comment even in the middle of a word, and the comment isn't printed after `matched nothing:`.
 - Lines end with LF or CR LF, and any Unicode white space parts words. A byte-order mark is skipped, and bytes that aren't UTF-8 are read as U+FFFD, which no name has.
 - Only one fault is reported. A wrong command line comes first, then trouble with the builds, then the first line that has none of the forms, and then the first with a name that several things have.
+
+Other limits:
+- Spare copies can be missed if two ties lack them in opposite builds, and the two spares have one shape and data of their own. They're then paired with each other. The ties are still listed as changes.
 
 Limits that the owner has accepted:
 - In rule 8, a function counts as paired if the report pairs it with itself. An unnamed function among lookalikes may be ambiguous or paired with one of them, and then it doesn't vouch for the old callee. An edited caller like that can also be taken for its lookalike, as when the new callee is a copy of what the caller was. The builds are still said to differ.

@@ -51,7 +51,7 @@ It exits with 0 if every change is allowed and every line allows some change, an
 2. Names and distinctive fingerprints give the first pairs, which spread through callers and callees.
 3. What's left is paired by resemblance, found through rare features, or else by where it's used.
 4. If most of a function's call sites are against its partner, the matching is done again, with the partner that they vote for. Equal code breaks a tie. Sites that all agree beat shape, size and resemblance, but not equal code.
-5. Candidates that the evidence doesn't tell apart are listed together as ambiguous.
+5. Candidates that the evidence doesn't tell apart are listed together as ambiguous, along with any copy of one that's left over.
 6. Each pair is judged by its code, and not by hashes. An edited pair's blocks go through the same matcher, and their instructions are lined up.
 
 ## The machine
@@ -99,6 +99,7 @@ On random programs that use every operation, are full of twins and are laid out 
 - Edited functions and data are paired by their sites, at any depth, though others have their old shape or size, or got the same fix.
 - A caller whose call was sent to different code is reported as edited, if a paired function still calls the old callee. NOTES.md has the limits of that among unnamed lookalikes.
 - Inverting a test, adding or dropping a call, or moving one to another block, doesn't make the caller's untouched callees look edited, unless the caller keeps its shape. Nor does adding or dropping a call of wrappers that only differ in where they lead.
+- Moving uses among equal copies never makes one of them added or removed.
 - The rest of the report follows the groups. Each edited pair shows a difference, and each of its blocks is aligned once.
 
 Every run of three `add`s and `sub`s that read four private registers is checked against a model that tries every renaming (src/body.tests).

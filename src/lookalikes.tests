@@ -134,9 +134,11 @@ test "a call that's added or dropped is the only edit, whatever its neighbors wr
   expect changes(text_of(after), text_of(before)) == ["edited main|main"]
 }
 
-// Adds two to four equal copies of something, and returns them.
+// Adds two to four equal copies of something, and returns them. Those that have data of their own
+// get a shape of their own too, for the limit on spare copies in NOTES.md.
 fn add_copies(edit rng: Rng, edit pieces: List<Piece>) -> List<Size> {
   (kind, constant) = (rng.below(5), pieces.size)
+  steps = List.filled(if kind == 4 { constant } else { 1 }, Int(constant))
   List.filled_by(rng.between(2, 4), _ => {
     if kind == 4 { pieces.push(Piece { is_data: true, steps: [constant] }) }
     number = pieces.size
@@ -147,7 +149,7 @@ fn add_copies(edit rng: Rng, edit pieces: List<Piece>) -> List<Size> {
       else => []
     }
 
-    pieces.push(Piece { is_data: kind == 0, steps: [constant], uses })
+    pieces.push(Piece { is_data: kind == 0, steps, uses })
     number
   })
 }

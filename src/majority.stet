@@ -156,7 +156,7 @@ fn count_votes(graph: Graph, ledger: Ledger, is_eligible: [Bool]) -> Map<(Size, 
 }
 
 // The old and the new node of each of a pair's sites that has one of each.
-fn votes_of(graph: Graph, pair: (Size, Size), is_eligible: [Bool]) -> List<(Size, Size)> {
+pub fn votes_of(graph: Graph, pair: (Size, Size), is_eligible: [Bool]) -> List<(Size, Size)> {
   var uses = sites.of_pair(graph, pair.0, pair.1), votes = List<(Size, Size)>()
   uses.retain(used => is_eligible[used.target])
   for site in uses.chunks_by(used => used.site) {

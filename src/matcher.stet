@@ -11,6 +11,7 @@ import ./nodes { Graph, combine }
 import ./proposals { Proposal }
 import ./resemblance { Sketch }
 import ./sites
+import ./spares
 import ./twins
 
 type Matcher {
@@ -59,7 +60,7 @@ pub fn match_with_recounts(take graph: Graph, sketch_of: pure fn(Size) -> Sketch
     ledger = settle_disputes(graph, match_up(graph, [], agreed, sketch_of), agreed, sketch_of)
   }
 
-  ledger
+  spares.join_conflicts(graph, ledger)
 }
 
 // Recounts where call sites disagree with one another.

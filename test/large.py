@@ -209,6 +209,15 @@ rest = [code for n in wrappers for code in (leaf(0, n + 1), leaf(n))]
 before, after = [leaf(1, *wrappers)] + rest, [leaf(1, *wrappers, 1)] + rest
 check("one more call among wrappers", before, after, [0])
 
+# Each caller has two equal callees, and in the new build it calls the first twice.
+groups = range(0, COUNT, 3)
+before, after = (
+    [code for n in groups for code in ([(MULI, 8, 0, 0, n), *leaf(0, n + 1, n + k)], leaf(n), leaf(n))]
+    for k in (2, 1)
+)
+found = compare("spare copies everywhere", before, after, 1)
+assert found == {"edited": set(), "removed": set(), "added": set(), "ambiguous": 4 * len(groups)}
+
 
 # Checks a release against some lines, and expects these counts of changes and of idle lines.
 def check_release(title, before, after, named, lines, allowed, unexpected=0, idle=0):

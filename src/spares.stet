@@ -1,0 +1,105 @@
+// A conflict only has the nodes that some clue pointed to. If one of those has a twin in the other
+// build that nothing pointed to, that twin is left over, though it could well be the partner.
+
+import graph { UnionFind }
+import ./ledger { Entry, Ledger }
+import ./majority
+import ./nodes { Graph }
+import ./twins
+
+// Adds such twins to the conflicts that lack them. Conflicts that lack the same ones become one.
+pub fn join_conflicts(graph: Graph, take ledger: Ledger) -> Ledger {
+  proved require ledger.entry_of.size == graph.nodes.size
+  proved require every place in ledger.entry_of { place is not none }
+
+  claim result.entry_of.size == graph.nodes.size
+  claim every place in result.entry_of { place is not none }
+
+  groups = grown_conflicts(graph, ledger)
+  if groups.is_empty() { return ledger }
+  var joined = Ledger.new(graph.nodes.size)
+  for group in take groups { joined.record(group, :conflict) }
+  for entry in ledger.entries {
+    is_whole = entry.members.all(node => joined.is_open(node))
+    if is_whole { joined.record(entry.members, entry.basis) }
+  }
+
+  joined.close()
+  joined
+}
+
+// Returns each conflict with its spares, in ascending order, or nothing if there can be no spares.
+fn grown_conflicts(graph: Graph, ledger: Ledger) -> List<List<Size>> {
+  conflicts = ledger.entries.filter(entry => entry.basis is :conflict)
+  wanted = Set.of(conflicts.flat_map(entry => {
+    entry.members.map(node => (graph.nodes[node].code, 1 - graph.side(node)))
+  }))
+
+  has_spare = ledger.entries.map(entry => {
+    entry.members.any(node => wanted.has((graph.nodes[node].code, graph.side(node))))
+      and is_left_over(entry)
+  })
+
+  if not has_spare.has(true) { return [] }
+  var settled = Ledger.new(graph.nodes.size)
+  for number, entry in ledger.entries {
+    if entry.basis is not :conflict and not has_spare[number] {
+      settled.record(entry.members, entry.basis)
+    }
+  }
+
+  classes = twins.classes(graph, settled)
+  tied = tied_across(graph, ledger, classes)
+
+  // The entries' numbers are joined, and each spare goes with one of the conflicts that lack it.
+  var links = UnionFind.new(), homes = Map<Size, Size>()
+  for class in classes {
+    spares = class.filter(node => has_spare[entry_number(ledger, node)] and not tied.has(node))
+    extra = surplus(graph, spares)
+    lacking = class.group_by(node => entry_number(ledger, node)).filter_map((number, part) => {
+      if not has_spare[number] and surplus(graph, part) * extra < 0 { number } else { none }
+    })
+
+    home = lacking.first() else continue
+    for number in lacking { _ = links.union(home, number) }
+    for node in spares { homes[node] = home }
+  }
+
+  for entry in conflicts {
+    for node in entry.members { homes[node] = entry_number(ledger, node) }
+  }
+
+  homes.keys().sorted().group_by(node => links.find(homes[node])).values()
+}
+
+// Whether it's a node that has no partner, or a pair that only looks alike.
+fn is_left_over(entry: Entry) -> Bool {
+  entry.members.size <= 2
+    and entry.basis is :nothing | :callees_and_shape | :caller_and_shape | :shape | :resemblance
+}
+
+// The nodes that some site ties to one in another of these classes. As spares, they'd be parted
+// from the partner that the site bears out, or hide that its call was sent to different code.
+fn tied_across(graph: Graph, ledger: Ledger, classes: [List<Size>]) -> Set<Size> {
+  var class_of = List<Size?>.filled(graph.nodes.size, none), tied = Set<Size>()
+  for number, class in classes {
+    for node in class { class_of[node] = number }
+  }
+
+  is_open = class_of.map(class => class is not none)
+  for entry in ledger.entries {
+    [before, after] = entry.members else continue
+    for (was, now) in majority.votes_of(graph, (before, after), is_open) {
+      if class_of[was] != class_of[now] and was != before { tied.extend([was, now]) }
+    }
+  }
+
+  tied
+}
+
+fn entry_number(ledger: Ledger, node: Size) -> Size {
+  ledger.entry_of[node] else panic("every node has an entry")
+}
+
+// How many more of these nodes are old than new.
+fn surplus(graph: Graph, nodes: [Size]) -> Int { nodes.sum(node => 1 - 2 * graph.side(node)) }
