@@ -169,3 +169,29 @@ test "when uses move among equal copies, none of those is added, removed or edit
     expect change.starts_with("ambiguous") or change.starts_with("edited p")
   }
 }
+
+// Nothing tells piece 1 from its lookalikes until piece 7 is paired by its site. So it's
+// one of the matcher's last pairs, and the data that it addresses is left ambiguous.
+test "twins aren't passed as identical once an unchanged function that uses them can run" {
+  before: List<Piece> = [
+    Piece { steps: [] },
+    Piece { steps: [0], uses: [12] },
+    Piece { is_data: true, steps: [0] },
+    Piece { steps: [0], uses: [5] },
+    Piece { steps: [1], uses: [11] },
+    Piece { is_data: true, steps: [0] },
+    Piece { steps: [0], uses: [9, 7] },
+    Piece { steps: [0], uses: [5] },
+    Piece { steps: [0] },
+    Piece { steps: [1], uses: [7] },
+    Piece { steps: [1], uses: [1] },
+    Piece { steps: [0], uses: [5] },
+    Piece { is_data: true, steps: [0] },
+  ]
+
+  var after = copy before
+  for edited in [7, 8] { after[edited].steps.insert(0, 7) }
+  expect changes(text_of(before), text_of(after)).has("ambiguous_identical .p2 .p12|.p2 .p12")
+  after[0].uses = [1, 6, 2]
+  expect changes(text_of(before), text_of(after)).has("ambiguous_changed .p2 .p12|.p2 .p12")
+}
