@@ -29,7 +29,8 @@ pub fn align(comparison: Comparison, old_node: Size, new_node: Size) -> Alignmen
   (old_keys, new_keys) = (keys_of(comparison, old_node), keys_of(comparison, new_node))
   pairs = blocks.pair_up(before.body, after.body)
   exact = line_up(before, after, pairs, old_keys, new_keys)
-  if exact.mark_count() == (old_keys.size - new_keys.size).abs() { return exact }
+  has_same_shape = before.body.has_same_shape(after.body)
+  if not has_same_shape and not exact.marks_alike_steps(old_keys, new_keys) { return exact }
 
   // A step whose constant or callee changed can leave its old self to be lined up with a similar
   // one. So they're lined up without those too, and that wins if it marks fewer. If nothing else
@@ -40,7 +41,7 @@ pub fn align(comparison: Comparison, old_node: Size, new_node: Size) -> Alignmen
   }
 
   saved = exact.mark_count() - loose.mark_count()
-  if saved > 0 or (saved == 0 and before.body.has_same_shape(after.body)) { loose } else { exact }
+  if saved > 0 or (saved == 0 and has_same_shape) { loose } else { exact }
 }
 
 fn line_up(
@@ -72,6 +73,22 @@ fn line_up(
 
 fn Alignment.mark_count(self) -> Int {
   @blocks.sum(block => block.changes.count(change => change is not :same(_, _)))
+}
+
+// Whether it removes a step and adds one like it. If not, there's no way to mark fewer.
+fn Alignment.marks_alike_steps(self, old_keys: [StepKey], new_keys: [StepKey]) -> Bool {
+  var removed = Set<StepKey>(), added = Set<StepKey>()
+  for block in @blocks {
+    for change in block.changes {
+      match change {
+        :removed(step) => removed.add(old_keys[step])
+        :added(step) => added.add(new_keys[step])
+        :same(_, _) => {}
+      }
+    }
+  }
+
+  removed.has_any(added)
 }
 
 fn outlines(keys: [StepKey]) -> List<StepKey> {
