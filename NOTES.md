@@ -1,7 +1,7 @@
 # Notes
 
 ## Open questions
-- Is it right that swapping a `sub`'s registers can now pass as unchanged, in one case? It takes two private registers that nothing has written, so both are zero, and that are otherwise only read together, where their order is ignored. After `add r0, r8, r9`, turning `sub r1, r8, r9` into `sub r1, r9, r8` is the same as renaming the two and swapping the `add`. Rules 4 and 12 say that's no edit, and rule 13 says that it still is one. Here, 4 and 12 win. The same goes for `store`, `blt` and the rest.
+- Should a new wrapper be paired with the function that it wraps, when that function was edited too? If `main` called `f`, and now calls a new `w` that calls the edited `f`, the only site says that `f` became `w`. Sites beat resemblance, so `f` is listed as edited into `w`, the new `f` as added, and `main` as unchanged. If `f` is untouched or named, it keeps its partner.
 
 ## Rules that must always hold
 1. A function has at most one partner.
@@ -16,19 +16,19 @@
 10. `inside` never allows a change to unnamed code or data that something outside its area uses, in either build.
 11. The `--expect` file never affects what's paired, the verdicts or the totals.
 12. Swapping the two registers that an `add`, `mul`, `and`, `or` or `xor` reads, or that a `beq` or `bne` compares, in either build, never changes what's paired, the verdicts, the totals or the exit code.
-13. The order of any other instruction's registers matters, and the one that's written never trades places with one that's read.
+13. The order of any other instruction's registers matters, and the one that's written never trades places with one that's read. But a swap that's the same as a renaming by rule 4 and swaps by rule 12 is no edit. So after `add r0, r8, r9`, `sub r1, r8, r9` can become `sub r1, r9, r8`, if both registers are still zero and nothing else reads them.
 14. Code that the program can get to, and that isn't listed as a change, never calls or addresses twins that pass as identical.
 15. If a function's only edit is one constant in code that can run, its listing marks that instruction alone.
 
 ## Other rules
 - The machine and its files are this project's own, and README.md defines them.
 - Data is compared too.
-- A name that's unique in both builds always makes a pair, unless it passed between a function and data. Gaining, losing or changing a name isn't an edit.
+- A name that's unique in both builds always makes a pair, unless it passed between a function and data. Gaining, losing or changing a name isn't an edit, within the limits below.
 - Two functions with different names are only paired if they have the same shape.
 - Calling something other than the old callee's partner is an edit. An edit to a callee isn't one to its callers.
 - Starting the program in a different function is a change.
 - Nops, jumps, and a branch that's inverted along with its arms are layout. Reordering other instructions that can run, or regrouping a sum, is an edit.
-- In an edited function, an instruction that only had its registers swapped as in rule 12 gets no `-` and `+`, and doesn't make its block edited. Each line is printed as its own build has it, and an unmarked one comes from the new build.
+- In an edited function, an instruction that only had its registers swapped as in rule 12 gets no `-` and `+`, and doesn't make its block edited, within the limits below. Each line is printed as its own build has it, and an unmarked one comes from the new build.
 - Code that can't be reached from its function's start is compared by its instructions and their constants, and by which constant is where. Its private registers, and where its calls and addresses lead, aren't compared. Reordering it is only sure to be an edit if that exchanges two constants.
 - Ambiguous candidates count as a change if they differ, if their number changed, or if the evidence about them conflicts. So do twins that the program can get to, in either build, and that call or address anything ambiguous, themselves included. So do twins that a pair calls or addresses, if it's unchanged and the program can get to it, as rule 14 needs. Otherwise they're identical twins, which don't stop a release, unless the program can get to them from its entry point and no other change was found. Rule 6 needs that, so with `--expect` it's a change that no line allows.
 - If two unnamed functions differ only in a constant, swapping their constants is the same as swapping them and their calls. It's reported as two edited functions if a paired function calls them, and may pass for a move if none does.
@@ -54,7 +54,15 @@ With `--expect`:
 - Lines end with LF or CR LF, and any Unicode white space parts words. A byte-order mark is skipped, and bytes that aren't UTF-8 are read as U+FFFD, which no name has.
 - Only one fault is reported. A wrong command line comes first, then trouble with the builds, then the first line that has none of the forms, and then the first with a name that several things have.
 
-Other limits:
+Other limits. Those with a number or a letter are the findings in REVIEWS.md that remain, and it has an input for each.
+- A step that's inserted beside others just like it, such as one more `set` to zero, can be taken for one of them. Untouched steps that use those registers are then marked, even a swapped `add`. The function's verdict is right (2).
+- If a step is edited in more than its constant or callee, and the register that it writes is renamed too, later steps that read it can be marked (what's left of 3).
+- With several edits in a function, an edited block can be paired with another of its old shape, which marks more than was changed.
+- A name that's repeated in a build still makes a pair once its other holders are paired. So changing only such names can be listed as edits (6).
+- A swapped `sub` isn't marked if the steps that write both of its inputs were edited too (B).
+- `inside` accepts a name that neither build has, so it doesn't catch a misspelling, or a `#` or `//` that was meant as a comment (C).
+- Unused data is paired by its size alone, even under different names. So `edited key` passes if `key` is gone and other data of its size has come (D).
+- Two paths of code that never runs can trade constants unnoticed if they begin alike and then join (F).
 - Spare copies can be missed if two ties lack them in opposite builds, and the two spares have one shape and data of their own. They're then paired with each other. The ties are still listed as changes.
 
 Limits that the owner has accepted:

@@ -29,7 +29,7 @@ Write down what you meant to change, as in [meant.txt](examples/meant.txt), and 
 | `added X` | the same, with X in the new build |
 | `inside NAME…` | any change, even an ambiguous one, whose functions or data all lie in this line's area |
 
-X is a name, or `0x` and the hex address where a function or data starts. One that a build lacks stands for nothing there. A `;` anywhere begins a comment that runs to the end of its line, so a name with a `;` in it can't be given. Lines with no words are skipped. No line allows a different entry point.
+X is a name, or `0x` and the hex address where a function or data starts. One that a build lacks stands for nothing there. A `;` anywhere begins a comment that runs to the end of its line, so a name with a `;` in it can't be given. **`#` and `//` don't begin comments.** They're read as names, so `inside a # but not b` allows a change to `b`. Lines with no words are skipped. No line allows a different entry point.
 
 In each build, a line's *area* is whatever has one of its names, and their *helpers*. Those are the largest set of unnamed functions and data that the named ones lead to, directly or through other helpers, and that nothing outside the area uses. A use is a call, or taking an address, in code that can be reached from its function's start. The entry point is never a helper. So to allow a change to what `a` and `b` share, write `inside a b` on one line.
 
@@ -79,13 +79,13 @@ These hold for every run that ends without a panic. That a valid build is accept
 - **Verdicts.** A pair is edited just when its normal forms or its bytes of data differ, or one of its calls or addresses leads to a different group. A group from one build alone is removed or added, and one with more than two candidates from both is ambiguous. Those pass as identical twins only if none differs from another in those ways, and there are as many as before.
 - **Twins.** Code that either build can get to from its entry point, and that isn't listed as a change, never calls or addresses twins that pass as identical. Twins that it can get to never pass if they call or address anything ambiguous. That other twins do pass is only tested.
 - **"Nothing changed."** Without `--expect`, that's the last line, and the exit code is 0, only if everything has a copy in the other build, the builds start in partners, and each call and address that they can get to from there leads to partners again. So this answer never mixes up twins. That's checked on every call, without trusting the matcher. Any other comparison ends with "The builds differ." and 1, and trouble gives 2.
-- **"Everything is as expected."** With `--expect`, that's the last line, and the exit code is 0, just when every change that was found is allowed by some line, every line allows some change, and the entry point is the same. With no lines, that's just when it would say "Nothing changed." The file has no say in the pairs or the verdicts. Each name and address is tied to what has it in the right build. Parsing the lines and their comments, and refusing a name that several things have, are only tested.
+- **"Everything is as expected."** With `--expect`, that's the last line, and the exit code is 0, just when every change that was found is allowed by some line, every line allows some change, and the entry point is the same. With no lines, that's just when it would say "Nothing changed." The file has no say in the pairs or the verdicts. Each name and address is tied to what has it in the right build. Parsing the lines and their comments, and refusing a second file or a name that several things have, are only tested.
 - **Areas.** `inside` never allows a change that was found in something with another name, in an unnamed entry point, or in unnamed code or data that something outside its area uses, in either build. That's checked on every call. That an area has all of its helpers, and only those that its names lead to, is only tested.
 
 What the proofs leave out:
 - **They stop at normal forms.** They don't say that equal ones compute the same values, or that moved code gets an equal one. How r8 to r31 are followed through a function is only tested. So for those registers, it's only tested that renaming them or swapping them in an `add` is no edit, and that swapping them in a `sub` is one.
 - **Code that never runs is compared loosely.** Its r8 to r31, and where its calls and addresses lead, aren't compared at all. Nothing is proved about its order, so the proofs allow its constants to trade places.
-- **They don't say that the right things are paired,** or that the right blocks and lines of an edited function are marked. Both are only tested, and REVIEWS.md has cases where each goes wrong.
+- **They don't say that the right things are paired,** or that the right blocks and lines of an edited function are marked. Both are only tested, and NOTES.md lists the limits of each.
 
 ## What's only tested
 On random programs that use every operation, are full of twins and are laid out at random (src/rules.tests, src/runs.tests, src/majority.tests, src/sites.tests, src/lookalikes.tests and src/fixes.tests):
@@ -106,4 +106,4 @@ Every run of three `add`s and `sub`s that read four private registers is checked
 
 On small random releases, the whole report of `--expect`, totals included, is compared with that of a model that tries every set of helpers (src/releases.tests).
 
-test/large.py runs the built program on 50,000 functions, including long chains of twins, call sites that tie everywhere, swapped registers and builds with nothing in common. It checks the answers, and that no kind of input costs far more than the rest. It also checks releases of that size against 500 lines, some of which lead to a million calls.
+test/large.py runs the built program on 50,000 functions, including long chains of twins, call sites that tie everywhere or agree against shapes, swapped registers and builds with nothing in common. It checks the answers, and that no kind of input costs far more than the rest. It also checks releases of that size against 500 lines, some of which lead to a million calls.

@@ -1,5 +1,7 @@
 # Reviews
 
+Each review describes the program as it was then. Bugs 1, 4 and 5, the input of bug 3, and questions A and E have since been dealt with. NOTES.md gives the rest as limits.
+
 ## 2027-01-07, at ac7c777
 
 In the inputs below, `/` parts the lines of assembly. Each build was made by `assemble`.
