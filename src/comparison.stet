@@ -79,12 +79,13 @@ fn Comparison.reached(self) -> List<Bool> {
   is_reached[@roots.1] = true
   while pending.pop() is some(node) {
     invariant is_reached.size == @items.size and is_reached[@roots.0] and is_reached[@roots.1]
+
+    // Whatever has been reached is either still pending, or has had all that it uses marked.
     invariant every other, is_marked in is_reached {
       if is_marked { pending.has(other) or @marks_uses(is_reached, other) }
     }
 
     for slot in 0..@items[node].body.references.size {
-      invariant is_reached.size == @items.size and is_reached[@roots.0] and is_reached[@roots.1]
       invariant every other, is_marked in is_reached {
         if is_marked {
           other == node or pending.has(other) or @marks_uses(is_reached, other)
@@ -109,9 +110,7 @@ fn Comparison.relied_on(self) -> List<Bool> {
   claim @covers_pairs(result)
 
   var is_used = List.filled(@items.size, false)
-  for number, entry in @ledger.entries {
-    invariant every done in 0..number { @covers_pair(is_used, @ledger.entries[done]) }
-
+  for entry in @ledger.entries {
     [first, second] = entry.members else continue
     is_live = @is_live[first] or @is_live[second]
     if not (is_live and @uses_ambiguous(first) and @are_alike(first, second)) { continue }
