@@ -34,15 +34,15 @@
 - If two unnamed functions differ only in a constant, swapping their constants is the same as swapping them and their calls. It's reported as two edited functions if a paired function calls them, and may pass for a move if none does.
 - In a caller that was edited, a call is known by its position. If calls were added, dropped or moved, it's known by its callee's code and the steps on one side of it, or else by the steps alone. Callees with the same code, such as wrappers, are first told apart by all the other evidence.
 - When call sites disagree about a function's partner, the majority wins, even if the others lead to the very same code. Only a name or a distinctive fingerprint outweighs them. The sites that vote are those in paired callers, and taking an address counts as one.
-- Call sites that agree, even if there's just one, beat shape, size and resemblance, but not a name, a distinctive fingerprint or equal code. So if a function's only call is sent to a new one, and it's edited too, it's paired with the new one.
+- Call sites that agree, even if there's just one, beat shape, size and resemblance, but not a name, a distinctive fingerprint or equal code. So an edited function whose only call was sent to a new function is paired with that one.
 - A site has no such say where a call was added or dropped beside it, and the callee's lookalike is called next to the same steps. Nor has a function's call of itself.
 - When call sites tie, those that lead to the very same code, constants included, beat those that don't, whichever build is given first. For data, that means the same bytes. If none of the tied candidates has the same code, they're ambiguous, and if several have, those are.
 - Where several tied candidates have the same instructions, those whose calls lead to partners, or to the same code with no name or distinctive fingerprint, beat the rest. One that's alone in having the same instructions wins wherever its calls lead.
-- If candidates that tie have more copies of something in one build, its spare copies in the other are candidates too. A spare is one that would be added, removed, or paired by its looks alone. It's a copy if its calls and addresses lead to the same things as well. Ties that lack the same spares become one group. A spare that nothing uses is in no area, so `inside` can't allow that group.
+- If candidates that tie have more copies of something in one build, its spare copies in the other are candidates too. A spare is one that would be added, removed, or paired by its looks alone, so copies that are ambiguous among themselves stay a group of their own. It's a copy if its calls and addresses lead to the same things as well. Ties that lack the same spares become one group. A spare that nothing uses is in no area, so `inside` can't allow that group.
 - Where call sites disagree, a call that moved between two different functions, whose code both builds have equally often, is an edit to its caller and has no vote. A site that still leads to the same code then wins unopposed.
 - Where equal code is a candidate, the sites are first counted with the disputed functions unpaired, so that a recursive one can't vote itself in.
 - Where a function wins a tie with the same code all the way down, it's paired first, and the other disputes are counted again.
-- Once a majority has paired a function, its own call sites vote too. That's followed for up to four recounts, and then the last match stands. Sites that agree are followed down a chain of any length, and all of that is done again up to eight times.
+- Once a majority has paired a function, its own call sites vote too. That's followed for up to four recounts, and then the last match stands. Sites that agree are followed down a chain of any length. Overruling one pair can leave another to overrule, and that's followed up to eight times.
 - Resemblance takes half of the sampled features in common, and one that at most four candidates on each side have. A function with no such evidence, and no other, is listed as removed or added.
 - Blocks that can't be told apart are shown paired in order. That doesn't affect a function's verdict.
 - A build is refused if it has an invalid instruction, a jump out of its function, or code that can run and that falls off its function's end or refers to no symbol.

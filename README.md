@@ -29,7 +29,7 @@ Write down what you meant to change, as in [meant.txt](examples/meant.txt), and 
 | `added X` | the same, with X in the new build |
 | `inside NAME…` | any change, even an ambiguous one, whose functions or data all lie in this line's area |
 
-X is a name, or `0x` and the hex address where a function or data starts. One that a build lacks stands for nothing there. A `;` anywhere begins a comment that runs to the end of its line, so a name with a `;` in it can't be given. **`#` and `//` don't begin comments.** They're read as names, so `inside a # but not b` allows a change to `b`. Lines with no words are skipped. No line allows a different entry point.
+X is a name, or `0x` and the hex address where a function or data starts. One that a build lacks stands for nothing there. A `;` anywhere begins a comment that runs to the end of its line, so a name with a `;` in it can't be given. **`#` and `//` don't begin comments.** After `inside` they're read as names, so `inside a # but not b` allows a change to `b`. Lines with no words are skipped. No line allows a different entry point.
 
 In each build, a line's *area* is whatever has one of its names, and their *helpers*. Those are the largest set of unnamed functions and data that the named ones lead to, directly or through other helpers, and that nothing outside the area uses. A use is a call, or taking an address, in code that can be reached from its function's start. The entry point is never a helper. So to allow a change to what `a` and `b` share, write `inside a b` on one line.
 
@@ -99,7 +99,7 @@ On random programs that use every operation, are full of twins and are laid out 
 - Edited functions and data are paired by their sites, at any depth, though others have their old shape or size, or got the same fix.
 - A caller whose call was sent to different code is reported as edited, if a paired function still calls the old callee. NOTES.md has the limits of that among unnamed lookalikes.
 - Inverting a test, adding or dropping a call, or moving one to another block, doesn't make the caller's untouched callees look edited, unless the caller keeps its shape. Nor does adding or dropping a call of wrappers that only differ in where they lead.
-- Moving uses among equal copies never makes one of them added or removed.
+- Moving uses among equal copies doesn't make one of them added or removed, within the limits in NOTES.md.
 - The rest of the report follows the groups. Each edited pair shows a difference, and each of its blocks is aligned once.
 
 Every run of three `add`s and `sub`s that read four private registers is checked against a model that tries every renaming (src/body.tests).
