@@ -389,7 +389,7 @@ test "twins pass as identical just when no run could use them in a new pattern" 
   }
 
   for entry in found.ledger.entries {
-    if entry.basis is :twins and found.verdict(entry).is_change {
+    if entry.basis is :twins and found.verdict(entry) is :ambiguous_changed {
       expect at_risk.any(outcome => outcome.olds.has(layouts[0].symbols[entry.members[0]]))
     }
   }
