@@ -1,8 +1,5 @@
 # Notes
 
-## Open questions
-- Should a new wrapper be paired with the function that it wraps, when that function was edited too? If `main` called `f`, and now calls a new `w` that calls the edited `f`, the only site says that `f` became `w`. Sites beat resemblance, so `f` is listed as edited into `w`, the new `f` as added, and `main` as unchanged. If `f` is untouched or named, it keeps its partner.
-
 ## Rules that must always hold
 1. A function has at most one partner.
 2. Every function of both builds is accounted for exactly once.
@@ -71,3 +68,4 @@ Limits that the owner has accepted:
 - A call in code that never runs can be sent elsewhere unnoticed, despite rule 8, since a linker may leave stale addresses there. And two parts of such code that are alike but for their constants may trade those and pass for a move, if nothing leads to either, or if they repeat in a loop that nothing leads into. Neither can change what the program does.
 - If a function's only call moves to an unused lookalike, that's the same as the two trading constants. So both are listed as edited, and the caller as unchanged. The same goes for swapping two calls of lookalikes.
 - Five or more identical functions that nothing calls, and that all got the same new instruction, are listed as removed and added, since resemblance only compares those with a rare feature. Up to four are ambiguous.
+- A new wrapper that takes over the only call of an edited function is paired with that function. The function's new version is then listed as added, and the caller as unchanged. If the function is untouched or named, it keeps its partner.
