@@ -1,4 +1,5 @@
 // These tests run the real main on a simulated machine.
+import codec
 import server/scenarios { CommandResult, run_command }
 import ./samples { file_of }
 
@@ -922,5 +923,196 @@ test "equal data that's no longer addressed is a candidate too" with scenarios {
 
         """,
     }
+  })
+}
+
+test "a new wrapper that takes over an edited function's only call is paired with it"
+    with scenarios {
+  before = "function main/call .f/ret/function .f/set r8, 7/muli r9, r0, 31/add r0, r8, r9/ret"
+  after = "function main/call .w/ret/function .w/set r1, 4/call .f/ret"
+    + "/function .f/mov r1, r2/set r8, 7/muli r9, r0, 31/add r0, r8, r9/ret"
+  with_release("entry main/{before}", "entry main/{after}", "", () => {
+    expect run_command("compare old new") == CommandResult {
+      exit_code: 1,
+      stdout: """
+        edited function 0x0010 -> 0x0010, paired by most of its call sites
+          edited block 0x0010 -> 0x0010
+            - 0x0010  set r8, 7
+            - 0x0018  muli r9, r0, 31
+            - 0x0020  add r0, r8, r9
+            + 0x0010  set r1, 4
+            + 0x0018  call 0x0028
+              0x0020  ret
+        added function 0x0028
+
+        old functions: 2 = 1 unchanged + 1 edited + 0 removed + 0 ambiguous
+        new functions: 3 = 1 unchanged + 1 edited + 1 added + 0 ambiguous
+        The builds differ.
+
+        """,
+    }
+  })
+}
+
+test "a new check at a function's start is listed as added blocks" with scenarios {
+  before = "function main/muli r0, r0, 3/ret"
+  after = "function main/beq r0, r1, a/muli r0, r0, 3/ret/a:/set r0, 0/ret"
+  with_release("entry main/{before}", "entry main/{after}", "", () => {
+    expect run_command("compare old new") == CommandResult {
+      exit_code: 1,
+      stdout: """
+        edited function 0x0000 <main> -> 0x0000 <main>, paired by its name
+          now starts in another block, at 0x0000
+          added block 0x0000
+            + 0x0000  beq r0, r1, 0x0018
+            + goes to 0x0018 if equal, or else 0x0008
+          added block 0x0018
+            + 0x0018  set r0, 0
+            + 0x0020  ret
+
+        old functions: 1 = 0 unchanged + 1 edited + 0 removed + 0 ambiguous
+        new functions: 1 = 0 unchanged + 1 edited + 0 added + 0 ambiguous
+        The builds differ.
+
+        """,
+    }
+  })
+}
+
+test "--all shows where each moved block went" with scenarios {
+  before = "function main/set r8, 5/blt r0, r8, a/call .f/ret/a:/set r0, 1/ret"
+    + "/function .f/addi r0, r0, 1/ret"
+  after = "function main/set r20, 5/bge r0, r20, a/set r0, 1/ret/nop/a:/call .f/ret/pad 8"
+    + "/function .f/addi r0, r0, 1/ret"
+  with_release("entry main/{before}", "entry main/{after}", "", () => {
+    expect run_command("compare old new --all") == CommandResult {
+      stdout: """
+        unchanged function 0x0000 <main> -> 0x0000 <main>, paired by its name
+          unchanged block 0x0000 -> 0x0000
+          unchanged block 0x0020 -> 0x0010
+          unchanged block 0x0010 -> 0x0028
+        unchanged function 0x0030 -> 0x0040, paired by its fingerprint
+          unchanged block 0x0030 -> 0x0040
+
+        old functions: 2 = 2 unchanged + 0 edited + 0 removed + 0 ambiguous
+        new functions: 2 = 2 unchanged + 0 edited + 0 added + 0 ambiguous
+        Nothing changed.
+
+        """,
+    }
+  })
+}
+
+test "an inverted test and an edit to code that never runs are both listed" with scenarios {
+  before = "function main/blt r0, r1, a/set r0, 1/ret/a:/ret/function f/ret/set r2, 8"
+  after = before.replace("blt", "bge").replace("r2, 8", "r2, 9")
+  with_release("entry main/{before}", "entry main/{after}", "", () => {
+    expect run_command("compare old new") == CommandResult {
+      exit_code: 1,
+      stdout: """
+        edited function 0x0000 <main> -> 0x0000 <main>, paired by its name
+          edited block 0x0000 -> 0x0000
+            - goes to 0x0018 if less, or else 0x0008
+            + goes to 0x0008 if less, or else 0x0018
+        edited function 0x0020 <f> -> 0x0020 <f>, paired by its name
+          edited block (never runs) -> (never runs)
+            - 0x0028  set r2, 8
+            + 0x0028  set r2, 9
+
+        old functions: 2 = 0 unchanged + 2 edited + 0 removed + 0 ambiguous
+        new functions: 2 = 0 unchanged + 2 edited + 0 added + 0 ambiguous
+        The builds differ.
+
+        """,
+    }
+  })
+}
+
+test "a new offset into data is listed, and a long change of bytes is cut short" with scenarios {
+  before = "function main/addr r0, rates/ret"
+    + "/data rates 0 1 2 3 4 5 6 7 8 9 10 11 12 13 14 15 16 17 18 19"
+  after = "function main/addr r0, rates+2/ret"
+    + "/data rates 0 33 2 3 4 5 6 7 8 9 10 11 12 13 14 15 16 17 34 19"
+  with_release("entry main/{before}", "entry main/{after}", "", () => {
+    expect run_command("compare old new") == CommandResult {
+      exit_code: 1,
+      stdout: """
+        edited function 0x0000 <main> -> 0x0000 <main>, paired by its name
+          edited block 0x0000 -> 0x0000
+            - 0x0000  addr r0, 0x0010 <rates>
+            + 0x0000  addr r0, 0x0012 <rates+2>
+              0x0008  ret
+        edited data 0x0010 <rates> -> 0x0010 <rates>, paired by its name
+            - 18 bytes at offset 1: 0102030405060708090a0b0c0d0e0f10...
+            + 18 bytes at offset 1: 2102030405060708090a0b0c0d0e0f10...
+
+        old functions: 1 = 0 unchanged + 1 edited + 0 removed + 0 ambiguous
+        new functions: 1 = 0 unchanged + 1 edited + 0 added + 0 ambiguous
+        old data: 1 = 0 unchanged + 1 edited + 0 removed + 0 ambiguous
+        new data: 1 = 0 unchanged + 1 edited + 0 added + 0 ambiguous
+        The builds differ.
+
+        """,
+    }
+  })
+}
+
+test "inside allows untouched twins that are in doubt" with scenarios {
+  before = "function main/call .a/call .b/ret"
+    + "/function .a/addr r0, .x/ret/function .b/addr r0, .y/ret/data .x 0/data .y 0"
+  after = before.replace(
+    "call .a/call .b",
+    "set r0, 1/call .a/set r0, 2/call .b/set r0, 3/call .a/set r0, 4",
+  )
+  with_release("entry main/{before}", "entry main/{after}", "inside main\n", () => {
+    expect run_command("compare old new --expect meant") == CommandResult {
+      stdout: """
+        line 1 allows: edited function 0x0000 <main> -> 0x0000 <main>, paired by its name
+          edited block 0x0000 -> 0x0000
+            + 0x0000  set r0, 1
+              0x0008  call 0x0040
+            + 0x0010  set r0, 2
+              0x0018  call 0x0050
+            + 0x0020  set r0, 3
+            + 0x0028  call 0x0040
+            + 0x0030  set r0, 4
+              0x0038  ret
+        line 1 allows: ambiguous function candidates, with a change among them
+          old 0x0018
+          old 0x0028
+          new 0x0040
+          new 0x0050
+
+        old functions: 3 = 0 unchanged + 1 edited + 0 removed + 2 ambiguous
+        new functions: 3 = 0 unchanged + 1 edited + 0 added + 2 ambiguous
+        old data: 2 = 0 unchanged + 0 edited + 0 removed + 2 ambiguous
+        new data: 2 = 0 unchanged + 0 edited + 0 added + 2 ambiguous
+        changes: 2 = 2 allowed + 0 unexpected
+        Everything is as expected.
+
+        """,
+    }
+  })
+}
+
+test "a build whose code runs off the end of a function exits with 2" with scenarios {
+  with_builds("function main/set r0, 1/ret", "function main/set r0, 1", () => {
+    expect run_command("compare old new") == refusal(
+      "new isn't a valid executable: the code at 0x0000 runs off the end of its function"
+    )
+  })
+}
+
+test "assemble leaves out comments and dotted names, and adds an offset to an address"
+    with scenarios {
+  source =
+    "entry main\nfunction main\n  addr r1, .pair+1 ; its second byte\n  ret\ndata .pair 7 9\n"
+  header = "57434231 00000000 02000000 12000000"
+  symbols = "00000000 10000000 00 0400 6d61696e 10000000 02000000 01 0000"
+  image = "11010000 11000000 01000000 00000000 0709"
+  with_files([("main.s", source)], () => {
+    assembled = run_command("assemble main.s")
+    expect assembled.exit_code == 0
+    expect codec.hex(assembled.stdout) == "{header}{symbols}{image}".replace(" ", "")
   })
 }
