@@ -12,22 +12,23 @@ type Standing { holds: List<Hold>, is_eligible: List<Bool>, surplus: Map<u64, In
 
 // Returns the pairs that a match should make in spite of their looks, in ascending order. That
 // includes any that this ledger made for that reason, for as long as the sites agree on them.
-pub fn against_looks(graph: Graph, ledger: Ledger) -> List<Proposal> {
+pub fn against_looks(sites: Sites, ledger: Ledger) -> List<Proposal> {
+  graph = sites.graph
   holds = holds_in(graph, ledger)
   if not holds.has(:looks) and not ledger.entries.any(entry => entry.basis is :agreement) {
     return []
   }
 
   is_eligible = holds.map(hold => hold is not :sure)
-  cast = count_votes(graph, ledger, is_eligible)
+  cast = count_votes(sites, ledger, is_eligible)
   if not as_proposals(cast).any(vote => overrules(graph, ledger, holds, vote)) { return [] }
 
   // Where sites turn out to disagree, the ledger has followed their majority, and so must all that
   // comes after.
   standing = Standing { holds, is_eligible, surplus: surplus_of(graph) }
-  var (elected, disputed) = follow_sites(graph, ledger, standing, Set())
+  var (elected, disputed) = follow_sites(sites, ledger, standing, Set())
   if not disputed.is_empty() {
-    (again, more) = follow_sites(graph, ledger, standing, disputed)
+    (again, more) = follow_sites(sites, ledger, standing, disputed)
     elected = again
     disputed.add_all(more)
   }
@@ -47,11 +48,12 @@ pub fn against_looks(graph: Graph, ledger: Ledger) -> List<Proposal> {
 // as the ledger has them. Returns the pairs, and the nodes that got votes for more than one
 // partner.
 fn follow_sites(
-  graph: Graph,
+  sites: Sites,
   ledger: Ledger,
   standing: Standing,
   frozen: Set<Size>,
 ) -> (List<Proposal>, Set<Size>) {
+  graph = sites.graph
   pairs = ledger.entries.filter_map(entry => pair_of(entry))
   var elected = Ledger.new(graph.nodes.size), voted = Set<(Size, Size)>()
   var all = Set<(Size, Size)>(), counts = Map<(Size, Size), Int>()
@@ -73,7 +75,7 @@ fn follow_sites(
       for pair in voters {
         if voted.has(pair) { continue }
         voted.add(pair)
-        for vote in firm_votes(graph, ledger, pair, standing.is_eligible) { counts.increment(vote) }
+        for vote in firm_votes(sites, ledger, pair, standing.is_eligible) { counts.increment(vote) }
       }
 
       var votes = as_proposals(counts).filter(vote => is_valid(graph, standing.surplus, vote))
@@ -106,12 +108,13 @@ fn one_vote(pair: (Size, Size)) -> Proposal { Proposal { before: pair.0, after: 
 // for it. So a node has no vote if its partner is used beside the same steps, and has none of its
 // own.
 fn firm_votes(
-  graph: Graph,
+  sites: Sites,
   ledger: Ledger,
   pair: (Size, Size),
   is_eligible: [Bool],
 ) -> List<(Size, Size)> {
-  votes = votes_of(graph, pair, is_eligible).filter(vote => vote != pair)
+  graph = sites.graph
+  votes = votes_of(sites, pair, is_eligible).filter(vote => vote != pair)
   if votes.all(((was, now)) => ledger.lists([was, now])) { return votes }
   voting = Set.of(votes.flat_map(((was, now)) => [was, now]))
   links = graph.nodes[pair.0].links + graph.nodes[pair.1].links

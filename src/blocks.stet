@@ -4,6 +4,7 @@ import ./body { Body }
 import ./fingerprint
 import ./matcher
 import ./nodes { Graph }
+import ./sites { Sites }
 
 // A block of the old function and its partner in the new one, if it has one, or else a new block.
 pub data BlockPair { before: Size?, after: Size? }
@@ -16,7 +17,7 @@ pub fn pair_up(before: Body, after: Body) -> List<BlockPair> {
 
   graph = Graph.new(fingerprint.of_blocks(before), fingerprint.of_blocks(after), (0, 0))
   old_count = graph.old_count
-  ledger = matcher.match_up(graph, [], [], node => {
+  ledger = matcher.match_up(Sites.guessing(graph), [], [], node => {
     steps = if node < old_count { before.steps_of(node) } else { after.steps_of(node - old_count) }
     fingerprint.sketch_of_steps(steps)
   })

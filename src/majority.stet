@@ -7,13 +7,15 @@ part agreement
 import ./ledger { Entry, Ledger }
 import ./nodes { Graph }
 import ./proposals { Proposal }
-import ./sites
+import ./sites { Sites }
 import ./twins
 
 // Proposes each pair that shares a node with another, scored by the number of sites that vote for
 // it. If the ledger was matched with some votes `suspended`, each of those keeps at least one site,
 // since its voters may have been suspended too.
-pub fn disputes(graph: Graph, ledger: Ledger, suspended: [Proposal] = []) -> List<Proposal> {
+pub fn disputes(sites: Sites, ledger: Ledger, suspended: [Proposal] = []) -> List<Proposal> {
+  graph = sites.graph
+
   // What the sites agreed on is only reopened by `against_looks`.
   is_eligible = ledger.entry_of.map(place => {
     place is some(number)
@@ -21,7 +23,7 @@ pub fn disputes(graph: Graph, ledger: Ledger, suspended: [Proposal] = []) -> Lis
       and ledger.entries[number].basis is not :agreement
   })
 
-  var counts = count_votes(graph, ledger, is_eligible)
+  var counts = count_votes(sites, ledger, is_eligible)
   for vote in suspended { _ = counts.get_or_insert(vote.pair(), 1) }
   votes = with_rivals(as_proposals(counts))
   if votes.is_empty() { return [] }
@@ -144,23 +146,24 @@ fn elect(node_count: Size, votes: [Proposal]) -> Ledger {
   elected
 }
 
-fn count_votes(graph: Graph, ledger: Ledger, is_eligible: [Bool]) -> Map<(Size, Size), Int> {
+fn count_votes(sites: Sites, ledger: Ledger, is_eligible: [Bool]) -> Map<(Size, Size), Int> {
   var counts = Map<(Size, Size), Int>()
-  if is_eligible[graph.roots.0] and is_eligible[graph.roots.1] { counts.increment(graph.roots) }
+  roots = sites.graph.roots
+  if is_eligible[roots.0] and is_eligible[roots.1] { counts.increment(roots) }
   for entry in ledger.entries {
     [before, after] = entry.members else continue
-    for vote in votes_of(graph, (before, after), is_eligible) { counts.increment(vote) }
+    for vote in votes_of(sites, (before, after), is_eligible) { counts.increment(vote) }
   }
 
   counts
 }
 
 // The old and the new node of each of a pair's sites that has one of each.
-pub fn votes_of(graph: Graph, pair: (Size, Size), is_eligible: [Bool]) -> List<(Size, Size)> {
-  var uses = sites.of_pair(graph, pair.0, pair.1), votes = List<(Size, Size)>()
+pub fn votes_of(sites: Sites, pair: (Size, Size), is_eligible: [Bool]) -> List<(Size, Size)> {
+  var uses = sites.of_pair(pair.0, pair.1), votes = List<(Size, Size)>()
   uses.retain(used => is_eligible[used.target])
   for site in uses.chunks_by(used => used.site) {
-    if site is [was, now] and graph.side(was.target) < graph.side(now.target) {
+    if site is [was, now] and sites.graph.side(was.target) < sites.graph.side(now.target) {
       votes.push((was.target, now.target))
     }
   }

@@ -10,7 +10,7 @@ import ./majority
 import ./nodes { Graph, combine }
 import ./proposals { Proposal }
 import ./resemblance { Sketch }
-import ./sites
+import ./sites { Sites }
 import ./spares
 import ./twins
 
@@ -18,7 +18,6 @@ type Matcher {
   ledger: Ledger,
   clues: Clues,
   callees: List<u64>,  // for each node, a hash of its links that lead to paired nodes
-  is_wary: Bool,       // whether it leaves out the sites that would be guesses
 }
 
 // Each side's root is treated as if it were called from here.
@@ -37,59 +36,55 @@ const max_recounts = 4
 const max_overrulings = 8
 
 // Matches again for as long as most of some node's call sites are against its partner.
-pub fn match_with_recounts(take graph: Graph, sketch_of: pure fn(Size) -> Sketch) -> Ledger {
-  claim result.entry_of.size == (old graph).nodes.size
+pub fn match_with_recounts(graph: Graph, sketch_of: pure fn(Size) -> Sketch) -> Ledger {
+  claim result.entry_of.size == graph.nodes.size
   claim every place in result.entry_of { place is not none }
 
   // Where calls were added, dropped or moved, a callee's code may not say which call is which. So
   // the first match makes no guess at those sites, and its entries then tell the callees apart.
-  var ledger = match_up(graph, [], [], sketch_of, is_wary: true)
-  graph.kin = ledger.entry_of
-  has_guesses = ledger.entries.any(entry => {
-    entry.members is [before, after] and not sites.guessed_codes(graph, before, after).is_empty()
-  })
-
-  if has_guesses { ledger = match_up(graph, [], [], sketch_of) }
+  var ledger = match_up(Sites.without_guesses(graph), [], [], sketch_of)
+  sites = Sites.told_apart(graph, ledger)
+  if sites.needs_guesses(ledger) { ledger = match_up(sites, [], [], sketch_of) }
 
   var agreed = List<Proposal>()
-  ledger = settle_disputes(graph, ledger, agreed, sketch_of)
+  ledger = settle_disputes(sites, ledger, agreed, sketch_of)
   for _ in 0..max_overrulings {
-    next = majority.against_looks(graph, ledger)
+    next = majority.against_looks(sites, ledger)
     if next == agreed { break }
     agreed = next
-    ledger = settle_disputes(graph, match_up(graph, [], agreed, sketch_of), agreed, sketch_of)
+    ledger = settle_disputes(sites, match_up(sites, [], agreed, sketch_of), agreed, sketch_of)
   }
 
-  spares.join_conflicts(graph, ledger)
+  spares.join_conflicts(sites, ledger)
 }
 
 // Recounts where call sites disagree with one another.
 fn settle_disputes(
-  graph: Graph,
+  sites: Sites,
   take ledger: Ledger,
   agreed: [Proposal],
   sketch_of: pure fn(Size) -> Sketch,
 ) -> Ledger {
-  proved require ledger.entry_of.size == graph.nodes.size
+  proved require ledger.entry_of.size == sites.graph.nodes.size
   proved require every place in ledger.entry_of { place is not none }
 
-  claim result.entry_of.size == graph.nodes.size
+  claim result.entry_of.size == sites.graph.nodes.size
   claim every place in result.entry_of { place is not none }
 
-  var votes = unbiased_votes(graph, ledger, agreed, sketch_of)
+  var votes = unbiased_votes(sites, ledger, agreed, sketch_of)
 
   // A pair that loses to twins was wrong, and so may be any vote that it cast or led to. So the
   // twins are paired first, and the other disputes are counted again.
-  winners = majority.won_by_twins(graph, votes)
+  winners = majority.won_by_twins(sites.graph, votes)
   if not majority.is_followed(ledger, winners) {
-    ledger = match_up(graph, winners, agreed, sketch_of)
-    votes = unbiased_votes(graph, ledger, agreed, sketch_of)
+    ledger = match_up(sites, winners, agreed, sketch_of)
+    votes = unbiased_votes(sites, ledger, agreed, sketch_of)
   }
 
   for _ in 0..max_recounts {
     if majority.is_followed(ledger, votes) { break }
-    ledger = match_up(graph, votes, agreed, sketch_of)
-    votes = majority.disputes(graph, ledger)
+    ledger = match_up(sites, votes, agreed, sketch_of)
+    votes = majority.disputes(sites, ledger)
   }
 
   ledger
@@ -99,51 +94,50 @@ fn settle_disputes(
 // decide for or against equal code. So those disputes are counted in a match that leaves them open.
 // If that bears the ledger out, the votes of its own pairs count after all.
 fn unbiased_votes(
-  graph: Graph,
+  sites: Sites,
   ledger: Ledger,
   agreed: [Proposal],
   sketch_of: pure fn(Size) -> Sketch,
 ) -> List<Proposal> {
-  votes = majority.disputes(graph, ledger)
-  suspended = majority.suspend(graph, votes)
+  votes = majority.disputes(sites, ledger)
+  suspended = majority.suspend(sites.graph, votes)
   if suspended.is_empty() { return votes }
-  unbiased = majority.disputes(graph, match_up(graph, suspended, agreed, sketch_of), suspended)
+  unbiased = majority.disputes(sites, match_up(sites, suspended, agreed, sketch_of), suspended)
   if majority.is_followed(ledger, unbiased) { votes } else { unbiased }
 }
 
 // Only names and distinctive fingerprints come before the `agreed` pairs, and then come `votes`.
 pub fn match_up(
-  graph: Graph,
+  sites: Sites,
   votes: [Proposal],
   agreed: [Proposal],
   sketch_of: pure fn(Size) -> Sketch,
-  is_wary: Bool = false,
 ) -> Ledger {
-  claim result.entry_of.size == graph.nodes.size
+  claim result.entry_of.size == sites.graph.nodes.size
   claim every place in result.entry_of { place is not none }
 
+  graph = sites.graph
   var matcher = Matcher {
     ledger: Ledger.new(graph.nodes.size),
     clues: Clues.new(graph.nodes.size, graph.old_count),
     callees: List.filled(graph.nodes.size, u64(0)),
-    is_wary,
   }
 
   matcher.give_own_clues(graph)
-  matcher.follow_clues(graph, :fingerprint)
-  matcher.accept(graph, agreed, :agreement)
-  matcher.accept(graph, votes, :majority)
-  matcher.follow_clues(graph, :shape)
+  matcher.follow_clues(sites, :fingerprint)
+  matcher.accept(sites, agreed, :agreement)
+  matcher.accept(sites, votes, :majority)
+  matcher.follow_clues(sites, :shape)
   for _ in 0..max_searches {
     entry_count = matcher.ledger.entries.size
-    matcher.accept(graph, lone_twins(graph, matcher.ledger), :twins)
-    matcher.follow_clues(graph, :shape)
-    matcher.accept(graph, resemblance.propose(graph, matcher.ledger, sketch_of), :resemblance)
-    matcher.follow_clues(graph, :shape)
+    matcher.accept(sites, lone_twins(graph, matcher.ledger), :twins)
+    matcher.follow_clues(sites, :shape)
+    matcher.accept(sites, resemblance.propose(graph, matcher.ledger, sketch_of), :resemblance)
+    matcher.follow_clues(sites, :shape)
     if matcher.ledger.entries.size == entry_count { break }
   }
 
-  matcher.follow_clues(graph, :sole_caller)
+  matcher.follow_clues(sites, :sole_caller)
   group_candidates(graph, edit matcher.ledger)
   matcher.ledger.close()
   matcher.ledger
@@ -170,14 +164,16 @@ fn Matcher.give_own_clues(edit self, graph: Graph) {
 }
 
 // Goes on until no clue that's at least as strong as `weakest` points anywhere.
-fn Matcher.follow_clues(edit self, graph: Graph, weakest: Basis) {
+fn Matcher.follow_clues(edit self, sites: Sites, weakest: Basis) {
   while @clues.strongest() is some(basis) and Int(basis) <= Int(weakest) {
-    @accept(graph, @clues.propose(basis), basis)
+    @accept(sites, @clues.propose(basis), basis)
   }
 }
 
 // Decides one round, and spreads its pairs to their callers and callees.
-fn Matcher.accept(edit self, graph: Graph, take proposed: List<Proposal>, basis: Basis) {
+fn Matcher.accept(edit self, sites: Sites, take proposed: List<Proposal>, basis: Basis) {
+  graph = sites.graph
+
   // It takes the same code, or at least its shape, to overrule two different names.
   if basis is :resemblance | :site | :sole_caller {
     proposed.retain(each => not graph.nodes[each.before].is_named_unlike(graph.nodes[each.after]))
@@ -189,9 +185,8 @@ fn Matcher.accept(edit self, graph: Graph, take proposed: List<Proposal>, basis:
   for number in first_entry..@ledger.entries.size {
     for member in @ledger.entries[number].members { @clues.retire(member) }
     [before, after] = @ledger.entries[number].members else continue
-    guessed = if @is_wary { sites.guessed_codes(graph, before, after) } else { Set<u64>() }
-    for used in sites.of_pair(graph, before, after) {
-      if not @ledger.is_open(used.target) or guessed.has(graph.nodes[used.target].code) { continue }
+    for used in sites.of_pair(before, after) {
+      if not @ledger.is_open(used.target) { continue }
       @give_site_clues(graph, used.target, combine(u64(number), u64(used.site)))
     }
 

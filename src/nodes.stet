@@ -28,7 +28,6 @@ pub type Graph {
   pub readonly nodes: List<Node>,
   pub readonly old_count: Size,
   pub readonly roots: (Size, Size),
-  pub kin: List<Size?>,  // for each node, its entry in a match that guessed at no site, if any
   all_callers: List<Caller>,
   caller_starts: List<u32>,  // where each node's callers begin, and then where the last one's end
 }
@@ -57,7 +56,6 @@ pub fn Graph.new(take before: List<Node>, take after: List<Node>, roots: (Size, 
   }
 
   Graph {
-    kin: List.filled(before.size, none),
     nodes: before,
     old_count,
     roots: (roots.0, old_count + roots.1),

@@ -1,15 +1,36 @@
 // Says which call or address in an old function is which in its partner. An edit can add some, drop
 // some, or change their order, as inverting a test does.
 
+import ./ledger { Ledger }
 import ./nodes { Graph, Link, Node, combine }
 
 // A site is a place in a pair of functions, and this is a node that one of them uses there.
 pub data Use { site: Int, target: Size }
 
+// Finds the sites of a graph's pairs.
+pub type Sites { pub readonly graph: read Graph, equal_callees: EqualCallees }
+
+// In a caller whose calls were added, dropped or moved, a call is known by its callee's code. This
+// says what to do when several of its callees have the same code, as wrappers do.
+type EqualCallees =
+  | guess                              // take their calls in order
+  | leave_out                          // give them no sites
+  | tell_apart(entry_of: List<Size?>)  // go by their entries in an earlier match, before guessing
+
+pub fn Sites.guessing(graph: Graph) -> Sites { Sites { graph, equal_callees: :guess } }
+
+pub fn Sites.without_guesses(graph: Graph) -> Sites { Sites { graph, equal_callees: :leave_out } }
+
+pub fn Sites.told_apart(graph: Graph, earlier: Ledger) -> Sites {
+  from graph
+
+  Sites { graph, equal_callees: :tell_apart(earlier.entry_of) }
+}
+
 // The uses of each site are together, with the old function's first. A site has one of each, unless
 // the edit left nothing but the steps before it to know it by.
-pub fn of_pair(graph: Graph, before: Size, after: Size) -> List<Use> {
-  (one, other) = (graph.nodes[before], graph.nodes[after])
+pub fn Sites.of_pair(self, before: Size, after: Size) -> List<Use> {
+  (one, other) = (@graph.nodes[before], @graph.nodes[after])
   var uses = List<Use>()
   if are_in_order(one, other) {
     add_in_order(edit uses, one.links, other.links)
@@ -19,10 +40,10 @@ pub fn of_pair(graph: Graph, before: Size, after: Size) -> List<Use> {
   // The edit may have changed the steps on either side of a call, so the callee's code helps here.
   // Wrappers all have the same code, so what else is known about them comes first.
   var rest = Unmatched { olds: one.links, news: other.links }
-  rest.match_by(edit uses, link => combine(identity(graph, link.target), link.lead_in))
-  rest.match_by(edit uses, link => combine(identity(graph, link.target), link.lead_out))
-  rest.match_by(edit uses, link => combine(graph.nodes[link.target].code, link.lead_in))
-  rest.match_by(edit uses, link => combine(graph.nodes[link.target].code, link.lead_out))
+  rest.match_by(edit uses, link => combine(@identity(link.target), link.lead_in))
+  rest.match_by(edit uses, link => combine(@identity(link.target), link.lead_out))
+  rest.match_by(edit uses, link => combine(@graph.nodes[link.target].code, link.lead_in))
+  rest.match_by(edit uses, link => combine(@graph.nodes[link.target].code, link.lead_out))
 
   // The callees that are left were edited, or their calls were dropped or added. Taking them in
   // order would tie a dropped call to an added one.
@@ -31,14 +52,37 @@ pub fn of_pair(graph: Graph, before: Size, after: Size) -> List<Use> {
     (rest.olds + rest.news).map(link => Use { site: uses.size + link.lead_in, target: link.target })
   unsure.sort_by(each => (each.site, each.target))
   unsure.dedup()
-  uses + unsure
+  uses.append(unsure)
+
+  if @equal_callees is :leave_out {
+    guessed = guessed_codes(@graph, before, after)
+    uses.retain(used => not guessed.has(@graph.nodes[used.target].code))
+  }
+
+  uses
 }
 
-// The codes whose sites `of_pair` can only guess at, until the nodes' kin is known. Each is that of
-// several nodes that one of these functions uses.
-pub fn guessed_codes(graph: Graph, before: Size, after: Size) -> Set<u64> {
+fn Sites.identity(self, node: Size) -> u64 {
+  code = @graph.nodes[node].code
+  if @equal_callees is :tell_apart(entry_of) and entry_of[node] is some(entry) {
+    combine(code, u64(entry))
+  } else {
+    code
+  }
+}
+
+// Whether some of the sites in this ledger's pairs can't be told apart by their callees' code.
+pub fn Sites.needs_guesses(self, ledger: Ledger) -> Bool {
+  ledger.entries.any(entry => {
+    [before, after] = entry.members else return false
+    not are_in_order(@graph.nodes[before], @graph.nodes[after])
+      and not guessed_codes(@graph, before, after).is_empty()
+  })
+}
+
+// Each of these codes is that of several nodes that one of the two functions uses.
+fn guessed_codes(graph: Graph, before: Size, after: Size) -> Set<u64> {
   var codes = Set<u64>()
-  if are_in_order(graph.nodes[before], graph.nodes[after]) { return codes }
   for user in [before, after] {
     for code, links in graph.nodes[user].links.group_by(link => graph.nodes[link.target].code) {
       if links.any(link => link.target != links[0].target) { codes.add(code) }
@@ -46,11 +90,6 @@ pub fn guessed_codes(graph: Graph, before: Size, after: Size) -> Set<u64> {
   }
 
   codes
-}
-
-fn identity(graph: Graph, node: Size) -> u64 {
-  code = graph.nodes[node].code
-  if graph.kin[node] is some(entry) { combine(code, u64(entry)) } else { code }
 }
 
 fn are_in_order(one: Node, other: Node) -> Bool {

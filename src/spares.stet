@@ -5,19 +5,20 @@ import graph { UnionFind }
 import ./ledger { Entry, Ledger }
 import ./majority
 import ./nodes { Graph }
+import ./sites { Sites }
 import ./twins
 
 // Adds such twins to the conflicts that lack them. Conflicts that lack the same ones become one.
-pub fn join_conflicts(graph: Graph, take ledger: Ledger) -> Ledger {
-  proved require ledger.entry_of.size == graph.nodes.size
+pub fn join_conflicts(sites: Sites, take ledger: Ledger) -> Ledger {
+  proved require ledger.entry_of.size == sites.graph.nodes.size
   proved require every place in ledger.entry_of { place is not none }
 
-  claim result.entry_of.size == graph.nodes.size
+  claim result.entry_of.size == sites.graph.nodes.size
   claim every place in result.entry_of { place is not none }
 
-  groups = grown_conflicts(graph, ledger)
+  groups = grown_conflicts(sites, ledger)
   if groups.is_empty() { return ledger }
-  var joined = Ledger.new(graph.nodes.size)
+  var joined = Ledger.new(sites.graph.nodes.size)
   for group in take groups { joined.record(group, :conflict) }
   for entry in ledger.entries {
     is_whole = entry.members.all(node => joined.is_open(node))
@@ -29,7 +30,8 @@ pub fn join_conflicts(graph: Graph, take ledger: Ledger) -> Ledger {
 }
 
 // Returns each conflict with its spares, in ascending order, or nothing if there can be no spares.
-fn grown_conflicts(graph: Graph, ledger: Ledger) -> List<List<Size>> {
+fn grown_conflicts(sites: Sites, ledger: Ledger) -> List<List<Size>> {
+  graph = sites.graph
   conflicts = ledger.entries.filter(entry => entry.basis is :conflict)
   wanted = Set.of(conflicts.flat_map(entry => {
     entry.members.map(node => (graph.nodes[node].code, 1 - graph.side(node)))
@@ -49,7 +51,7 @@ fn grown_conflicts(graph: Graph, ledger: Ledger) -> List<List<Size>> {
   }
 
   classes = twins.classes(graph, settled)
-  tied = tied_across(graph, ledger, classes)
+  tied = tied_across(sites, ledger, classes)
 
   // The entries' numbers are joined, and each spare goes with one of the conflicts that lack it.
   var links = UnionFind.new(), homes = Map<Size, Size>()
@@ -80,8 +82,8 @@ fn is_left_over(entry: Entry) -> Bool {
 
 // The nodes that some site ties to one in another of these classes. As spares, they'd be parted
 // from the partner that the site bears out, or hide that its call was sent to different code.
-fn tied_across(graph: Graph, ledger: Ledger, classes: [List<Size>]) -> Set<Size> {
-  var class_of = List<Size?>.filled(graph.nodes.size, none), tied = Set<Size>()
+fn tied_across(sites: Sites, ledger: Ledger, classes: [List<Size>]) -> Set<Size> {
+  var class_of = List<Size?>.filled(sites.graph.nodes.size, none), tied = Set<Size>()
   for number, class in classes {
     for node in class { class_of[node] = number }
   }
@@ -89,7 +91,7 @@ fn tied_across(graph: Graph, ledger: Ledger, classes: [List<Size>]) -> Set<Size>
   is_open = class_of.map(class => class is not none)
   for entry in ledger.entries {
     [before, after] = entry.members else continue
-    for (was, now) in majority.votes_of(graph, (before, after), is_open) {
+    for (was, now) in majority.votes_of(sites, (before, after), is_open) {
       if class_of[was] != class_of[now] and was != before { tied.extend([was, now]) }
     }
   }
