@@ -1,8 +1,8 @@
 // Pairs the blocks of two versions of a function, with the matcher that pairs functions.
 
 import ./body { Body }
-import ./fingerprint
-import ./matcher
+import ./fingerprint { BlockSketcher }
+import ./matcher { Evidence }
 import ./nodes { Graph }
 import ./sites { Sites }
 
@@ -17,10 +17,8 @@ pub fn pair_up(before: Body, after: Body) -> List<BlockPair> {
 
   graph = Graph.new(fingerprint.of_blocks(before), fingerprint.of_blocks(after), (0, 0))
   old_count = graph.old_count
-  ledger = matcher.match_up(Sites.guessing(graph), [], [], node => {
-    steps = if node < old_count { before.steps_of(node) } else { after.steps_of(node - old_count) }
-    fingerprint.sketch_of_steps(steps)
-  })
+  sketcher = BlockSketcher { before, after }
+  ledger = matcher.match_up(Evidence { sites: Sites.guessing(graph), sketcher })
 
   // Ambiguous blocks are paired in order. That only affects how an edit is shown.
   var pairs = List<BlockPair>()

@@ -4,10 +4,10 @@
 import parallel
 import ./body { Reference }
 import ./build { Build, Item }
-import ./fingerprint
+import ./fingerprint { ItemSketcher }
 import ./ledger { Entry, Ledger }
-import ./matcher
 import ./nodes { Graph }
+import ./stages
 
 pub table Verdict     | is_change: Bool {
   edited              | true
@@ -48,7 +48,7 @@ pub fn compare(take before: Build, take after: Build) -> Comparison {
   (old_count, roots) = (graph.old_count, graph.roots)
   var items = take before.items
   items.append(take after.items)
-  ledger = matcher.match_with_recounts(graph, node => fingerprint.sketch_of_item(items[node]))
+  ledger = stages.match_builds(graph, ItemSketcher { items })
   judge(items, old_count, roots, ledger)
 }
 

@@ -5,7 +5,7 @@ import ./body { Body, Step }
 import ./build { Item }
 import ./flow { Exit }
 import ./nodes { Link, Node, combine }
-import ./resemblance { Sketch }
+import ./resemblance { Sketch, Sketcher }
 
 // Mixed into every hash of data, to keep it apart from functions.
 const data_seed: u64 = 0xda7a
@@ -70,24 +70,37 @@ pub fn of_blocks(body: Body) -> List<Node> {
   })
 }
 
-// A function's features are its steps, alone and two in a row. Data's are every four bytes in a
-// row.
-pub fn sketch_of_item(item: Item) -> Sketch {
-  var sketch = Sketch.new()
-  for block in 0..item.body.blocks.size { add_features(edit sketch, item.body.steps_of(block)) }
+// Sketches the nodes of two builds. `items` has the old build's, and then the new one's.
+pub data ItemSketcher { items: [Item] }
 
-  if item.symbol.kind is :data {
-    bytes = item.symbol.bytes
-    for at in 0..bytes.size - 3 { sketch.add(combine(data_seed, bytes.load_le32(at))) }
+pub ItemSketcher is Sketcher {
+  // A function's features are its steps, alone and two in a row. Data's are every four bytes in a
+  // row.
+  fn sketch_of(self, node: Size) -> Sketch {
+    item = @items[node]
+    var sketch = Sketch.new()
+    for block in 0..item.body.blocks.size { add_features(edit sketch, item.body.steps_of(block)) }
+
+    if item.symbol.kind is :data {
+      bytes = item.symbol.bytes
+      for at in 0..bytes.size - 3 { sketch.add(combine(data_seed, bytes.load_le32(at))) }
+    }
+
+    sketch
   }
-
-  sketch
 }
 
-pub fn sketch_of_steps(steps: [Step]) -> Sketch {
-  var sketch = Sketch.new()
-  add_features(edit sketch, steps)
-  sketch
+// Sketches the blocks of two versions of a function, with the old one's numbered first.
+pub data BlockSketcher { before: read Body, after: read Body }
+
+pub BlockSketcher is Sketcher {
+  fn sketch_of(self, node: Size) -> Sketch {
+    count = @before.blocks.size
+    steps = if node < count { @before.steps_of(node) } else { @after.steps_of(node - count) }
+    var sketch = Sketch.new()
+    add_features(edit sketch, steps)
+    sketch
+  }
 }
 
 fn add_features(edit sketch: Sketch, steps: [Step]) {

@@ -1,4 +1,5 @@
-// Pairs old nodes with new ones, always by the strongest evidence at hand.
+// Makes one match. It pairs old nodes with new ones, always by the strongest evidence at hand, and
+// never takes a pair back. Two builds may need several matches, which stages.stet asks for.
 //
 // Nothing here may depend on a node's number, which comes from its address. Evidence is gathered
 // for a whole round before any of it is used, and only evidence breaks a tie. So if one side is
@@ -6,13 +7,14 @@
 
 import ./clues { Clues }
 import ./ledger { Basis, Ledger }
-import ./majority
 import ./nodes { Graph, combine }
 import ./proposals { Proposal }
-import ./resemblance { Sketch }
+import ./resemblance { Sketcher }
 import ./sites { Sites }
-import ./spares
 import ./twins
+
+// What a match goes by. The `agreed` pairs are those that call sites agreed on in an earlier match.
+pub data Evidence<S> { sites: Sites, sketcher: S, agreed: List<Proposal> = [] }
 
 type Matcher {
   ledger: Ledger,
@@ -27,95 +29,12 @@ const root_site: u64 = 0
 // since each pair that one finds spreads by clues without another.
 const max_searches = 4
 
-// A recount can pair other callers, whose sites then vote in the next. Each one does all of the
-// matching again, so their number is limited too.
-const max_recounts = 4
-
-// Overruling one pair can leave two other nodes alone with their shape, and those may have to be
-// overruled in turn.
-const max_overrulings = 8
-
-// Matches again for as long as most of some node's call sites are against its partner.
-pub fn match_with_recounts(graph: Graph, sketch_of: pure fn(Size) -> Sketch) -> Ledger {
-  claim result.entry_of.size == graph.nodes.size
+// Only names and distinctive fingerprints come before the agreed pairs, and then come `votes`.
+pub fn match_up<S: Sketcher>(evidence: Evidence<S>, votes: [Proposal] = []) -> Ledger {
+  claim result.entry_of.size == evidence.sites.graph.nodes.size
   claim every place in result.entry_of { place is not none }
 
-  // Where calls were added, dropped or moved, a callee's code may not say which call is which. So
-  // the first match makes no guess at those sites, and its entries then tell the callees apart.
-  var ledger = match_up(Sites.without_guesses(graph), [], [], sketch_of)
-  sites = Sites.told_apart(graph, ledger)
-  if sites.needs_guesses(ledger) { ledger = match_up(sites, [], [], sketch_of) }
-
-  var agreed = List<Proposal>()
-  ledger = settle_disputes(sites, ledger, agreed, sketch_of)
-  for _ in 0..max_overrulings {
-    next = majority.against_looks(sites, ledger)
-    if next == agreed { break }
-    agreed = next
-    ledger = settle_disputes(sites, match_up(sites, [], agreed, sketch_of), agreed, sketch_of)
-  }
-
-  spares.join_conflicts(sites, ledger)
-}
-
-// Recounts where call sites disagree with one another.
-fn settle_disputes(
-  sites: Sites,
-  take ledger: Ledger,
-  agreed: [Proposal],
-  sketch_of: pure fn(Size) -> Sketch,
-) -> Ledger {
-  proved require ledger.entry_of.size == sites.graph.nodes.size
-  proved require every place in ledger.entry_of { place is not none }
-
-  claim result.entry_of.size == sites.graph.nodes.size
-  claim every place in result.entry_of { place is not none }
-
-  var votes = unbiased_votes(sites, ledger, agreed, sketch_of)
-
-  // A pair that loses to twins was wrong, and so may be any vote that it cast or led to. So the
-  // twins are paired first, and the other disputes are counted again.
-  winners = majority.won_by_twins(sites.graph, votes)
-  if not majority.is_followed(ledger, winners) {
-    ledger = match_up(sites, winners, agreed, sketch_of)
-    votes = unbiased_votes(sites, ledger, agreed, sketch_of)
-  }
-
-  for _ in 0..max_recounts {
-    if majority.is_followed(ledger, votes) { break }
-    ledger = match_up(sites, votes, agreed, sketch_of)
-    votes = majority.disputes(sites, ledger)
-  }
-
-  ledger
-}
-
-// A pair can vote for itself, by recursion or through the pairs that it led to, and that mustn't
-// decide for or against equal code. So those disputes are counted in a match that leaves them open.
-// If that bears the ledger out, the votes of its own pairs count after all.
-fn unbiased_votes(
-  sites: Sites,
-  ledger: Ledger,
-  agreed: [Proposal],
-  sketch_of: pure fn(Size) -> Sketch,
-) -> List<Proposal> {
-  votes = majority.disputes(sites, ledger)
-  suspended = majority.suspend(sites.graph, votes)
-  if suspended.is_empty() { return votes }
-  unbiased = majority.disputes(sites, match_up(sites, suspended, agreed, sketch_of), suspended)
-  if majority.is_followed(ledger, unbiased) { votes } else { unbiased }
-}
-
-// Only names and distinctive fingerprints come before the `agreed` pairs, and then come `votes`.
-pub fn match_up(
-  sites: Sites,
-  votes: [Proposal],
-  agreed: [Proposal],
-  sketch_of: pure fn(Size) -> Sketch,
-) -> Ledger {
-  claim result.entry_of.size == sites.graph.nodes.size
-  claim every place in result.entry_of { place is not none }
-
+  sites = evidence.sites
   graph = sites.graph
   var matcher = Matcher {
     ledger: Ledger.new(graph.nodes.size),
@@ -125,14 +44,15 @@ pub fn match_up(
 
   matcher.give_own_clues(graph)
   matcher.follow_clues(sites, :fingerprint)
-  matcher.accept(sites, agreed, :agreement)
+  matcher.accept(sites, evidence.agreed, :agreement)
   matcher.accept(sites, votes, :majority)
   matcher.follow_clues(sites, :shape)
   for _ in 0..max_searches {
     entry_count = matcher.ledger.entries.size
     matcher.accept(sites, lone_twins(graph, matcher.ledger), :twins)
     matcher.follow_clues(sites, :shape)
-    matcher.accept(sites, resemblance.propose(graph, matcher.ledger, sketch_of), :resemblance)
+    similar = resemblance.propose(graph, matcher.ledger, evidence.sketcher)
+    matcher.accept(sites, similar, :resemblance)
     matcher.follow_clues(sites, :shape)
     if matcher.ledger.entries.size == entry_count { break }
   }

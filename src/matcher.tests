@@ -1,4 +1,6 @@
 import ./nodes { Link, Node }
+import ./resemblance { Sketch }
+import ./stages
 
 // A node's shape is the tens of its code, so 11 and 12 differ only in a constant.
 fn node(code: u64, targets: [u32] = [], name: u64? = none) -> Node {
@@ -6,17 +8,21 @@ fn node(code: u64, targets: [u32] = [], name: u64? = none) -> Node {
 }
 
 // Nodes with different codes have nothing in common, even if they have a neighbor or two.
-fn sketch_of(node: Node) -> Sketch {
-  var sketch = Sketch.new()
-  for feature in 0..8 { sketch.add(combine(node.code, u64(feature))) }
-  sketch
+data CodeSketcher { nodes: [Node] }
+
+CodeSketcher is Sketcher {
+  fn sketch_of(self, node: Size) -> Sketch {
+    var sketch = Sketch.new()
+    for feature in 0..8 { sketch.add(combine(@nodes[node].code, u64(feature))) }
+    sketch
+  }
 }
 
 // Each side starts at its first node. Each entry is written with its nodes' positions on their own
 // sides, as in "0 1|2 conflict".
 fn matched(take before: List<Node>, take after: List<Node>) -> List<Text> {
   graph = Graph.new(before, after, (0, 0))
-  match_with_recounts(graph, number => sketch_of(graph.nodes[number])).entries
+  stages.match_builds(graph, CodeSketcher { nodes: graph.nodes }).entries
     .sorted_by(entry => entry.members[0])
     .map(entry => {
       olds = entry.members.filter(n => n < graph.old_count).map(n => "{n}")

@@ -44,11 +44,16 @@ fn Sketch.similarity(self, other: Sketch) -> Int {
   if shared == 0 { 0 } else { 2000 * shared / (@size + other.size) }
 }
 
-pub fn propose(graph: Graph, ledger: Ledger, sketch_of: pure fn(Size) -> Sketch) -> List<Proposal> {
+// Knows what a graph's nodes were made from. Most nodes are paired without a sketch, so each is
+// only made when it's needed.
+pub trait Sketcher { sketch_of(self, node: Size) -> Sketch }
+
+pub fn propose(graph: Graph, ledger: Ledger, sketcher: any Sketcher) -> List<Proposal> {
   candidates = strangers(graph, ledger)
   old_count = candidates.count(node => graph.side(node) == 0)
   if old_count == 0 or old_count == candidates.size { return [] }
-  sketches = parallel.map(candidates, node => with_neighbors(sketch_of(node), node, graph, ledger))
+  sketches =
+    parallel.map(candidates, node => with_neighbors(sketcher.sketch_of(node), node, graph, ledger))
 
   var proposed = List<Proposal>()
   for (first, second) in sharing_rare_features(sketches, old_count) {
