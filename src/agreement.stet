@@ -12,7 +12,7 @@ type Standing { holds: List<Hold>, is_eligible: List<Bool>, surplus: Map<u64, In
 
 // Returns the pairs that a match should make in spite of their looks, in ascending order. That
 // includes any that this ledger made for that reason, for as long as the sites agree on them.
-pub fn against_looks(sites: Sites, ledger: Ledger) -> List<Proposal> {
+pub fn against_looks(sites: Sites, ledger: Ledger) -> List<Pair> {
   graph = sites.graph
   holds = holds_in(graph, ledger)
   if not holds.has(:looks) and not ledger.entries.any(entry => entry.basis is :agreement) {
@@ -21,7 +21,7 @@ pub fn against_looks(sites: Sites, ledger: Ledger) -> List<Proposal> {
 
   is_eligible = holds.map(hold => hold is not :sure)
   cast = count_votes(sites, ledger, is_eligible)
-  if not as_proposals(cast).any(vote => overrules(graph, ledger, holds, vote)) { return [] }
+  if not cast.any((vote, _) => overrules(graph, ledger, holds, vote)) { return [] }
 
   // Where sites turn out to disagree, the ledger has followed their majority, and so must all that
   // comes after.
@@ -37,7 +37,7 @@ pub fn against_looks(sites: Sites, ledger: Ledger) -> List<Proposal> {
   elected.retain(vote => {
     not vote.involves(disputed)
       and overrules(graph, ledger, holds, vote)
-      and (cast.has(vote.pair()) or graph.nodes[vote.before].shape != graph.nodes[vote.after].shape)
+      and (cast.has(vote) or graph.nodes[vote.before].shape != graph.nodes[vote.after].shape)
   })
 
   elected.sorted_by(vote => vote.before)
@@ -52,23 +52,19 @@ fn follow_sites(
   ledger: Ledger,
   standing: Standing,
   frozen: Set<Size>,
-) -> (List<Proposal>, Set<Size>) {
+) -> (List<Pair>, Set<Size>) {
   graph = sites.graph
-  pairs = ledger.entries.filter_map(entry => pair_of(entry))
-  var elected = Ledger.new(graph.nodes.size), voted = Set<(Size, Size)>()
-  var all = Set<(Size, Size)>(), counts = Map<(Size, Size), Int>()
-  if standing.is_eligible[graph.roots.0] and standing.is_eligible[graph.roots.1] {
+  pairs = ledger.pairs()
+  var elected = Ledger.new(graph.nodes.size), voted = Set<Pair>()
+  var all = Set<Pair>(), counts = Map<Pair, Int>()
+  if standing.is_eligible[graph.roots.before] and standing.is_eligible[graph.roots.after] {
     counts.increment(graph.roots)
   }
 
   // A pair that only its looks hold doesn't vote unless sites lead to it, or have passed it by.
   for is_last in [false, true] {
-    var voters = pairs.filter(((before, after)) => {
-      if is_last {
-        elected.is_open(before) and elected.is_open(after)
-      } else {
-        standing.holds[before] is :sure | :code
-      }
+    var voters = pairs.filter(pair => {
+      if is_last { elected.are_open(pair) } else { standing.holds[pair.before] is :sure | :code }
     })
 
     while not voters.is_empty() or not counts.is_empty() {
@@ -78,46 +74,34 @@ fn follow_sites(
         for vote in firm_votes(sites, ledger, pair, standing.is_eligible) { counts.increment(vote) }
       }
 
-      var votes = as_proposals(counts).filter(vote => is_valid(graph, standing.surplus, vote))
+      var votes = counts.map((pair, score) => Proposal { pair, score })
+      votes.retain(vote => is_valid(graph, standing.surplus, vote.pair))
       counts = Map()
-      for vote in votes { all.add(vote.pair()) }
+      for vote in votes { all.add(vote.pair) }
       votes.retain(vote => {
-        ledger.lists([vote.before, vote.after])
-          or (not vote.involves(frozen) and could_move(graph, standing.holds, vote))
+        ledger.has_pair(vote.pair)
+          or (not vote.pair.involves(frozen) and could_move(graph, standing.holds, vote.pair))
       })
 
       first_entry = elected.entries.size
       proposals.decide(edit elected, votes, :agreement)
-      voters = elected.entries[first_entry..].filter_map(entry => pair_of(entry))
+      voters = elected.pairs(first_entry)
     }
   }
 
-  chosen = elected.entries.filter_map(entry => pair_of(entry).map(pair => one_vote(pair)))
-  (chosen, nodes_of(with_rivals(all.map(pair => one_vote(pair)))))
+  (elected.pairs(), nodes_of(with_rivals(all.keys())))
 }
-
-fn pair_of(entry: Entry) -> (Size, Size)? {
-  [before, after] = entry.members else return none
-  (before, after)
-}
-
-fn one_vote(pair: (Size, Size)) -> Proposal { Proposal { before: pair.0, after: pair.1, score: 1 } }
 
 // Those of a pair's votes that can stand against looks. A recursive pair's votes for itself only
 // repeat what put it there. And where a call was added or dropped, one beside it can be mistaken
 // for it. So a node has no vote if its partner is used beside the same steps, and has none of its
 // own.
-fn firm_votes(
-  sites: Sites,
-  ledger: Ledger,
-  pair: (Size, Size),
-  is_eligible: [Bool],
-) -> List<(Size, Size)> {
+fn firm_votes(sites: Sites, ledger: Ledger, pair: Pair, is_eligible: [Bool]) -> List<Pair> {
   graph = sites.graph
   votes = votes_of(sites, pair, is_eligible).filter(vote => vote != pair)
-  if votes.all(((was, now)) => ledger.lists([was, now])) { return votes }
-  voting = Set.of(votes.flat_map(((was, now)) => [was, now]))
-  links = graph.nodes[pair.0].links + graph.nodes[pair.1].links
+  if votes.all(vote => ledger.has_pair(vote)) { return votes }
+  voting = nodes_of(votes)
+  links = graph.nodes[pair.before].links + graph.nodes[pair.after].links
   var silent = Set<(Size?, Size, u32)>(), mistakable = Set<Size>()
   for link in links {
     if voting.has(link.target) { continue }
@@ -133,7 +117,7 @@ fn firm_votes(
     }
   }
 
-  votes.filter(((was, now)) => not mistakable.has(was) and not mistakable.has(now))
+  votes.filter(vote => not vote.involves(mistakable))
 }
 
 fn holds_in(graph: Graph, ledger: Ledger) -> List<Hold> {
@@ -153,8 +137,8 @@ fn holds_in(graph: Graph, ledger: Ledger) -> List<Hold> {
   holds
 }
 
-fn overrules(graph: Graph, ledger: Ledger, holds: [Hold], vote: Proposal) -> Bool {
-  if ledger.lists([vote.before, vote.after]) {
+fn overrules(graph: Graph, ledger: Ledger, holds: [Hold], vote: Pair) -> Bool {
+  if ledger.has_pair(vote) {
     ledger.entry_of[vote.before] is some(number) and ledger.entries[number].basis is :agreement
   } else {
     (holds[vote.before] is :looks or holds[vote.after] is :looks) and could_move(graph, holds, vote)
@@ -162,6 +146,6 @@ fn overrules(graph: Graph, ledger: Ledger, holds: [Hold], vote: Proposal) -> Boo
 }
 
 // It takes equal code to part a node from equal code.
-fn could_move(graph: Graph, holds: [Hold], vote: Proposal) -> Bool {
+fn could_move(graph: Graph, holds: [Hold], vote: Pair) -> Bool {
   keeps_code(graph, vote) or (holds[vote.before] is not :code and holds[vote.after] is not :code)
 }

@@ -37,7 +37,9 @@ fn Search.new(found: Comparison) -> Search {
   claim result.is_for(found)
 
   could_help = List.filled_by(found.items.size, node => {
-    found.items[node].symbol.name.is_empty() and node != found.roots.0 and node != found.roots.1
+    found.items[node].symbol.name.is_empty()
+      and node != found.roots.before
+      and node != found.roots.after
   })
 
   uses = Graph.filled_by(found.items.size, (edges, node) => {
@@ -141,8 +143,8 @@ spec fn is_subset(part: u64, whole: u64) -> Bool {
 spec fn may_be_helper(found: Comparison, node: Int) -> Bool {
   found.items.get(node) is some(item)
     and item.symbol.name.size == 0
-    and node != found.roots.0
-    and node != found.roots.1
+    and node != found.roots.before
+    and node != found.roots.after
 }
 
 spec fn Search.is_for(self, found: Comparison) -> Bool {

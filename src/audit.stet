@@ -173,7 +173,7 @@ spec fn is_as_expected(
   permits: [Permit],
   areas: Areas,
 ) -> Bool {
-  found.share_entry(found.roots.0, found.roots.1)
+  found.share_entry(found.roots.before, found.roots.after)
     and (verdicts.any(verdict => verdict.is_change) or found.is_same_program())
     and (every number, verdict in verdicts {
       if verdict.is_change {

@@ -4,7 +4,7 @@
 // has to try every pairing.
 
 import ./ledger { Basis }
-import ./nodes { combine }
+import ./nodes { Pair, combine }
 import ./proposals { Proposal }
 
 // The open nodes that hold one clue, on each side. The xor of a single node is that node.
@@ -63,12 +63,14 @@ pub fn Clues.strongest(self) -> Basis? {
 
 // Returns each pair that new clues of this kind point to, scored by how many of them do.
 pub fn Clues.propose(edit self, basis: Basis) -> List<Proposal> {
-  var votes = Map<[u32; 2], Int>()
+  var votes = Map<Pair, Int>()
   for clue in @queues[Int(basis)].take() {
     edit holders = @holders.value_at(clue)
     holders.is_queued = false
-    if holders.is_pointing() { votes.increment(holders.xors) }
+    if holders.is_pointing() {
+      votes.increment(Pair { before: holders.xors[0], after: holders.xors[1] })
+    }
   }
 
-  votes.map((pair, score) => Proposal { before: pair[0], after: pair[1], score })
+  votes.map((pair, score) => Proposal { pair, score })
 }

@@ -6,7 +6,7 @@ import ./body { Reference }
 import ./build { Build, Item }
 import ./fingerprint { ItemSketcher }
 import ./ledger { Entry, Ledger }
-import ./nodes { Graph }
+import ./nodes { Graph, Pair }
 import ./stages
 
 pub table Verdict     | is_change: Bool {
@@ -22,7 +22,7 @@ pub table Verdict     | is_change: Bool {
 pub type Comparison {
   pub readonly items: List<Item>,
   pub readonly old_count: Size,
-  pub readonly roots: (Size, Size),
+  pub readonly roots: Pair,
   pub readonly ledger: Ledger,
   is_live: List<Bool>,       // for each node, whether its build can get to it from its entry point
   is_relied_on: List<Bool>,  // for each ambiguous node, whether a live, unchanged pair uses it
@@ -34,7 +34,8 @@ pub type Comparison {
 pub fn compare(take before: Build, take after: Build) -> Comparison {
   claim result.items == (old before).items + (old after).items
   claim result.old_count == (old before).items.size
-  claim result.roots == ((old before).entry, result.old_count + (old after).entry)
+  claim result.roots.before == (old before).entry
+  claim result.roots.after == result.old_count + (old after).entry
 
   // Code that either build can get to, and that isn't a change, never uses twins that pass as
   // identical. It could be using the wrong one.
@@ -52,12 +53,7 @@ pub fn compare(take before: Build, take after: Build) -> Comparison {
   judge(items, old_count, roots, ledger)
 }
 
-fn judge(
-  take items: List<Item>,
-  old_count: Size,
-  roots: (Size, Size),
-  take ledger: Ledger,
-) -> Comparison {
+fn judge(take items: List<Item>, old_count: Size, roots: Pair, take ledger: Ledger) -> Comparison {
   proved require ledger.entry_of.size == items.size
   proved require every place in ledger.entry_of { place is not none }
 
@@ -74,11 +70,14 @@ fn judge(
 fn Comparison.reached(self) -> List<Bool> {
   claim @covers_runs(result)
 
-  var is_reached = List.filled(@items.size, false), pending: List<Size> = [@roots.0, @roots.1]
-  is_reached[@roots.0] = true
-  is_reached[@roots.1] = true
+  var is_reached = List.filled(@items.size, false)
+  var pending: List<Size> = [@roots.before, @roots.after]
+  is_reached[@roots.before] = true
+  is_reached[@roots.after] = true
   while pending.pop() is some(node) {
-    invariant is_reached.size == @items.size and is_reached[@roots.0] and is_reached[@roots.1]
+    invariant is_reached.size == @items.size
+      and is_reached[@roots.before]
+      and is_reached[@roots.after]
 
     // Whatever has been reached is either still pending, or has had all that it uses marked.
     invariant every other, is_marked in is_reached {
@@ -223,7 +222,7 @@ pub fn Comparison.verdicts(self) -> List<Verdict> {
 }
 
 pub fn Comparison.starts_alike(self) -> Bool {
-  @ledger.entry_of[@roots.0] == @ledger.entry_of[@roots.1]
+  @ledger.entry_of[@roots.before] == @ledger.entry_of[@roots.after]
 }
 
 pub fn Comparison.has_changes(self, verdicts: [Verdict]) -> Bool {
@@ -240,7 +239,7 @@ pub fn Comparison.has_changes(self, verdicts: [Verdict]) -> Bool {
 fn Comparison.reaches_only_pairs(self) -> Bool {
   claim result == @runs_in_step()
 
-  @is_live_pair(@roots.0, @roots.1) and @ledger.entries.all(entry => {
+  @is_live_pair(@roots.before, @roots.after) and @ledger.entries.all(entry => {
     if entry.members is [first, second] and @is_live[first] {
       @refers_to_pairs(first, second)
     } else {
@@ -348,7 +347,7 @@ pub spec fn Comparison.is_same_program(self) -> Bool {
 // The builds start in live partners, and wherever two of those call something or take its address,
 // they get to live partners again. So a run can't leave them, even if `is_live` were wrong.
 spec fn Comparison.runs_in_step(self) -> Bool {
-  @are_live_partners(@roots.0, @roots.1) and every entry in @ledger.entries {
+  @are_live_partners(@roots.before, @roots.after) and every entry in @ledger.entries {
     if entry.members is [a, b] and @is_live.get(a) == true { @leads_to_partners(a, b) }
   }
 }
@@ -366,9 +365,11 @@ spec fn Comparison.marks_all_that_runs(self) -> Bool { @covers_runs(@is_live) }
 
 // Whether both entry points are marked, and so is all that anything marked calls or addresses.
 spec fn Comparison.covers_runs(self, marks: [Bool]) -> Bool {
-  marks.get(@roots.0) == true and marks.get(@roots.1) == true and every node in 0..@items.size {
-    if marks.get(node) == true { @marks_uses(marks, node) }
-  }
+  marks.get(@roots.before) == true
+    and marks.get(@roots.after) == true
+    and every node in 0..@items.size {
+      if marks.get(node) == true { @marks_uses(marks, node) }
+    }
 }
 
 spec fn Comparison.marks_uses(self, marks: [Bool], node: Int) -> Bool {

@@ -2,6 +2,8 @@
 // numbered from 0, with the old build's first. Each ends up in one entry, whatever the matcher
 // does.
 
+import ./nodes { Pair }
+
 // The evidence for an entry, strongest first. A site is the place in a paired caller that calls it.
 pub table Basis     | description: Str {
   name              | "its name"
@@ -26,6 +28,12 @@ pub table Basis     | description: Str {
 
 // `members` is in ascending order.
 pub data Entry { members: List<Size>, basis: Basis }
+
+// An entry of two nodes always has one from each side.
+pub fn Entry.pair(self) -> Pair? {
+  [before, after] = @members else return none
+  Pair { before, after }
+}
 
 pub type Ledger { pub readonly entry_of: List<Size?>, pub readonly entries: List<Entry> }
   // An entry lists a node only if it's that node's entry, so no node has two partners.
@@ -59,6 +67,15 @@ pub fn Ledger.is_open(self, node: Size) -> Bool { @entry_of[node] is none }
 // Whether one entry has just these nodes.
 pub fn Ledger.lists(self, members: [Size]) -> Bool {
   @entry_of[members[0]] is some(number) and @entries[number].members == members
+}
+
+pub fn Ledger.are_open(self, pair: Pair) -> Bool { @is_open(pair.before) and @is_open(pair.after) }
+
+pub fn Ledger.has_pair(self, pair: Pair) -> Bool { @lists(pair.members()) }
+
+// The pairs in the order that they were made, from the entry `first` on.
+pub fn Ledger.pairs(self, first: Size = 0) -> List<Pair> {
+  @entries[first..].filter_map(entry => entry.pair())
 }
 
 pub fn Ledger.open_nodes(self) -> List<Size> {

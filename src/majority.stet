@@ -5,7 +5,7 @@
 part agreement
 
 import ./ledger { Entry, Ledger }
-import ./nodes { Graph }
+import ./nodes { Graph, Pair }
 import ./proposals { Proposal }
 import ./sites { Sites }
 import ./twins
@@ -24,23 +24,21 @@ pub fn disputes(sites: Sites, ledger: Ledger, suspended: [Proposal] = []) -> Lis
   })
 
   var counts = count_votes(sites, ledger, is_eligible)
-  for vote in suspended { _ = counts.get_or_insert(vote.pair(), 1) }
-  votes = with_rivals(as_proposals(counts))
-  if votes.is_empty() { return [] }
+  for vote in suspended { _ = counts.get_or_insert(vote.pair, 1) }
+  rivals = with_rivals(counts.keys())
+  if rivals.is_empty() { return [] }
 
   // Equal code keeps its vote if its rivals have none, since the matcher may have followed one.
   surplus = surplus_of(graph)
-  valid = votes.filter(vote => is_valid(graph, surplus, vote))
-  contested = Set.of(with_rivals(valid).map(vote => vote.pair()))
-  var ranked = with_likeness(
-    graph,
-    valid.filter(vote => contested.has(vote.pair()) or keeps_code(graph, vote)),
-  )
+  valid = rivals.filter(pair => is_valid(graph, surplus, pair))
+  contested = Set.of(with_rivals(valid))
+  kept = valid.filter(pair => contested.has(pair) or keeps_code(graph, pair))
+  var ranked = with_likeness(graph, kept.map(pair => Proposal { pair, score: counts[pair] }))
 
   // Code leaves out where calls lead, so twins rank higher. Being twins by the sure pairs alone
   // counts for most, since any other pair in the ledger may be wrong.
   if ranked.any(vote => vote.likeness > 0) {
-    disputed = nodes_of(votes)
+    disputed = nodes_of(rivals)
     sure = pairs_where(ledger, is_sure)
     undisputed = pairs_where(ledger, entry => not entry.members.any(node => disputed.has(node)))
     favor_twins(graph, sure, 2, edit ranked)
@@ -60,8 +58,8 @@ fn surplus_of(graph: Graph) -> Map<u64, Int> {
   surplus
 }
 
-fn is_valid(graph: Graph, surplus: Map<u64, Int>, vote: Proposal) -> Bool {
-  (before, after) = (graph.nodes[vote.before], graph.nodes[vote.after])
+fn is_valid(graph: Graph, surplus: Map<u64, Int>, pair: Pair) -> Bool {
+  (before, after) = (graph.nodes[pair.before], graph.nodes[pair.after])
 
   // If both callees are in both builds, it's the caller that was edited.
   is_redirected =
@@ -75,13 +73,14 @@ fn is_valid(graph: Graph, surplus: Map<u64, Int>, vote: Proposal) -> Bool {
 fn with_likeness(graph: Graph, take votes: List<Proposal>) -> List<Proposal> {
   var counts = Map<(Size, Int), Int>()
   for vote in votes {
-    counts.increment((vote.before, vote.score))
-    counts.increment((vote.after, vote.score))
+    counts.increment((vote.pair.before, vote.score))
+    counts.increment((vote.pair.after, vote.score))
   }
 
   for edit vote in votes {
-    is_tied = counts[(vote.before, vote.score)] > 1 or counts[(vote.after, vote.score)] > 1
-    if is_tied and keeps_code(graph, vote) { vote.likeness = 1 }
+    is_tied =
+      counts[(vote.pair.before, vote.score)] > 1 or counts[(vote.pair.after, vote.score)] > 1
+    if is_tied and keeps_code(graph, vote.pair) { vote.likeness = 1 }
   }
 
   votes
@@ -95,7 +94,7 @@ fn favor_twins(graph: Graph, settled: Ledger, bonus: Int, edit votes: List<Propo
   }
 
   for edit vote in votes {
-    if vote.likeness > 0 and class_of[vote.before] == class_of[vote.after] {
+    if vote.likeness > 0 and class_of[vote.pair.before] == class_of[vote.pair.after] {
       vote.likeness += bonus
     }
   }
@@ -113,19 +112,18 @@ fn pairs_where(ledger: Ledger, is_wanted: fn(Entry) -> Bool) -> Ledger {
   pairs
 }
 
-fn nodes_of(votes: [Proposal]) -> Set<Size> {
-  Set.of(votes.flat_map(vote => [vote.before, vote.after]))
-}
+fn nodes_of(pairs: [Pair]) -> Set<Size> { Set.of(pairs.flat_map(pair => pair.members())) }
 
-fn keeps_code(graph: Graph, vote: Proposal) -> Bool {
-  graph.nodes[vote.before].code == graph.nodes[vote.after].code
+fn keeps_code(graph: Graph, pair: Pair) -> Bool {
+  graph.nodes[pair.before].code == graph.nodes[pair.after].code
 }
 
 // Returns the contested votes for equal code and their rivals, all level, so that none of them
 // wins.
 pub fn suspend(graph: Graph, votes: [Proposal]) -> List<Proposal> {
-  kept = nodes_of(with_rivals(votes).filter(vote => keeps_code(graph, vote)))
-  votes.filter(vote => vote.involves(kept)).map(vote => Proposal { ..vote, score: 1, likeness: 0 })
+  pairs = votes.map(vote => vote.pair)
+  kept = nodes_of(with_rivals(pairs).filter(pair => keeps_code(graph, pair)))
+  pairs.filter(pair => pair.involves(kept)).map(pair => Proposal { pair, score: 1 })
 }
 
 // Whether the ledger already has the entries that these votes would make.
@@ -137,7 +135,7 @@ pub fn is_followed(ledger: Ledger, votes: [Proposal]) -> Bool {
 // The votes that win their ties by being twins.
 pub fn won_by_twins(graph: Graph, votes: [Proposal]) -> List<Proposal> {
   elected = elect(graph.nodes.size, votes)
-  votes.filter(vote => vote.likeness > 1 and elected.lists([vote.before, vote.after]))
+  votes.filter(vote => vote.likeness > 1 and elected.has_pair(vote.pair))
 }
 
 fn elect(node_count: Size, votes: [Proposal]) -> Ledger {
@@ -146,41 +144,37 @@ fn elect(node_count: Size, votes: [Proposal]) -> Ledger {
   elected
 }
 
-fn count_votes(sites: Sites, ledger: Ledger, is_eligible: [Bool]) -> Map<(Size, Size), Int> {
-  var counts = Map<(Size, Size), Int>()
+fn count_votes(sites: Sites, ledger: Ledger, is_eligible: [Bool]) -> Map<Pair, Int> {
+  var counts = Map<Pair, Int>()
   roots = sites.graph.roots
-  if is_eligible[roots.0] and is_eligible[roots.1] { counts.increment(roots) }
-  for entry in ledger.entries {
-    [before, after] = entry.members else continue
-    for vote in votes_of(sites, (before, after), is_eligible) { counts.increment(vote) }
+  if is_eligible[roots.before] and is_eligible[roots.after] { counts.increment(roots) }
+  for voter in ledger.pairs() {
+    for vote in votes_of(sites, voter, is_eligible) { counts.increment(vote) }
   }
 
   counts
 }
 
 // The old and the new node of each of a pair's sites that has one of each.
-pub fn votes_of(sites: Sites, pair: (Size, Size), is_eligible: [Bool]) -> List<(Size, Size)> {
-  var uses = sites.of_pair(pair.0, pair.1), votes = List<(Size, Size)>()
+pub fn votes_of(sites: Sites, voter: Pair, is_eligible: [Bool]) -> List<Pair> {
+  var uses = sites.of_pair(voter), votes = List<Pair>()
   uses.retain(used => is_eligible[used.target])
   for site in uses.chunks_by(used => used.site) {
     if site is [was, now] and sites.graph.side(was.target) < sites.graph.side(now.target) {
-      votes.push((was.target, now.target))
+      votes.push(Pair { before: was.target, after: now.target })
     }
   }
 
   votes
 }
 
-fn as_proposals(counts: Map<(Size, Size), Int>) -> List<Proposal> {
-  counts.map((pair, score) => Proposal { before: pair.0, after: pair.1, score })
-}
-
-fn with_rivals(votes: [Proposal]) -> List<Proposal> {
+// The pairs that share a node with another.
+fn with_rivals(pairs: [Pair]) -> List<Pair> {
   var counts = Map<Size, Int>()
-  for vote in votes {
-    counts.increment(vote.before)
-    counts.increment(vote.after)
+  for pair in pairs {
+    counts.increment(pair.before)
+    counts.increment(pair.after)
   }
 
-  votes.filter(vote => counts[vote.before] > 1 or counts[vote.after] > 1)
+  pairs.filter(pair => counts[pair.before] > 1 or counts[pair.after] > 1)
 }

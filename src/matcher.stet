@@ -7,14 +7,14 @@
 
 import ./clues { Clues }
 import ./ledger { Basis, Ledger }
-import ./nodes { Graph, combine }
+import ./nodes { Graph, Pair, combine }
 import ./proposals { Proposal }
 import ./resemblance { Sketcher }
 import ./sites { Sites }
 import ./twins
 
 // What a match goes by. The `agreed` pairs are those that call sites agreed on in an earlier match.
-pub data Evidence<S> { sites: Sites, sketcher: S, agreed: List<Proposal> = [] }
+pub data Evidence<S> { sites: Sites, sketcher: S, agreed: List<Pair> = [] }
 
 type Matcher {
   ledger: Ledger,
@@ -44,12 +44,12 @@ pub fn match_up<S: Sketcher>(evidence: Evidence<S>, votes: [Proposal] = []) -> L
 
   matcher.give_own_clues(graph)
   matcher.follow_clues(sites, :fingerprint)
-  matcher.accept(sites, evidence.agreed, :agreement)
+  matcher.accept_all(sites, evidence.agreed, :agreement)
   matcher.accept(sites, votes, :majority)
   matcher.follow_clues(sites, :shape)
   for _ in 0..max_searches {
     entry_count = matcher.ledger.entries.size
-    matcher.accept(sites, lone_twins(graph, matcher.ledger), :twins)
+    matcher.accept_all(sites, lone_twins(graph, matcher.ledger), :twins)
     matcher.follow_clues(sites, :shape)
     similar = resemblance.propose(graph, matcher.ledger, evidence.sketcher)
     matcher.accept(sites, similar, :resemblance)
@@ -79,8 +79,8 @@ fn Matcher.give_own_clues(edit self, graph: Graph) {
     @clues.give(number, :shape, node.shape)
   }
 
-  @give_site_clues(graph, graph.roots.0, root_site)
-  @give_site_clues(graph, graph.roots.1, root_site)
+  @give_site_clues(graph, graph.roots.before, root_site)
+  @give_site_clues(graph, graph.roots.after, root_site)
 }
 
 // Goes on until no clue that's at least as strong as `weakest` points anywhere.
@@ -90,27 +90,40 @@ fn Matcher.follow_clues(edit self, sites: Sites, weakest: Basis) {
   }
 }
 
-// Decides one round, and spreads its pairs to their callers and callees.
+// Decides one round, best proposals first.
 fn Matcher.accept(edit self, sites: Sites, take proposed: List<Proposal>, basis: Basis) {
-  graph = sites.graph
+  nodes = sites.graph.nodes
 
   // It takes the same code, or at least its shape, to overrule two different names.
   if basis is :resemblance | :site | :sole_caller {
-    proposed.retain(each => not graph.nodes[each.before].is_named_unlike(graph.nodes[each.after]))
+    proposed.retain(each => not nodes[each.pair.before].is_named_unlike(nodes[each.pair.after]))
   }
 
   first_entry = @ledger.entries.size
   proposals.decide(edit @ledger, proposed, basis)
+  @spread(sites, first_entry)
+}
+
+// A round of pairs that don't compete with one another.
+fn Matcher.accept_all(edit self, sites: Sites, take pairs: List<Pair>, basis: Basis) {
+  first_entry = @ledger.entries.size
+  proposals.record_level(edit @ledger, pairs, basis)
+  @spread(sites, first_entry)
+}
+
+// Spreads the pairs of a round, which began at `first_entry`, to their callers and callees.
+fn Matcher.spread(edit self, sites: Sites, first_entry: Size) {
+  graph = sites.graph
   var callers = List<Size>()
   for number in first_entry..@ledger.entries.size {
     for member in @ledger.entries[number].members { @clues.retire(member) }
-    [before, after] = @ledger.entries[number].members else continue
-    for used in sites.of_pair(before, after) {
+    pair = @ledger.entries[number].pair() else continue
+    for used in sites.of_pair(pair) {
       if not @ledger.is_open(used.target) { continue }
       @give_site_clues(graph, used.target, combine(u64(number), u64(used.site)))
     }
 
-    for node in [before, after] {
+    for node in pair.members() {
       @tell_callees(graph, node, u64(number))
       @tell_callers(graph, node, u64(number), edit callers)
     }
@@ -158,11 +171,11 @@ fn Matcher.tell_callers(edit self, graph: Graph, node: Size, pair: u64, edit tol
   }
 }
 
-// Proposes the classes of twins that have just one node on each side.
-fn lone_twins(graph: Graph, ledger: Ledger) -> List<Proposal> {
+// The classes of twins that have just one node on each side.
+fn lone_twins(graph: Graph, ledger: Ledger) -> List<Pair> {
   twins.classes(graph, ledger).filter_map(class => {
     [before, after] = class else return none
-    if graph.side(before) < graph.side(after) { Proposal { before, after, score: 1 } } else { none }
+    if graph.side(before) < graph.side(after) { Pair { before, after } } else { none }
   })
 }
 

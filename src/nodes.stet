@@ -23,11 +23,18 @@ pub fn Node.is_named_unlike(self, other: Node) -> Bool {
 // A node's link number `slot`, seen from its other end.
 pub data Caller { node: u32, slot: u32 }
 
+// An old node and a new one.
+pub data Pair { before: Size, after: Size }
+
+pub fn Pair.members(self) -> [Size; 2] { [@before, @after] }
+
+pub fn Pair.involves(self, nodes: Set<Size>) -> Bool { nodes.has(@before) or nodes.has(@after) }
+
 // The old nodes come first. `roots` is where the old and the new side start.
 pub type Graph {
   pub readonly nodes: List<Node>,
   pub readonly old_count: Size,
-  pub readonly roots: (Size, Size),
+  pub readonly roots: Pair,
   all_callers: List<Caller>,
   caller_starts: List<u32>,  // where each node's callers begin, and then where the last one's end
 }
@@ -58,7 +65,7 @@ pub fn Graph.new(take before: List<Node>, take after: List<Node>, roots: (Size, 
   Graph {
     nodes: before,
     old_count,
-    roots: (roots.0, old_count + roots.1),
+    roots: Pair { before: roots.0, after: old_count + roots.1 },
     all_callers,
     caller_starts: starts,
   }

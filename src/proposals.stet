@@ -2,15 +2,12 @@
 
 import graph { UnionFind }
 import ./ledger { Basis, Ledger }
+import ./nodes { Pair }
 
 // Suggests that an old node and a new one are partners. `likeness` is only above 0 where it has the
 // same code on both sides, and its call sites tie with a rival's. It's above 1 if they're twins
 // too.
-pub data Proposal { before: Size, after: Size, score: Int, likeness: Int = 0 }
-
-pub fn Proposal.pair(self) -> (Size, Size) { (@before, @after) }
-
-pub fn Proposal.involves(self, nodes: Set<Size>) -> Bool { nodes.has(@before) or nodes.has(@after) }
+pub data Proposal { pair: Pair, score: Int, likeness: Int = 0 }
 
 // Accepts the best proposals first, by score and then by likeness. Those that are level in both and
 // share a node become one ambiguous entry. So the order of the list doesn't matter. It mustn't have
@@ -19,18 +16,24 @@ pub fn decide(edit ledger: Ledger, take proposals: List<Proposal>, basis: Basis)
   proposals.sort_by(proposal => (-proposal.score, -proposal.likeness))
   for level in proposals.chunks_by(proposal => (proposal.score, proposal.likeness)) {
     reason = if level[0].likeness > 0 { Basis.site_and_code } else { basis }
-    live = level.filter(each => ledger.is_open(each.before) and ledger.is_open(each.after))
-    for members in take connected_groups(live) {
-      ledger.record(members, if members.size == 2 { reason } else { :conflict })
-    }
+    record_level(edit ledger, level.map(proposal => proposal.pair), reason)
   }
 }
 
-fn connected_groups(proposals: [Proposal]) -> List<List<Size>> {
+// Accepts pairs that the evidence ranks equally, except for those with a node that's taken. Pairs
+// that share a node become one ambiguous entry.
+pub fn record_level(edit ledger: Ledger, take pairs: List<Pair>, basis: Basis) {
+  pairs.retain(pair => ledger.are_open(pair))
+  for members in take connected_groups(pairs) {
+    ledger.record(members, if members.size == 2 { basis } else { :conflict })
+  }
+}
+
+fn connected_groups(pairs: [Pair]) -> List<List<Size>> {
   var nodes = Map<Size, Size>(), joined = UnionFind.new()
-  for proposal in proposals {
-    first = nodes.get_or_insert(proposal.before, nodes.size)
-    second = nodes.get_or_insert(proposal.after, nodes.size)
+  for pair in pairs {
+    first = nodes.get_or_insert(pair.before, nodes.size)
+    second = nodes.get_or_insert(pair.after, nodes.size)
     _ = joined.union(first, second)
   }
 

@@ -5,7 +5,7 @@ fn decided(pairs: [(Size, Size, Int)]) -> List<(List<Size>, Bool)> {
   var ledger = Ledger.new(6)
   decide(
     edit ledger,
-    pairs.map(((before, after, score)) => Proposal { before, after, score }),
+    pairs.map(((before, after, score)) => Proposal { pair: Pair { before, after }, score }),
     :code,
   )
   ledger.entries.map(entry => (entry.members, entry.basis is :conflict)).sorted()

@@ -121,7 +121,7 @@ fn section(comparison: Comparison, number: Size, verdict: Verdict, lists_all: Bo
 }
 
 fn entry_point_line(comparison: Comparison) -> Text {
-  (before, after) = comparison.roots
+  (before, after) = (comparison.roots.before, comparison.roots.after)
   "the entry point was {label(comparison, before)}, and is {label(comparison, after)}\n"
 }
 

@@ -4,7 +4,7 @@
 
 import parallel
 import ./ledger { Ledger }
-import ./nodes { Graph, combine }
+import ./nodes { Graph, Pair, combine }
 import ./proposals { Proposal }
 
 const sketch_size = 32
@@ -60,7 +60,7 @@ pub fn propose(graph: Graph, ledger: Ledger, sketcher: any Sketcher) -> List<Pro
     (before, after) = (candidates[first], candidates[second])
     score = sketches[first].similarity(sketches[second])
     if score >= least_similarity and graph.nodes[before].is_data == graph.nodes[after].is_data {
-      proposed.push(Proposal { before, after, score })
+      proposed.push(Proposal { pair: Pair { before, after }, score })
     }
   }
 
@@ -89,8 +89,8 @@ fn with_neighbors(take sketch: Sketch, node: Size, graph: Graph, ledger: Ledger)
 
 // The entry's number wouldn't do. It depends on addresses, and so would what a sketch keeps.
 fn pair_label(node: Size, graph: Graph, ledger: Ledger) -> u64? {
-  [before, after] = ledger.entries[try ledger.entry_of[node]].members else return none
-  graph.nodes[before].code +% graph.nodes[after].code
+  pair = try ledger.entries[try ledger.entry_of[node]].pair()
+  graph.nodes[pair.before].code +% graph.nodes[pair.after].code
 }
 
 // Returns pairs of positions in `sketches`, whose first `old_count` are old.

@@ -435,7 +435,7 @@ test "one changed constant in code that can run is all that its listing marks" (
   line.constant = now
   after = lay_out(edit rng, program)
   found = compared(before, after)
-  text = listing.of_pair(found, found.roots.0, found.roots.1, false)
+  text = listing.of_pair(found, found.roots.before, found.roots.after, false)
   marked = text.lines().filter(each => each.starts_with("    -") or each.starts_with("    +"))
   expect marked.map(each => "{Char(each[4])}{each.cut_last(',').1 else ""}")
     == ["- {was}", "+ {now}"]

@@ -2,7 +2,7 @@
 // some, or change their order, as inverting a test does.
 
 import ./ledger { Ledger }
-import ./nodes { Graph, Link, Node, combine }
+import ./nodes { Graph, Link, Node, Pair, combine }
 
 // A site is a place in a pair of functions, and this is a node that one of them uses there.
 pub data Use { site: Int, target: Size }
@@ -29,8 +29,8 @@ pub fn Sites.told_apart(graph: Graph, earlier: Ledger) -> Sites {
 
 // The uses of each site are together, with the old function's first. A site has one of each, unless
 // the edit left nothing but the steps before it to know it by.
-pub fn Sites.of_pair(self, before: Size, after: Size) -> List<Use> {
-  (one, other) = (@graph.nodes[before], @graph.nodes[after])
+pub fn Sites.of_pair(self, pair: Pair) -> List<Use> {
+  (one, other) = (@graph.nodes[pair.before], @graph.nodes[pair.after])
   var uses = List<Use>()
   if are_in_order(one, other) {
     add_in_order(edit uses, one.links, other.links)
@@ -55,7 +55,7 @@ pub fn Sites.of_pair(self, before: Size, after: Size) -> List<Use> {
   uses.append(unsure)
 
   if @equal_callees is :leave_out {
-    guessed = guessed_codes(@graph, before, after)
+    guessed = guessed_codes(@graph, pair)
     uses.retain(used => not guessed.has(@graph.nodes[used.target].code))
   }
 
@@ -73,17 +73,16 @@ fn Sites.identity(self, node: Size) -> u64 {
 
 // Whether some of the sites in this ledger's pairs can't be told apart by their callees' code.
 pub fn Sites.needs_guesses(self, ledger: Ledger) -> Bool {
-  ledger.entries.any(entry => {
-    [before, after] = entry.members else return false
-    not are_in_order(@graph.nodes[before], @graph.nodes[after])
-      and not guessed_codes(@graph, before, after).is_empty()
+  ledger.pairs().any(pair => {
+    not are_in_order(@graph.nodes[pair.before], @graph.nodes[pair.after])
+      and not guessed_codes(@graph, pair).is_empty()
   })
 }
 
 // Each of these codes is that of several nodes that one of the two functions uses.
-fn guessed_codes(graph: Graph, before: Size, after: Size) -> Set<u64> {
+fn guessed_codes(graph: Graph, pair: Pair) -> Set<u64> {
   var codes = Set<u64>()
-  for user in [before, after] {
+  for user in pair.members() {
     for code, links in graph.nodes[user].links.group_by(link => graph.nodes[link.target].code) {
       if links.any(link => link.target != links[0].target) { codes.add(code) }
     }

@@ -89,10 +89,11 @@ fn tied_across(sites: Sites, ledger: Ledger, classes: [List<Size>]) -> Set<Size>
   }
 
   is_open = class_of.map(class => class is not none)
-  for entry in ledger.entries {
-    [before, after] = entry.members else continue
-    for (was, now) in majority.votes_of(sites, (before, after), is_open) {
-      if class_of[was] != class_of[now] and was != before { tied.extend([was, now]) }
+  for voter in ledger.pairs() {
+    for vote in majority.votes_of(sites, voter, is_open) {
+      if class_of[vote.before] != class_of[vote.after] and vote.before != voter.before {
+        tied.extend(vote.members())
+      }
     }
   }
 
