@@ -5,6 +5,11 @@
 import ./nodes { Pair }
 
 // The evidence for an entry, strongest first. A site is the place in a paired caller that calls it.
+//
+// Two kinds come from counting the sites of an earlier match, and the report words them alike. With
+// `agreement`, the sites all point one way, against a partner that only looks right. With
+// `majority`, they point several ways, and this pair has the most. A recount of disputes can undo a
+// majority, but leaves an agreement alone.
 pub table Basis     | description: Str {
   name              | "its name"
   fingerprint       | "its fingerprint"

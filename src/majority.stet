@@ -8,12 +8,13 @@ import ./ledger { Entry, Ledger }
 import ./nodes { Graph, Pair }
 import ./proposals { Proposal }
 import ./sites { Sites }
+import ./tallies { Likeness, Tally }
 import ./twins
 
-// Proposes each pair that shares a node with another, scored by the number of sites that vote for
-// it. If the ledger was matched with some votes `suspended`, each of those keeps at least one site,
-// since its voters may have been suspended too.
-pub fn disputes(sites: Sites, ledger: Ledger, suspended: [Proposal] = []) -> List<Proposal> {
+// Counts the votes for each pair that shares a node with another. If the ledger was matched with
+// some pairs `suspended`, each of those keeps at least one vote, since its voters may have been
+// suspended too.
+pub fn disputes(sites: Sites, ledger: Ledger, suspended: [Tally] = []) -> List<Tally> {
   graph = sites.graph
 
   // What the sites agreed on is only reopened by `against_looks`.
@@ -24,7 +25,7 @@ pub fn disputes(sites: Sites, ledger: Ledger, suspended: [Proposal] = []) -> Lis
   })
 
   var counts = count_votes(sites, ledger, is_eligible)
-  for vote in suspended { _ = counts.get_or_insert(vote.pair, 1) }
+  for tally in suspended { _ = counts.get_or_insert(tally.pair, 1) }
   rivals = with_rivals(counts.keys())
   if rivals.is_empty() { return [] }
 
@@ -33,19 +34,8 @@ pub fn disputes(sites: Sites, ledger: Ledger, suspended: [Proposal] = []) -> Lis
   valid = rivals.filter(pair => is_valid(graph, surplus, pair))
   contested = Set.of(with_rivals(valid))
   kept = valid.filter(pair => contested.has(pair) or keeps_code(graph, pair))
-  var ranked = with_likeness(graph, kept.map(pair => Proposal { pair, score: counts[pair] }))
-
-  // Code leaves out where calls lead, so twins rank higher. Being twins by the sure pairs alone
-  // counts for most, since any other pair in the ledger may be wrong.
-  if ranked.any(vote => vote.likeness > 0) {
-    disputed = nodes_of(rivals)
-    sure = pairs_where(ledger, is_sure)
-    undisputed = pairs_where(ledger, entry => not entry.members.any(node => disputed.has(node)))
-    favor_twins(graph, sure, 2, edit ranked)
-    favor_twins(graph, undisputed, 1, edit ranked)
-  }
-
-  ranked
+  counted = kept.map(pair => Tally { pair, votes: counts[pair] })
+  with_likeness(graph, ledger, rivals, counted)
 }
 
 // How many more old nodes than new ones have each code.
@@ -69,35 +59,44 @@ fn is_valid(graph: Graph, surplus: Map<u64, Int>, pair: Pair) -> Bool {
     and (before.shape == after.shape or not before.is_named_unlike(after))
 }
 
-// Among tied votes, those that lead to the very same code beat the rest.
-fn with_likeness(graph: Graph, take votes: List<Proposal>) -> List<Proposal> {
-  var counts = Map<(Size, Int), Int>()
-  for vote in votes {
-    counts.increment((vote.pair.before, vote.score))
-    counts.increment((vote.pair.after, vote.score))
+// Gives a likeness to each pair that has the very same code, and ties with a rival.
+fn with_likeness(
+  graph: Graph,
+  ledger: Ledger,
+  rivals: [Pair],
+  take counted: List<Tally>,
+) -> List<Tally> {
+  var level = Map<(Size, Int), Int>()  // how many of a node's pairs have that many votes
+  for tally in counted {
+    for node in tally.pair.members() { level.increment((node, tally.votes)) }
   }
 
-  for edit vote in votes {
-    is_tied =
-      counts[(vote.pair.before, vote.score)] > 1 or counts[(vote.pair.after, vote.score)] > 1
-    if is_tied and keeps_code(graph, vote.pair) { vote.likeness = 1 }
-  }
+  has_likeness = counted.map(tally => {
+    keeps_code(graph, tally.pair)
+      and tally.pair.members().any(node => level[(node, tally.votes)] > 1)
+  })
 
-  votes
-}
-
-// Raises the likeness of equal code that's a pair of twins, given the `settled` pairs.
-fn favor_twins(graph: Graph, settled: Ledger, bonus: Int, edit votes: List<Proposal>) {
-  var class_of = Map<Size, Size>()
-  for number, class in twins.classes(graph, settled) {
-    for node in class { class_of[node] = number }
-  }
-
-  for edit vote in votes {
-    if vote.likeness > 0 and class_of[vote.pair.before] == class_of[vote.pair.after] {
-      vote.likeness += bonus
+  if not has_likeness.has(true) { return counted }
+  disputed = nodes_of(rivals)
+  by_sure = twins.find(graph, pairs_where(ledger, is_sure))
+  by_undisputed = twins.find(
+    graph,
+    pairs_where(ledger, entry => not entry.members.any(node => disputed.has(node))),
+  )
+  for at, edit tally in counted {
+    if has_likeness[at] {
+      tally.likeness = likeness_of_same_code(by_sure.has(tally.pair), by_undisputed.has(tally.pair))
     }
   }
+
+  counted
+}
+
+table likeness_of_same_code(is_twins_by_sure: Bool, is_twins_by_undisputed: Bool) -> Likeness {
+  true  | true  => :twins_by_both
+  true  | false => :twins_by_sure
+  false | true  => :twins_by_undisputed
+  false | false => :same_code
 }
 
 // A name or a distinctive fingerprint outweighs any number of sites.
@@ -118,29 +117,30 @@ fn keeps_code(graph: Graph, pair: Pair) -> Bool {
   graph.nodes[pair.before].code == graph.nodes[pair.after].code
 }
 
-// Returns the contested votes for equal code and their rivals, all level, so that none of them
-// wins.
-pub fn suspend(graph: Graph, votes: [Proposal]) -> List<Proposal> {
-  pairs = votes.map(vote => vote.pair)
+// Returns the contested pairs of equal code and their rivals. Each is left with just one vote, so
+// that none of them wins.
+pub fn suspend(graph: Graph, counted: [Tally]) -> List<Tally> {
+  pairs = counted.map(tally => tally.pair)
   kept = nodes_of(with_rivals(pairs).filter(pair => keeps_code(graph, pair)))
-  pairs.filter(pair => pair.involves(kept)).map(pair => Proposal { pair, score: 1 })
+  pairs.filter(pair => pair.involves(kept)).map(pair => Tally { pair, votes: 1 })
 }
 
 // Whether the ledger already has the entries that these votes would make.
-pub fn is_followed(ledger: Ledger, votes: [Proposal]) -> Bool {
-  votes.is_empty()
-    or elect(ledger.entry_of.size, votes).entries.all(entry => ledger.lists(entry.members))
+pub fn is_followed(ledger: Ledger, counted: [Tally]) -> Bool {
+  counted.is_empty()
+    or outcome(ledger.entry_of.size, counted).entries.all(entry => ledger.lists(entry.members))
 }
 
-// The votes that win their ties by being twins.
-pub fn won_by_twins(graph: Graph, votes: [Proposal]) -> List<Proposal> {
-  elected = elect(graph.nodes.size, votes)
-  votes.filter(vote => vote.likeness > 1 and elected.has_pair(vote.pair))
+// The pairs that win their ties by being twins.
+pub fn won_by_twins(graph: Graph, counted: [Tally]) -> List<Tally> {
+  elected = outcome(graph.nodes.size, counted)
+  counted.filter(tally => tally.likeness.is_twins and elected.has_pair(tally.pair))
 }
 
-fn elect(node_count: Size, votes: [Proposal]) -> Ledger {
+// The entries that these votes make by themselves.
+fn outcome(node_count: Size, counted: [Tally]) -> Ledger {
   var elected = Ledger.new(node_count)
-  proposals.decide(edit elected, votes, :majority)
+  tallies.elect(edit elected, counted)
   elected
 }
 

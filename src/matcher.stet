@@ -11,6 +11,7 @@ import ./nodes { Graph, Pair, combine }
 import ./proposals { Proposal }
 import ./resemblance { Sketcher }
 import ./sites { Sites }
+import ./tallies { Tally }
 import ./twins
 
 // What a match goes by. The `agreed` pairs are those that call sites agreed on in an earlier match.
@@ -29,8 +30,9 @@ const root_site: u64 = 0
 // since each pair that one finds spreads by clues without another.
 const max_searches = 4
 
-// Only names and distinctive fingerprints come before the agreed pairs, and then come `votes`.
-pub fn match_up<S: Sketcher>(evidence: Evidence<S>, votes: [Proposal] = []) -> Ledger {
+// Only names and distinctive fingerprints come before the agreed pairs, and then come the
+// winners of the `disputes` in an earlier match.
+pub fn match_up<S: Sketcher>(evidence: Evidence<S>, disputes: [Tally] = []) -> Ledger {
   claim result.entry_of.size == evidence.sites.graph.nodes.size
   claim every place in result.entry_of { place is not none }
 
@@ -45,7 +47,7 @@ pub fn match_up<S: Sketcher>(evidence: Evidence<S>, votes: [Proposal] = []) -> L
   matcher.give_own_clues(graph)
   matcher.follow_clues(sites, :fingerprint)
   matcher.accept_all(sites, evidence.agreed, :agreement)
-  matcher.accept(sites, votes, :majority)
+  matcher.elect(sites, disputes)
   matcher.follow_clues(sites, :shape)
   for _ in 0..max_searches {
     entry_count = matcher.ledger.entries.size
@@ -111,6 +113,13 @@ fn Matcher.accept_all(edit self, sites: Sites, take pairs: List<Pair>, basis: Ba
   @spread(sites, first_entry)
 }
 
+// A round that the votes of call sites decide.
+fn Matcher.elect(edit self, sites: Sites, take disputes: List<Tally>) {
+  first_entry = @ledger.entries.size
+  tallies.elect(edit @ledger, disputes)
+  @spread(sites, first_entry)
+}
+
 // Spreads the pairs of a round, which began at `first_entry`, to their callers and callees.
 fn Matcher.spread(edit self, sites: Sites, first_entry: Size) {
   graph = sites.graph
@@ -173,7 +182,7 @@ fn Matcher.tell_callers(edit self, graph: Graph, node: Size, pair: u64, edit tol
 
 // The classes of twins that have just one node on each side.
 fn lone_twins(graph: Graph, ledger: Ledger) -> List<Pair> {
-  twins.classes(graph, ledger).filter_map(class => {
+  twins.find(graph, ledger).classes().filter_map(class => {
     [before, after] = class else return none
     if graph.side(before) < graph.side(after) { Pair { before, after } } else { none }
   })
@@ -184,7 +193,7 @@ fn lone_twins(graph: Graph, ledger: Ledger) -> List<Pair> {
 fn group_candidates(graph: Graph, edit ledger: Ledger) {
   claim ledger.entry_of.size == old ledger.entry_of.size
 
-  for class in take twins.classes(graph, ledger) {
+  for class in take twins.find(graph, ledger).classes() {
     if class.count(node => graph.side(node) == 0) * 2 == class.size { ledger.record(class, :twins) }
   }
 

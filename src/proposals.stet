@@ -4,19 +4,15 @@ import graph { UnionFind }
 import ./ledger { Basis, Ledger }
 import ./nodes { Pair }
 
-// Suggests that an old node and a new one are partners. `likeness` is only above 0 where it has the
-// same code on both sides, and its call sites tie with a rival's. It's above 1 if they're twins
-// too.
-pub data Proposal { pair: Pair, score: Int, likeness: Int = 0 }
+// Suggests that an old node and a new one are partners.
+pub data Proposal { pair: Pair, score: Int }
 
-// Accepts the best proposals first, by score and then by likeness. Those that are level in both and
-// share a node become one ambiguous entry. So the order of the list doesn't matter. It mustn't have
-// a pair twice.
+// Accepts the proposals with the highest score first. So the order of the list doesn't matter. It
+// mustn't have a pair twice.
 pub fn decide(edit ledger: Ledger, take proposals: List<Proposal>, basis: Basis) {
-  proposals.sort_by(proposal => (-proposal.score, -proposal.likeness))
-  for level in proposals.chunks_by(proposal => (proposal.score, proposal.likeness)) {
-    reason = if level[0].likeness > 0 { Basis.site_and_code } else { basis }
-    record_level(edit ledger, level.map(proposal => proposal.pair), reason)
+  proposals.sort_by(proposal => -proposal.score)
+  for level in proposals.chunks_by(proposal => proposal.score) {
+    record_level(edit ledger, level.map(proposal => proposal.pair), basis)
   }
 }
 

@@ -6,7 +6,7 @@ import ./ledger { Entry, Ledger }
 import ./majority
 import ./nodes { Graph }
 import ./sites { Sites }
-import ./twins
+import ./twins { Twins }
 
 // Adds such twins to the conflicts that lack them. Conflicts that lack the same ones become one.
 pub fn join_conflicts(sites: Sites, take ledger: Ledger) -> Ledger {
@@ -50,12 +50,12 @@ fn grown_conflicts(sites: Sites, ledger: Ledger) -> List<List<Size>> {
     }
   }
 
-  classes = twins.classes(graph, settled)
-  tied = tied_across(sites, ledger, classes)
+  found = twins.find(graph, settled)
+  tied = tied_across(sites, ledger, settled, found)
 
   // The entries' numbers are joined, and each spare goes with one of the conflicts that lack it.
   var links = UnionFind.new(), homes = Map<Size, Size>()
-  for class in classes {
+  for class in found.classes() {
     spares = class.filter(node => has_spare[entry_number(ledger, node)] and not tied.has(node))
     extra = surplus(graph, spares)
     lacking = class.group_by(node => entry_number(ledger, node)).filter_map((number, part) => {
@@ -82,18 +82,12 @@ fn is_left_over(entry: Entry) -> Bool {
 
 // The nodes that some site ties to one in another of these classes. As spares, they'd be parted
 // from the partner that the site bears out, or hide that its call was sent to different code.
-fn tied_across(sites: Sites, ledger: Ledger, classes: [List<Size>]) -> Set<Size> {
-  var class_of = List<Size?>.filled(sites.graph.nodes.size, none), tied = Set<Size>()
-  for number, class in classes {
-    for node in class { class_of[node] = number }
-  }
-
-  is_open = class_of.map(class => class is not none)
+fn tied_across(sites: Sites, ledger: Ledger, settled: Ledger, found: Twins) -> Set<Size> {
+  is_open = settled.entry_of.map(place => place is none)
+  var tied = Set<Size>()
   for voter in ledger.pairs() {
     for vote in majority.votes_of(sites, voter, is_open) {
-      if class_of[vote.before] != class_of[vote.after] and vote.before != voter.before {
-        tied.extend(vote.members())
-      }
+      if not found.has(vote) and vote.before != voter.before { tied.extend(vote.members()) }
     }
   }
 

@@ -6,10 +6,10 @@ import ./ledger { Ledger }
 import ./majority
 import ./matcher { Evidence, match_up }
 import ./nodes { Graph }
-import ./proposals { Proposal }
 import ./resemblance { Sketcher }
 import ./sites { Sites }
 import ./spares
+import ./tallies { Tally }
 
 // A recount can pair other callers, whose sites then vote in the next. Each one does all of the
 // matching again, so their number is limited.
@@ -51,20 +51,20 @@ fn settle_disputes<S: Sketcher>(evidence: Evidence<S>, take ledger: Ledger) -> L
   claim result.entry_of.size == evidence.sites.graph.nodes.size
   claim every place in result.entry_of { place is not none }
 
-  var votes = unbiased_votes(evidence, ledger)
+  var disputes = unbiased_disputes(evidence, ledger)
 
   // A pair that loses to twins was wrong, and so may be any vote that it cast or led to. So the
   // twins are paired first, and the other disputes are counted again.
-  winners = majority.won_by_twins(evidence.sites.graph, votes)
+  winners = majority.won_by_twins(evidence.sites.graph, disputes)
   if not majority.is_followed(ledger, winners) {
     ledger = match_up(evidence, winners)
-    votes = unbiased_votes(evidence, ledger)
+    disputes = unbiased_disputes(evidence, ledger)
   }
 
   for _ in 0..max_recounts {
-    if majority.is_followed(ledger, votes) { break }
-    ledger = match_up(evidence, votes)
-    votes = majority.disputes(evidence.sites, ledger)
+    if majority.is_followed(ledger, disputes) { break }
+    ledger = match_up(evidence, disputes)
+    disputes = majority.disputes(evidence.sites, ledger)
   }
 
   ledger
@@ -73,12 +73,12 @@ fn settle_disputes<S: Sketcher>(evidence: Evidence<S>, take ledger: Ledger) -> L
 // A pair can vote for itself, by recursion or through the pairs that it led to, and that mustn't
 // decide for or against equal code. So those disputes are counted in a match that leaves them open.
 // If that bears the ledger out, the votes of its own pairs count after all.
-fn unbiased_votes<S: Sketcher>(evidence: Evidence<S>, ledger: Ledger) -> List<Proposal> {
-  votes = majority.disputes(evidence.sites, ledger)
-  suspended = majority.suspend(evidence.sites.graph, votes)
-  if suspended.is_empty() { return votes }
+fn unbiased_disputes<S: Sketcher>(evidence: Evidence<S>, ledger: Ledger) -> List<Tally> {
+  disputes = majority.disputes(evidence.sites, ledger)
+  suspended = majority.suspend(evidence.sites.graph, disputes)
+  if suspended.is_empty() { return disputes }
   unbiased = majority.disputes(evidence.sites, match_up(evidence, suspended), suspended)
-  if majority.is_followed(ledger, unbiased) { votes } else { unbiased }
+  if majority.is_followed(ledger, unbiased) { disputes } else { unbiased }
 }
 
 // Matches again, starting from the pairs that sites agree on, until those stay the same. Each new

@@ -5,7 +5,7 @@
 // the callers of the other parts are looked at again. So a node moves at most log n times.
 
 import ./ledger { Ledger }
-import ./nodes { Graph, combine }
+import ./nodes { Graph, Pair, combine }
 
 type Class { size: Size, members: List<Size> }  // `members` may still list nodes that have left.
 
@@ -17,8 +17,16 @@ type Partition {
   changed: List<Size>,
 }
 
+// `open` is the nodes that were sorted, and `class_of` means nothing for any other.
+pub type Twins { open: List<Size>, class_of: List<Size> }
+
 // Each class is in ascending order.
-pub fn classes(graph: Graph, ledger: Ledger) -> List<List<Size>> {
+pub fn Twins.classes(self) -> List<List<Size>> { @open.group_by(node => @class_of[node]).values() }
+
+// Whether two of the nodes that were sorted are in one class.
+pub fn Twins.has(self, pair: Pair) -> Bool { @class_of[pair.before] == @class_of[pair.after] }
+
+pub fn find(graph: Graph, ledger: Ledger) -> Twins {
   open = ledger.open_nodes()
   var partition = Partition {
     classes: [Class { size: open.size, members: open }],
@@ -40,7 +48,7 @@ pub fn classes(graph: Graph, ledger: Ledger) -> List<List<Size>> {
     for part in take partition.parts_to_move() { partition.move(graph, ledger, part) }
   }
 
-  open.group_by(node => partition.class_of[node]).values()
+  Twins { open, class_of: partition.class_of }
 }
 
 // A place is a class's number, or a negative number for an entry.

@@ -41,5 +41,5 @@ test "the classes are those of a plain version" (seed: u32) {
 
   var ledger = Ledger.new(size)
   if rng.chance(0.5) { ledger.record([0, 1], :name) }
-  expect classes(Graph.new(all, [], (0, 0)), ledger) == plain_classes(all, ledger)
+  expect find(Graph.new(all, [], (0, 0)), ledger).classes() == plain_classes(all, ledger)
 }
