@@ -5,7 +5,7 @@
 part agreement
 
 import ./ledger { Entry, Ledger }
-import ./nodes { Graph, Pair }
+import ./nodes { Graph, Link, Pair }
 import ./proposals { Proposal }
 import ./sites { Sites }
 import ./tallies { Likeness, Tally }
@@ -144,10 +144,15 @@ fn outcome(node_count: Size, counted: [Tally]) -> Ledger {
   elected
 }
 
-fn count_votes(sites: Sites, ledger: Ledger, is_eligible: [Bool]) -> Map<Pair, Int> {
+// The two entry points are one more site, which belongs to no pair.
+fn root_votes(graph: Graph, is_eligible: [Bool]) -> Map<Pair, Int> {
   var counts = Map<Pair, Int>()
-  roots = sites.graph.roots
-  if is_eligible[roots.before] and is_eligible[roots.after] { counts.increment(roots) }
+  if graph.roots.members().all(root => is_eligible[root]) { counts.increment(graph.roots) }
+  counts
+}
+
+fn count_votes(sites: Sites, ledger: Ledger, is_eligible: [Bool]) -> Map<Pair, Int> {
+  var counts = root_votes(sites.graph, is_eligible)
   for voter in ledger.pairs() {
     for vote in votes_of(sites, voter, is_eligible) { counts.increment(vote) }
   }
