@@ -36,7 +36,7 @@ pub fn against_looks(sites: Sites, ledger: Ledger) -> List<Pair> {
 
 // The pairs that the sites alone lead to, without any node that they disagree about.
 fn undisputed_pairs(standing: Standing) -> List<Pair> {
-  surplus = surplus_of(standing.sites.graph)
+  surplus = surplus_by_code(standing.sites.graph)
   var (pairs, disputed) = follow_sites(standing, surplus, Set())
 
   // Where sites turn out to disagree, the ledger has followed their majority, and so must all that

@@ -105,6 +105,18 @@ pub fn Ledger.record(edit self, take members: List<Size>, basis: Basis) {
   @entries.push(Entry { members, basis })
 }
 
+// A ledger with just these entries, in which every other node is open.
+pub fn Ledger.filter(self, is_kept: fn(Entry) -> Bool) -> Ledger {
+  claim result.entry_of.size == @entry_of.size
+
+  var kept = Ledger.new(@entry_of.size)
+  for entry in @entries {
+    if is_kept(entry) { kept.record(entry.members, entry.basis) }
+  }
+
+  kept
+}
+
 // Gives each node that's left an entry of its own.
 pub fn Ledger.close(edit self) {
   claim @entry_of.size == old @entry_of.size

@@ -30,7 +30,7 @@ pub fn disputes(sites: Sites, ledger: Ledger, suspended: [Tally] = []) -> List<T
   if rivals.is_empty() { return [] }
 
   // Equal code keeps its vote if its rivals have none, since the matcher may have followed one.
-  surplus = surplus_of(graph)
+  surplus = surplus_by_code(graph)
   valid = rivals.filter(pair => is_valid(graph, surplus, pair))
   contested = Set.of(with_rivals(valid))
   kept = valid.filter(pair => contested.has(pair) or keeps_code(graph, pair))
@@ -39,10 +39,10 @@ pub fn disputes(sites: Sites, ledger: Ledger, suspended: [Tally] = []) -> List<T
 }
 
 // How many more old nodes than new ones have each code.
-fn surplus_of(graph: Graph) -> Map<u64, Int> {
+fn surplus_by_code(graph: Graph) -> Map<u64, Int> {
   var surplus = Map<u64, Int>()
   for number, node in graph.nodes {
-    surplus.get_or_insert(node.code, 0) += 1 - 2 * graph.side(number)
+    surplus.get_or_insert(node.code, 0) += graph.surplus([number])
   }
 
   surplus
@@ -78,11 +78,11 @@ fn with_likeness(
 
   if not has_likeness.has(true) { return counted }
   disputed = nodes_of(rivals)
-  by_sure = twins.find(graph, pairs_where(ledger, is_sure))
-  by_undisputed = twins.find(
-    graph,
-    pairs_where(ledger, entry => not entry.members.any(node => disputed.has(node))),
-  )
+  by_sure = twins.find(graph, ledger.filter(is_sure))
+  by_undisputed = twins.find(graph, ledger.filter(entry => {
+    entry.pair() is some(pair) and not pair.involves(disputed)
+  }))
+
   for at, edit tally in counted {
     if has_likeness[at] {
       tally.likeness = likeness_of_same_code(by_sure.has(tally.pair), by_undisputed.has(tally.pair))
@@ -101,15 +101,6 @@ table likeness_of_same_code(is_twins_by_sure: Bool, is_twins_by_undisputed: Bool
 
 // A name or a distinctive fingerprint outweighs any number of sites.
 fn is_sure(entry: Entry) -> Bool { entry.basis is :name | :fingerprint }
-
-fn pairs_where(ledger: Ledger, is_wanted: fn(Entry) -> Bool) -> Ledger {
-  var pairs = Ledger.new(ledger.entry_of.size)
-  for entry in ledger.entries {
-    if entry.members.size == 2 and is_wanted(entry) { pairs.record(entry.members, entry.basis) }
-  }
-
-  pairs
-}
 
 fn nodes_of(pairs: [Pair]) -> Set<Size> { Set.of(pairs.flat_map(pair => pair.members())) }
 

@@ -194,7 +194,7 @@ fn group_candidates(graph: Graph, edit ledger: Ledger) {
   claim ledger.entry_of.size == old ledger.entry_of.size
 
   for class in take twins.find(graph, ledger).classes() {
-    if class.count(node => graph.side(node) == 0) * 2 == class.size { ledger.record(class, :twins) }
+    if graph.surplus(class) == 0 { ledger.record(class, :twins) }
   }
 
   for _, group in ledger.open_nodes().group_by(node => graph.nodes[node].shape) {

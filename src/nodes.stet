@@ -78,6 +78,9 @@ pub fn Graph.callers(self, node: Size) -> [Caller] {
 // 0 for an old node, and 1 for a new one.
 pub fn Graph.side(self, node: Size) -> Size { Int(node >= @old_count) }
 
+// How many more of these nodes are old than new.
+pub fn Graph.surplus(self, nodes: [Size]) -> Int { nodes.sum(node => 1 - 2 * @side(node)) }
+
 // Adds a number to a hash.
 pub fn combine(hash: u64, number: u64) -> u64 {
   splitmix.mix((hash +% 1) *% splitmix.increment +% number)
