@@ -2,8 +2,9 @@
 
 import parallel
 import ./areas { Areas }
-import ./comparison { Comparison, Verdict }
+import ./judgment { Judgment }
 import ./permits { Permit }
+import ./verdicts { Verdict }
 
 // A change that isn't an entry's verdict, and that no line allows.
 pub type Upset = entry_point | reachable_twins
@@ -15,78 +16,67 @@ pub data Audit {
   areas: Areas,  // numbered like the permits
 }
 
-// `verdicts` has one for each entry.
-pub fn check(found: Comparison, verdicts: [Verdict], permits: [Permit]) -> Audit {
-  proved require found.is_judged_by(verdicts)
-
+pub fn check(judged: Judgment, permits: [Permit]) -> Audit {
   // Each change goes to the first line that allows it, and a line is used if it allows any.
-  claim result.allowed_by.size == verdicts.size and result.is_used.size == permits.size
+  claim result.allowed_by.size == judged.verdicts.size and result.is_used.size == permits.size
   claim every number, first in result.allowed_by {
     if first is some(position) {
-      position < permits.size
-        and allows(found, verdicts, permits[position], result.areas, position, number)
+      position < permits.size and allows(judged, permits[position], result.areas, position, number)
     }
   }
 
   claim every number, first in result.allowed_by {
     every position, permit in permits {
-      if allows(found, verdicts, permit, result.areas, position, number) {
+      if allows(judged, permit, result.areas, position, number) {
         first is some(earliest) and earliest <= position
       }
     }
   }
 
   claim every position, permit in permits {
-    result.is_used[position] == any number in 0..verdicts.size {
-      allows(found, verdicts, permit, result.areas, position, number)
+    result.is_used[position] == any number in 0..judged.verdicts.size {
+      allows(judged, permit, result.areas, position, number)
     }
   }
 
-  claim result.passes(verdicts) == is_as_expected(found, verdicts, permits, result.areas)
+  claim result.passes(judged.verdicts) == is_as_expected(judged, permits, result.areas)
   claim every position, permit in permits {
-    if permit is :inside(named) { result.areas.is_sealed(found, position, named) }
+    if permit is :inside(named) { result.areas.is_sealed(judged.found, position, named) }
   }
 
   // With no lines, it passes just when the comparison says that nothing changed.
-  claim if permits.is_empty() { result.passes(verdicts) == found.is_same_program() }
+  claim if permits.is_empty() { result.passes(judged.verdicts) == judged.is_same_program() }
 
-  areas = Areas.new(found, permits.map(permit => permit.named()))
+  areas = Areas.new(judged.found, permits.map(permit => permit.named()))
   allowed = parallel.filled_by(permits.size, position => {
-    allowed_entries(found, verdicts, permits[position], areas, position)
+    allowed_entries(judged, permits[position], areas, position)
   })
 
   Audit {
-    allowed_by: first_lists(allowed, verdicts.size),
+    allowed_by: first_lists(allowed, judged.verdicts.size),
     is_used: allowed.map(numbers => not numbers.is_empty()),
-    upset: find_upset(found, verdicts),
+    upset: find_upset(judged),
     areas,
   }
 }
 
-fn allowed_entries(
-  found: Comparison,
-  verdicts: [Verdict],
-  permit: Permit,
-  areas: Areas,
-  area: Size,
-) -> List<u32> {
-  proved require verdicts.size == found.ledger.entries.size
-
-  claim every number in result { allows(found, verdicts, permit, areas, area, number) }
-  claim every number in 0..verdicts.size {
-    if allows(found, verdicts, permit, areas, area, number) { result.any(each => each == number) }
+fn allowed_entries(judged: Judgment, permit: Permit, areas: Areas, area: Size) -> List<u32> {
+  claim every number in result { allows(judged, permit, areas, area, number) }
+  claim every number in 0..judged.verdicts.size {
+    if allows(judged, permit, areas, area, number) { result.any(each => each == number) }
   }
 
   var numbers = List<u32>()
   match permit {
     :just(_, none) => {}
     :just(verdict, some(node)) => {
-      number = found.ledger.entry_of[node] else panic("every node has an entry")
-      if verdicts[number] == verdict { numbers.push(u32(number)) }
+      number = judged.found.ledger.entry_of[node] else panic("every node has an entry")
+      if judged.verdicts[number] == verdict { numbers.push(u32(number)) }
     }
     :inside(_) => {
-      for number, entry in found.ledger.entries {
-        if verdicts[number].is_change and entry.members.all(member => areas.has(area, member)) {
+      for number, entry in judged.found.ledger.entries {
+        if judged.verdicts[number].is_change
+            and entry.members.all(member => areas.has(area, member)) {
           numbers.push(u32(number))
         }
       }
@@ -132,12 +122,10 @@ spec fn is_first(lists: [List<u32>], number: Int, first: Size?) -> Bool {
 
 // Builds can differ with no change in any entry, if the program can get to twins that passed as
 // identical. That mustn't be taken for a release with no changes.
-fn find_upset(found: Comparison, verdicts: [Verdict]) -> Upset? {
-  proved require found.is_judged_by(verdicts)
-
-  if not found.starts_alike() { return :entry_point }
-  has_changed_entry = verdicts.any(verdict => verdict.is_change)
-  if found.has_changes(verdicts) and not has_changed_entry { :reachable_twins } else { none }
+fn find_upset(judged: Judgment) -> Upset? {
+  if not judged.found.starts_alike() { return :entry_point }
+  has_changed_entry = judged.verdicts.any(verdict => verdict.is_change)
+  if judged.has_changes() and not has_changed_entry { :reachable_twins } else { none }
 }
 
 pub fn Audit.passes(self, verdicts: [Verdict]) -> Bool {
@@ -149,16 +137,9 @@ pub fn Audit.passes(self, verdicts: [Verdict]) -> Bool {
 // The terms that the claims use.
 
 // Whether the entry is a change that this permit allows.
-spec fn allows(
-  found: Comparison,
-  verdicts: [Verdict],
-  permit: Permit,
-  areas: Areas,
-  area: Int,
-  number: Int,
-) -> Bool {
-  entry = found.ledger.entries.get(number) else return false
-  verdict = verdicts.get(number) else return false
+spec fn allows(judged: Judgment, permit: Permit, areas: Areas, area: Int, number: Int) -> Bool {
+  entry = judged.found.ledger.entries.get(number) else return false
+  verdict = judged.verdicts.get(number) else return false
   verdict.is_change and match permit {
     :just(meant, subject) => verdict == meant and subject is some(node) and entry.members.has(node)
     :inside(_) => every member in entry.members { areas.holds(area, member) }
@@ -167,20 +148,15 @@ spec fn allows(
 
 // Whether every change is allowed by some line, and every line allows some change. No line allows a
 // different entry point, or builds that differ though no entry does.
-spec fn is_as_expected(
-  found: Comparison,
-  verdicts: [Verdict],
-  permits: [Permit],
-  areas: Areas,
-) -> Bool {
-  found.share_entry(found.roots.before, found.roots.after)
-    and (verdicts.any(verdict => verdict.is_change) or found.is_same_program())
-    and (every number, verdict in verdicts {
+spec fn is_as_expected(judged: Judgment, permits: [Permit], areas: Areas) -> Bool {
+  judged.found.share_entry(judged.found.roots.before, judged.found.roots.after)
+    and (judged.verdicts.any(verdict => verdict.is_change) or judged.is_same_program())
+    and (every number, verdict in judged.verdicts {
       if verdict.is_change {
-        any position, permit in permits { allows(found, verdicts, permit, areas, position, number) }
+        any position, permit in permits { allows(judged, permit, areas, position, number) }
       }
     })
     and every position, permit in permits {
-      any number in 0..verdicts.size { allows(found, verdicts, permit, areas, position, number) }
+      any number in 0..judged.verdicts.size { allows(judged, permit, areas, position, number) }
     }
 }

@@ -1,16 +1,17 @@
 import ./build
 import ./expectations
+import ./judgment { judge }
 import ./samples { file_of }
+import ./comparison
 
 // Each change's verdict and the line that allows it, then the idle lines, and then the answer.
 fn outcome(before: Str, after: Str, lines: Str) -> Text {
   (old_file, new_file) = (file_of(before), file_of(after))
   found = comparison.compare(build.load(old_file), build.load(new_file))
-  verdicts = found.verdicts()
-  audit =
-    check(found, verdicts, permits.look_up(found, expectations.parse(lines.replace("/", "\n"))))
+  judged = judge(found)
+  audit = check(judged, permits.look_up(found, expectations.parse(lines.replace("/", "\n"))))
   var parts = List<Text>()
-  for number, verdict in verdicts {
+  for number, verdict in judged.verdicts {
     line = if audit.allowed_by[number] is some(position) { "{position + 1}" } else { "unexpected" }
     if verdict.is_change { parts.push("{verdict.name} {line}") }
   }
@@ -20,7 +21,7 @@ fn outcome(before: Str, after: Str, lines: Str) -> Text {
     if not is_used { parts.push("idle {position + 1}") }
   }
 
-  parts.push(if audit.passes(verdicts) { "passes" } else { "fails" })
+  parts.push(if audit.passes(judged.verdicts) { "passes" } else { "fails" })
   parts.join(", ")
 }
 

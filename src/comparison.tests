@@ -1,10 +1,14 @@
 import ./assembler
 import ./audit
+import ./judgment { judge }
+import ./reach
 import ./samples { file_of }
+import ./verdicts { Verdict }
 
 fn verdicts_of(before: Str, after: Str) -> List<Verdict> {
   (old_file, new_file) = (file_of(before), file_of(after))
-  compare(build.load(old_file), build.load(new_file)).verdicts().sorted_by(verdict => Int(verdict))
+  judge(compare(build.load(old_file), build.load(new_file))).verdicts
+    .sorted_by(verdict => Int(verdict))
 }
 
 const main = "function main/call .f/addr r0, .d/ret"
@@ -38,8 +42,8 @@ test "starting in a different function is a change" {
     assembler.assemble("entry .f\nfunction main\nret\nfunction .f\nset r0, 1\nret"),
   )
   comparison = compare(build.load(old_file), build.load(new_file))
-  expect comparison.verdicts() == [:unchanged, :unchanged]
-  expect comparison.has_changes(comparison.verdicts())
+  expect judge(comparison).verdicts == [:unchanged, :unchanged]
+  expect judge(comparison).has_changes()
 }
 
 test "using the other of two equal variables is a change" {
@@ -98,42 +102,42 @@ test "a tower of twins that nothing calls is the same as itself" {
 
   file = file_of(text)
   found = compare(build.load(file), build.load(file))
-  expect not found.has_changes(found.verdicts())
+  expect not judge(found).has_changes()
 }
 
 test "a build gets to all that its entry point leads to, around loops too" {
   file = file_of(
     "function main/call .b/ret/function .a/call main/ret/function .b/call main/addr r0, .d/ret/{d}"
   )
-  expect compare(build.load(file), build.load(file)).is_live
+  expect reach.live_nodes(compare(build.load(file), build.load(file)))
     == [true, false, true, true, true, false, true, true]
 }
 
-// Judges these entries, in place of the matcher's.
-fn misjudged(old_file: [u8], new_file: [u8], entries: [(List<Size>, ledger.Basis)]) -> Comparison {
+// A comparison with these entries, in place of the matcher's.
+fn mismatched(old_file: [u8], new_file: [u8], entries: [(List<Size>, ledger.Basis)]) -> Comparison {
   found = compare(build.load(old_file), build.load(new_file))
   var careless = Ledger.new(found.items.size)
   for (members, basis) in entries { careless.record(members, basis) }
-  judge(found.items, found.old_count, found.roots, careless)
+  Comparison { ..found, ledger: careless }
 }
 
 // The matcher would find a conflict here, unless its hashes collided.
 test "twins that an unchanged function uses aren't passed as identical, whatever the matcher says" {
   before = "function main/addr r0, .x/addr r1, .x/ret/data .x 0/data .y 0"
   (old_file, new_file) = (file_of(before), file_of(before.replace("r1, .x", "r1, .y")))
-  found = misjudged(old_file, new_file, [([0, 3], :name), ([1, 2, 4, 5], :twins)])
-  expect found.verdicts() == [:unchanged, :ambiguous_changed]
+  found = mismatched(old_file, new_file, [([0, 3], :name), ([1, 2, 4, 5], :twins)])
+  expect judge(found).verdicts == [:unchanged, :ambiguous_changed]
 }
 
 test "builds that start in twins aren't the same, whatever the matcher says" {
   twins = file_of("function main/ret/function .twin/ret")
-  found = misjudged(twins, twins, [([0, 1, 2, 3], :twins)])
-  expect found.verdicts() == [:ambiguous_identical]
-  expect found.has_changes(found.verdicts())
+  found = mismatched(twins, twins, [([0, 1, 2, 3], :twins)])
+  expect judge(found).verdicts == [:ambiguous_identical]
+  expect judge(found).has_changes()
 
   // Nor do they pass for a release with no changes.
-  checked = audit.check(found, found.verdicts(), [])
-  expect checked.upset == :reachable_twins and not checked.passes(found.verdicts())
+  checked = audit.check(judge(found), [])
+  expect checked.upset == :reachable_twins and not checked.passes(judge(found).verdicts)
 }
 
 test "constants that trade places in code that never runs are an edit" {

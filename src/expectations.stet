@@ -1,7 +1,7 @@
 // Reads the file that says which changes were meant. README.md has the syntax.
 
 import unicode
-import ./comparison { Verdict }
+import ./verdicts { Verdict }
 
 // An address is none if it's too large for an Int, and so for any build.
 pub type Subject = name(Text) | address(Int?)

@@ -4,6 +4,7 @@ import random { Rng }
 import ./assembler
 import ./build
 import ./comparison
+import ./judgment { judge }
 
 // A function of one instruction and then its calls, or else one byte of data.
 data Piece { is_named: Bool = false, op: Text, constant: Int, callees: List<Size> }
@@ -104,13 +105,14 @@ fn expect_edit_is_kept(edit rng: Rng, first: [Piece], second: [Piece], fix: Fix)
   (old_file, old_positions) = shuffled_file(edit rng, first)
   (new_file, new_positions) = shuffled_file(edit rng, second)
   found = comparison.compare(build.load(old_file), build.load(new_file))
+  verdicts = judge(found).verdicts
   own_pairs = List.filled_by(fix.before.size, number => {
     members = [old_positions[number], found.old_count + new_positions[number]]
-    found.ledger.entries.filter(entry => entry.members == members)
+    found.ledger.entries.find_where(entry => entry.members == members)
   })
 
-  if fix.keepers.any(keeper => not own_pairs[keeper].is_empty()) {
-    expect own_pairs[fix.caller].all(entry => found.verdict(entry) is :edited)
+  if fix.keepers.any(keeper => own_pairs[keeper] is not none) {
+    if own_pairs[fix.caller] is some(number) { expect verdicts[number] is :edited }
   }
 }
 

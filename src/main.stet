@@ -7,6 +7,7 @@ import ./audit
 import ./build { Build }
 import ./comparison { Comparison }
 import ./expectations
+import ./judgment { judge }
 import ./permits
 import ./report
 
@@ -44,8 +45,9 @@ fn compare(before: cli.File, after: cli.File, listing: Listing) -> u8 {
 
   // The last line that it prints and its exit code both say whether they're the same program.
   claim if succeeds and listing.meant is none {
-    any comparison.compare(_, _) returned found {
-      result == (if found.is_same_program() { 0 } else { 1 })
+    any judge(found) returned judged {
+      comparison.compare(_, _) returned found
+        and result == (if judged.is_same_program() { 0 } else { 1 })
         and io.printed() is some(text)
         and text.ends_with(if result == 0 { "Nothing changed.\n" } else { "The builds differ.\n" })
     }
@@ -62,27 +64,25 @@ fn compare(before: cli.File, after: cli.File, listing: Listing) -> u8 {
   new_bytes = read_file(after)
   found = comparison.compare(load(before, old_bytes), load(after, new_bytes))
   if listing.meant is some(file) { return check(found, file, listing.all) }
-  verdicts = found.verdicts()
-  print(report.write(found, verdicts, listing.all))
-  if found.has_changes(verdicts) { 1 } else { 0 }
+  judged = judge(found)
+  print(report.write(judged, listing.all))
+  if judged.has_changes() { 1 } else { 0 }
 }
 
 fn check(found: Comparison, file: cli.File, lists_all: Bool) -> u8 {
   // It checks this comparison's own verdicts against the lines of this file.
-  claim before audit.check(audited, verdicts, granted) {
-    identical(audited, found)
-      and verdicts == found.verdicts()
-      and any read_file(source) returned bytes {
-        identical(source, file) and any expectations.parse(parsed) returned lines {
-          parsed == bytes and permits.look_up(found, lines) returned granted
-        }
+  claim before audit.check(judged, granted) {
+    judge(found) returned judged and any read_file(source) returned bytes {
+      identical(source, file) and any expectations.parse(parsed) returned lines {
+        parsed == bytes and permits.look_up(found, lines) returned granted
       }
+    }
   }
 
   // The last line that it prints and its exit code both say whether that passed.
   claim if succeeds {
-    any audit.check(_, verdicts, _) returned checked {
-      result == (if checked.passes(verdicts) { 0 } else { 1 })
+    any audit.check(judged, _) returned checked {
+      result == (if checked.passes(judged.verdicts) { 0 } else { 1 })
         and io.printed() is some(text)
         and text.ends_with(
           if result == 0 {
@@ -97,10 +97,10 @@ fn check(found: Comparison, file: cli.File, lists_all: Bool) -> u8 {
   bytes = read_file(file)
   lines = expectations.parse(bytes) catch e { fail Trouble { message: "{file.text()}: {e}" } }
   granted = permits.look_up(found, lines) catch e { fail Trouble { message: "{file.text()}: {e}" } }
-  verdicts = found.verdicts()
-  checked = audit.check(found, verdicts, granted)
-  print(report.write_audit(found, verdicts, lines, checked, lists_all))
-  if checked.passes(verdicts) { 0 } else { 1 }
+  judged = judge(found)
+  checked = audit.check(judged, granted)
+  print(report.write_audit(judged, lines, checked, lists_all))
+  if checked.passes(judged.verdicts) { 0 } else { 1 }
 }
 
 fn read_file(file: cli.File) -> List<u8> {

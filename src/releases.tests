@@ -6,6 +6,7 @@ import ./audit
 import ./build
 import ./comparison
 import ./expectations
+import ./judgment { judge }
 import ./permits
 import ./report
 
@@ -206,9 +207,9 @@ fn try_release(edit rng: Rng) -> Text {
   versions = random_versions(edit rng)
   (old_file, new_file) = (versions[0].file(), versions[1].file())
   found = comparison.compare(build.load(old_file), build.load(new_file))
-  verdicts = found.verdicts()
+  judged = judge(found)
   lists_all = rng.chance(0.3)
-  plain = report.write(found, verdicts, lists_all)
+  plain = report.write(judged, lists_all)
   totals_at = plain.find_bytes("old functions:") else panic("each build has a function")
   parts = parts_of(plain[..totals_at].trim_end())
   totals = plain[totals_at..].trim_end().cut_last('\n').0 + "\n"
@@ -216,8 +217,8 @@ fn try_release(edit rng: Rng) -> Text {
   meant = List.filled_by(rng.below(4), _ => random_line(edit rng, parts, versions))
   comment = ["", "", ";a", " ; but not b c d"][rng.below(4)]
   lines = expectations.parse(meant.map(words => words.join(" ") + comment).join("\n"))
-  checked = audit.check(found, verdicts, permits.look_up(found, lines))
-  text = report.write_audit(found, verdicts, lines, checked, lists_all)
+  checked = audit.check(judged, permits.look_up(found, lines))
+  text = report.write_audit(judged, lines, checked, lists_all)
   expect text == expected_report(parts, totals, meant, versions, lists_all)
   text
 }

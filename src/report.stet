@@ -3,48 +3,44 @@
 import parallel
 import ./audit { Audit, Upset }
 import ./build { address_text }
-import ./comparison { Comparison, Verdict }
+import ./comparison { Comparison }
 import ./executable { Kind }
 import ./expectations { Line }
+import ./judgment { Judgment }
 import ./listing
+import ./verdicts { Verdict }
 
-// `verdicts` has one for each entry. What's unchanged is only counted, unless `lists_all` is set.
-pub fn write(comparison: Comparison, verdicts: [Verdict], lists_all: Bool) -> Text {
-  proved require comparison.is_judged_by(verdicts)
-
+// What's unchanged is only counted, unless `lists_all` is set.
+pub fn write(judged: Judgment, lists_all: Bool) -> Text {
   claim result.ends_with(
-    if comparison.is_same_program() { "Nothing changed.\n" } else { "The builds differ.\n" }
+    if judged.is_same_program() { "Nothing changed.\n" } else { "The builds differ.\n" }
   )
 
+  comparison = judged.found
+  verdicts = judged.verdicts
   listed = in_order(comparison, verdicts, verdict => lists_all or verdict is not :unchanged)
   sections =
     parallel.map(listed, number => section(comparison, number, verdicts[number], lists_all))
   var text = sections.join("")
   if not comparison.starts_alike() { text.add(entry_point_line(comparison)) }
   add_totals(edit text, comparison, verdicts)
-  text.add(
-    if comparison.has_changes(verdicts) { "The builds differ.\n" } else { "Nothing changed.\n" }
-  )
+  text.add(if judged.has_changes() { "The builds differ.\n" } else { "Nothing changed.\n" })
   text
 }
 
 // The same, with the changes sorted by whether some line allows them. Identical twins are only
 // counted too, unless `lists_all` is set.
-pub fn write_audit(
-  comparison: Comparison,
-  verdicts: [Verdict],
-  lines: [Line],
-  audit: Audit,
-  lists_all: Bool,
-) -> Text {
+pub fn write_audit(judged: Judgment, lines: [Line], audit: Audit, lists_all: Bool) -> Text {
   claim result.ends_with(
-    if audit.passes(verdicts) {
+    if audit.passes(judged.verdicts) {
       "Everything is as expected.\n"
     } else {
       "The builds aren't as expected.\n"
     }
   )
 
+  comparison = judged.found
+  verdicts = judged.verdicts
   var unexpected = List<Text>(), allowed = List<Text>(), rest = List<Text>()
   listed = in_order(comparison, verdicts, verdict => lists_all or verdict.is_change)
   sections =

@@ -2,11 +2,13 @@
 import random { Rng }
 import ./blocks
 import ./build
-import ./comparison { Comparison, Verdict }
+import ./comparison { Comparison }
 import ./interpreter
+import ./judgment { judge }
 import ./listing
 import ./programs { Layout, Program, lay_out, random_program, two_versions, with_swaps }
 import ./report
+import ./verdicts { Verdict }
 
 // An entry, in terms of the programs and not their layouts.
 data Outcome { verdict: Verdict, olds: List<Size>, news: List<Size> }
@@ -18,13 +20,17 @@ fn compared(before: Layout, after: Layout) -> Comparison {
 fn outcomes(before: Layout, after: Layout) -> List<Outcome> {
   found = compared(before, after)
   count = before.symbols.size
-  found.ledger.entries
-    .map(entry => Outcome {
-      verdict: found.verdict(entry),
-      olds: entry.members.filter(n => n < count).map(n => before.symbols[n]).sorted(),
-      news: entry.members.filter(n => n >= count).map(n => after.symbols[n - count]).sorted(),
-    })
-    .sorted_by(outcome => (outcome.olds, outcome.news))
+  verdicts = judge(found).verdicts
+  all = List.filled_by(verdicts.size, number => {
+    members = found.ledger.entries[number].members
+    Outcome {
+      verdict: verdicts[number],
+      olds: members.filter(n => n < count).map(n => before.symbols[n]).sorted(),
+      news: members.filter(n => n >= count).map(n => after.symbols[n - count]).sorted(),
+    }
+  })
+
+  all.sorted_by(outcome => (outcome.olds, outcome.news))
 }
 
 test "moving and renaming is never an edit, and no function gets the wrong partner" (seed: u32) {
@@ -32,7 +38,7 @@ test "moving and renaming is never an edit, and no function gets the wrong partn
   program = random_program(edit rng)
   (before, after) = (lay_out(edit rng, program), lay_out(edit rng, program))
   found = compared(before, after)
-  expect not found.has_changes(found.verdicts())
+  expect not judge(found).has_changes()
   expect outcomes(before, after).all(outcome => outcome.olds == outcome.news)
 }
 
@@ -135,9 +141,10 @@ test "functions that are reported as the same behave alike" (seed: u32) {
   (before, after) = two_versions(edit rng)
   (old_layout, new_layout) = (lay_out(edit rng, before), lay_out(edit rng, after))
   found = compared(old_layout, new_layout)
-  for entry in found.ledger.entries {
+  verdicts = judge(found).verdicts
+  for number, entry in found.ledger.entries {
     first = entry.members[0]
-    if found.verdict(entry).is_change or found.items[first].symbol.kind is :data { continue }
+    if verdicts[number].is_change or found.items[first].symbol.kind is :data { continue }
     for member in entry.members[1..] {
       for input in 0..4 {
         expect behavior(found, member, u64(input)) == behavior(found, first, u64(input))
@@ -153,10 +160,11 @@ test "a pair's listing shows a difference just when it was edited, and has every
   (before, after) = two_versions(edit rng)
   (old_layout, new_layout) = (lay_out(edit rng, before), lay_out(edit rng, after))
   found = compared(old_layout, new_layout)
-  for entry in found.ledger.entries {
+  verdicts = judge(found).verdicts
+  for number, entry in found.ledger.entries {
     [old_node, new_node] = entry.members else continue
     expect listing.of_pair(found, old_node, new_node, false).is_empty()
-      == (found.verdict(entry) is :unchanged)
+      == (verdicts[number] is :unchanged)
 
     (old_body, new_body) = (found.items[old_node].body, found.items[new_node].body)
     pairs = blocks.pair_up(old_body, new_body)
@@ -171,15 +179,16 @@ test "the short report lists every change, and its totals are those of the entri
   (before, after) = two_versions(edit rng)
   (old_layout, new_layout) = (lay_out(edit rng, before), lay_out(edit rng, after))
   found = compared(old_layout, new_layout)
-  verdicts = found.verdicts()
-  text = report.write(found, verdicts, false)
+  judged = judge(found)
+  verdicts = judged.verdicts
+  text = report.write(judged, false)
   for word in ["edited", "removed", "added", "ambiguous"] {
     expect text.lines().count(line => line.starts_with(word))
       == verdicts.count(verdict => verdict.name.starts_with(word))
   }
 
   // If the builds differ, it says where.
-  expect found.has_changes(verdicts)
+  expect judged.has_changes()
     == (verdicts.any(verdict => verdict.is_change) or text.contains("the entry point was"))
 
   all = outcomes(old_layout, new_layout)
@@ -205,7 +214,7 @@ test "the full report names everything in both builds exactly once" (seed: u32) 
   (before, after) = two_versions(edit rng)
   (old_layout, new_layout) = (lay_out(edit rng, before), lay_out(edit rng, after))
   found = compared(old_layout, new_layout)
-  text = report.write(found, found.verdicts(), true)
+  text = report.write(judge(found), true)
   var olds = List<Str>(), news = List<Str>()
   for line in text.lines() {
     match line.words()
@@ -246,7 +255,7 @@ fn with_more_sums(take program: Program) -> Program {
 // The report with --all, with the words of each instruction that commutes in a fixed order.
 fn report_without_order(before: [u8], after: [u8]) -> List<Text> {
   found = comparison.compare(build.load(before), build.load(after))
-  text = report.write(found, found.verdicts(), true)
+  text = report.write(judge(found), true)
   text.lines().map(line => {
     var words = line.words().map(word => "{word.trim_suffix(",")}")
     if words.any(word => word is "add" | "mul" | "and" | "or" | "xor")
@@ -388,8 +397,9 @@ test "twins pass as identical just when no run could use them in a new pattern" 
     }
   }
 
-  for entry in found.ledger.entries {
-    if entry.basis is :twins and found.verdict(entry) is :ambiguous_changed {
+  verdicts = judge(found).verdicts
+  for number, entry in found.ledger.entries {
+    if entry.basis is :twins and verdicts[number] is :ambiguous_changed {
       expect at_risk.any(outcome => outcome.olds.has(layouts[0].symbols[entry.members[0]]))
     }
   }

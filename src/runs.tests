@@ -5,12 +5,13 @@ import random
 import ./build
 import ./comparison
 import ./interpreter { run_build }
+import ./judgment { judge }
 import ./programs { lay_out, program_of_twins, rewire }
 import ./samples { file_of }
 
 fn is_said_to_differ(before: [u8], after: [u8]) -> Bool {
   found = comparison.compare(build.load(before), build.load(after))
-  found.has_changes(found.verdicts())
+  judge(found).has_changes()
 }
 
 fn run_alike(before: [u8], after: [u8]) -> Bool {

@@ -3,6 +3,7 @@ import ./assembler
 import ./build
 import ./comparison
 import ./executable
+import ./judgment { judge }
 import ./machine { Instruction }
 
 // The program starts in the function `main`.
@@ -25,8 +26,8 @@ pub fn changes(before: Str, after: Str) -> List<Text> {
 
   found = comparison.compare(build.load(old_file), build.load(new_file))
   var lines = List<Text>()
-  for entry in found.ledger.entries {
-    verdict = found.verdict(entry)
+  for number, verdict in judge(found).verdicts {
+    entry = found.ledger.entries[number]
     if verdict is :unchanged { continue }
     olds = entry.members.filter(node => node < found.old_count).map(node => labels[node])
     news = entry.members.filter(node => node >= found.old_count).map(node => labels[node])
