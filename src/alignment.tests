@@ -1,8 +1,7 @@
-import ./samples { file_of }
+import ./samples { compare_files, file_of }
 
 fn aligned(before: Str, after: Str) -> Alignment {
-  (old_file, new_file) = (file_of("function main/{before}"), file_of("function main/{after}"))
-  found = comparison.compare(build.load(old_file), build.load(new_file))
+  found = compare_files(file_of("function main/{before}"), file_of("function main/{after}"))
   align(found, 0, found.old_count)
 }
 

@@ -1,14 +1,9 @@
-import ./assembler
-import ./build
+import ./samples { compare_files, file_of, labels_in }
 
 // The labels of what's in the area of these names, in a build that's compared with itself.
-fn area_of(names: Str, lines: Str, entry: Str = "main") -> Text {
-  file = assembler.assemble("entry {entry}\n" + lines.replace("/", "\n"))
-  labels = lines.split('/').filter_map(line => {
-    if line.words().list() is ["function" | "data", label, ..] { "{label}" } else { none }
-  })
-
-  found = comparison.compare(build.load(file), build.load(file))
+fn area_of(names: Str, lines: Str) -> Text {
+  (file, labels) = (file_of(lines), labels_in(lines))
+  found = compare_files(file, file)
   nodes: List<Size> = List.filled_by(found.items.size, node => node)
   named = nodes.filter(node => names.words().has(found.items[node].symbol.name))
   areas = Areas.new(found, [named])
@@ -52,9 +47,9 @@ test "code that never runs uses nothing" {
 }
 
 test "the entry point is never a helper, and what it uses isn't either" {
-  lines = "function .s/call a/call .f/ret/function a/call .s/call .f/call .g/ret"
+  lines = "entry .s/function .s/call a/call .f/ret/function a/call .s/call .f/call .g/ret"
     + "/function .f/ret/function .g/ret"
-  expect area_of("a", lines, entry: ".s") == "a .g"
+  expect area_of("a", lines) == "a .g"
 }
 
 test "each of several batches of groups gets its own areas" {
@@ -63,8 +58,8 @@ test "each of several batches of groups gets its own areas" {
     text.add("function f{n}\ncall .h{n}\nret\nfunction .h{n}\nret\n")
   }
 
-  file = assembler.assemble(text)
-  found = comparison.compare(build.load(file), build.load(file))
+  file = file_of(text)
+  found = compare_files(file, file)
 
   // The second batch is empty.
   groups: List<List<Size>> = List.filled_by(200, n => if n / 64 == 1 { [] } else { [2 * n] })

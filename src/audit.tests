@@ -1,13 +1,10 @@
-import ./build
 import ./expectations
 import ./judgment { judge }
-import ./samples { file_of }
-import ./comparison
+import ./samples { compare_files, file_of }
 
 // Each change's verdict and the line that allows it, then the idle lines, and then the answer.
 fn outcome(before: Str, after: Str, lines: Str) -> Text {
-  (old_file, new_file) = (file_of(before), file_of(after))
-  found = comparison.compare(build.load(old_file), build.load(new_file))
+  found = compare_files(file_of(before), file_of(after))
   judged = judge(found)
   audit = check(judged, permits.look_up(found, expectations.parse(lines.replace("/", "\n"))))
   var parts = List<Text>()

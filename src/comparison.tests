@@ -1,14 +1,11 @@
-import ./assembler
 import ./audit
 import ./judgment { judge }
 import ./reach
-import ./samples { file_of }
+import ./samples { compare_files, file_of }
 import ./verdicts { Verdict }
 
 fn verdicts_of(before: Str, after: Str) -> List<Verdict> {
-  (old_file, new_file) = (file_of(before), file_of(after))
-  judge(compare(build.load(old_file), build.load(new_file))).verdicts
-    .sorted_by(verdict => Int(verdict))
+  judge(compare_files(file_of(before), file_of(after))).verdicts.sorted_by(verdict => Int(verdict))
 }
 
 const main = "function main/call .f/addr r0, .d/ret"
@@ -37,13 +34,10 @@ test "what has no partner was removed or added" {
 }
 
 test "starting in a different function is a change" {
-  (old_file, new_file) = (
-    file_of("function main/ret/function .f/set r0, 1/ret"),
-    assembler.assemble("entry .f\nfunction main\nret\nfunction .f\nset r0, 1\nret"),
-  )
-  comparison = compare(build.load(old_file), build.load(new_file))
-  expect judge(comparison).verdicts == [:unchanged, :unchanged]
-  expect judge(comparison).has_changes()
+  lines = "function main/ret/function .f/set r0, 1/ret"
+  judged = judge(compare_files(file_of(lines), file_of("entry .f/{lines}")))
+  expect judged.verdicts == [:unchanged, :unchanged]
+  expect judged.has_changes()
 }
 
 test "using the other of two equal variables is a change" {
@@ -101,7 +95,7 @@ test "a tower of twins that nothing calls is the same as itself" {
   }
 
   file = file_of(text)
-  found = compare(build.load(file), build.load(file))
+  found = compare_files(file, file)
   expect not judge(found).has_changes()
 }
 
@@ -109,13 +103,13 @@ test "a build gets to all that its entry point leads to, around loops too" {
   file = file_of(
     "function main/call .b/ret/function .a/call main/ret/function .b/call main/addr r0, .d/ret/{d}"
   )
-  expect reach.live_nodes(compare(build.load(file), build.load(file)))
+  expect reach.live_nodes(compare_files(file, file))
     == [true, false, true, true, true, false, true, true]
 }
 
 // A comparison with these entries, in place of the matcher's.
 fn mismatched(old_file: [u8], new_file: [u8], entries: [(List<Size>, ledger.Basis)]) -> Comparison {
-  found = compare(build.load(old_file), build.load(new_file))
+  found = compare_files(old_file, new_file)
   var careless = Ledger.new(found.items.size)
   for (members, basis) in entries { careless.record(members, basis) }
   Comparison { ..found, ledger: careless }

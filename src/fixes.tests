@@ -2,9 +2,8 @@
 // are full of lookalikes, so that few functions have a distinctive fingerprint.
 import random { Rng }
 import ./assembler
-import ./build
-import ./comparison
 import ./judgment { judge }
+import ./samples { compare_files }
 
 // A function of one instruction and then its calls, or else one byte of data.
 data Piece { is_named: Bool = false, op: Text, constant: Int, callees: List<Size> }
@@ -104,7 +103,7 @@ fn shuffled_file(edit rng: Rng, pieces: [Piece]) -> (List<u8>, List<Size>) {
 fn expect_edit_is_kept(edit rng: Rng, first: [Piece], second: [Piece], fix: Fix) {
   (old_file, old_positions) = shuffled_file(edit rng, first)
   (new_file, new_positions) = shuffled_file(edit rng, second)
-  found = comparison.compare(build.load(old_file), build.load(new_file))
+  found = compare_files(old_file, new_file)
   verdicts = judge(found).verdicts
   own_pairs = List.filled_by(fix.before.size, number => {
     members = [old_positions[number], found.old_count + new_positions[number]]

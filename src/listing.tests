@@ -1,9 +1,8 @@
-import ./samples { file_of }
+import ./samples { compare_files, file_of }
 
 // Lists the edit to the first symbol.
 fn listed(before: Str, after: Str) -> List<Text> {
-  (old_file, new_file) = (file_of(before), file_of(after))
-  found = comparison.compare(build.load(old_file), build.load(new_file))
+  found = compare_files(file_of(before), file_of(after))
   of_pair(found, 0, found.old_count, false).lines().map(line => "{line}")
 }
 

@@ -1,7 +1,5 @@
 import random { Rng }
-import ./build
-import ./comparison
-import ./samples { changes, file_of }
+import ./samples { changes, compare_files, file_of }
 
 // Named functions a, b, c and so on, each of which calls the function with that letter.
 fn callers(callees: Str) -> Text {
@@ -221,8 +219,7 @@ test "where sites disagree, the best pair is made, and those that are level are 
   var rng = random.new(seed)
   before = random_election(edit rng)
   after = random_election(edit rng)
-  (old_file, new_file) = (before.file(), after.file())
-  found = comparison.compare(build.load(old_file), build.load(new_file))
+  found = compare_files(before.file(), after.file())
   for was in 0..3 {
     for now in 0..3 {
       var rivals = List<(Int, Bool)>()

@@ -1,14 +1,10 @@
-import ./build
-import ./samples { file_of }
+import ./samples { compare_files, file_of }
 
 // The assembler refuses a label that's used twice, so `twin2` is renamed in the file.
 fn permits_for(text: Str, before: Str, after: Str) -> List<Permit> fails Error {
   (old_file, new_file) =
     (file_of(before).replace("twin2", "twin1"), file_of(after).replace("twin2", "twin1"))
-  found = (comparison.compare(build.load(old_file), build.load(new_file))) catch e {
-    panic("{e.reason}")
-  }
-
+  found = compare_files(old_file, new_file) catch e { panic("{e.reason}") }
   look_up(found, expectations.parse(text))
 }
 

@@ -186,6 +186,7 @@ pub fn rewire(edit rng: Rng, edit program: Program) {
 }
 
 // Two versions of a program with a few edits between them, or now and then two unrelated
+// programs.
 pub fn two_versions(edit rng: Rng) -> (Program, Program) {
   has_twins = rng.chance(0.3)
   before = if has_twins { program_of_twins(edit rng) } else { random_program(edit rng) }

@@ -1,14 +1,13 @@
-// Tries --expect on random releases, against a slow model that's written from the ticket. The model
+// Tries --expect on random releases, against a slow model that's written from README.md. The model
 // takes its changes from the report without --expect, and its uses from the source of the builds.
 import random { Rng }
 import ./assembler
 import ./audit
-import ./build
-import ./comparison
 import ./expectations
 import ./judgment { judge }
 import ./permits
 import ./report
+import ./samples { compare_files }
 
 // A function uses some symbols, returns, and then has a use that never runs. Data only has a value.
 data Source { is_data: Bool, name: Text?, value: Int, uses: List<Size>, dead_use: Size }
@@ -205,8 +204,7 @@ fn expected_report(
 
 fn try_release(edit rng: Rng) -> Text {
   versions = random_versions(edit rng)
-  (old_file, new_file) = (versions[0].file(), versions[1].file())
-  found = comparison.compare(build.load(old_file), build.load(new_file))
+  found = compare_files(versions[0].file(), versions[1].file())
   judged = judge(found)
   lists_all = rng.chance(0.3)
   plain = report.write(judged, lists_all)

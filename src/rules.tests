@@ -8,17 +8,14 @@ import ./judgment { judge }
 import ./listing
 import ./programs { Layout, Program, lay_out, random_program, two_versions, with_swaps }
 import ./report
+import ./samples { compare_files }
 import ./verdicts { Verdict }
 
 // An entry, in terms of the programs and not their layouts.
 data Outcome { verdict: Verdict, olds: List<Size>, news: List<Size> }
 
-fn compared(before: Layout, after: Layout) -> Comparison {
-  comparison.compare(build.load(before.file), build.load(after.file))
-}
-
 fn outcomes(before: Layout, after: Layout) -> List<Outcome> {
-  found = compared(before, after)
+  found = compare_files(before.file, after.file)
   count = before.symbols.size
   verdicts = judge(found).verdicts
   all = List.filled_by(verdicts.size, number => {
@@ -37,7 +34,7 @@ test "moving and renaming is never an edit, and no function gets the wrong partn
   var rng = random.new(seed)
   program = random_program(edit rng)
   (before, after) = (lay_out(edit rng, program), lay_out(edit rng, program))
-  found = compared(before, after)
+  found = compare_files(before.file, after.file)
   expect not judge(found).has_changes()
   expect outcomes(before, after).all(outcome => outcome.olds == outcome.news)
 }
@@ -104,7 +101,7 @@ test "a name makes a pair, and different names are only paired if they have the 
   for edit function in before.functions { function.is_named = rng.chance(0.5) }
   for edit function in after.functions { function.is_named = rng.chance(0.5) }
   (old_layout, new_layout) = (lay_out(edit rng, before), lay_out(edit rng, after))
-  found = compared(old_layout, new_layout)
+  found = compare_files(old_layout.file, new_layout.file)
   for entry in found.ledger.entries {
     [old_node, new_node] = entry.members else continue
     (one, other) = (found.items[old_node], found.items[new_node])
@@ -139,8 +136,7 @@ fn behavior(found: Comparison, node: Size, seed: u64) -> List<u64> {
 test "functions that are reported as the same behave alike" (seed: u32) {
   var rng = random.new(seed)
   (before, after) = two_versions(edit rng)
-  (old_layout, new_layout) = (lay_out(edit rng, before), lay_out(edit rng, after))
-  found = compared(old_layout, new_layout)
+  found = compare_files(lay_out(edit rng, before).file, lay_out(edit rng, after).file)
   verdicts = judge(found).verdicts
   for number, entry in found.ledger.entries {
     first = entry.members[0]
@@ -158,8 +154,7 @@ test "a pair's listing shows a difference just when it was edited, and has every
 ) {
   var rng = random.new(seed)
   (before, after) = two_versions(edit rng)
-  (old_layout, new_layout) = (lay_out(edit rng, before), lay_out(edit rng, after))
-  found = compared(old_layout, new_layout)
+  found = compare_files(lay_out(edit rng, before).file, lay_out(edit rng, after).file)
   verdicts = judge(found).verdicts
   for number, entry in found.ledger.entries {
     [old_node, new_node] = entry.members else continue
@@ -178,7 +173,7 @@ test "the short report lists every change, and its totals are those of the entri
   var rng = random.new(seed)
   (before, after) = two_versions(edit rng)
   (old_layout, new_layout) = (lay_out(edit rng, before), lay_out(edit rng, after))
-  found = compared(old_layout, new_layout)
+  found = compare_files(old_layout.file, new_layout.file)
   judged = judge(found)
   verdicts = judged.verdicts
   text = report.write(judged, false)
@@ -212,8 +207,7 @@ test "the short report lists every change, and its totals are those of the entri
 test "the full report names everything in both builds exactly once" (seed: u32) {
   var rng = random.new(seed)
   (before, after) = two_versions(edit rng)
-  (old_layout, new_layout) = (lay_out(edit rng, before), lay_out(edit rng, after))
-  found = compared(old_layout, new_layout)
+  found = compare_files(lay_out(edit rng, before).file, lay_out(edit rng, after).file)
   text = report.write(judge(found), true)
   var olds = List<Str>(), news = List<Str>()
   for line in text.lines() {
@@ -254,7 +248,7 @@ fn with_more_sums(take program: Program) -> Program {
 
 // The report with --all, with the words of each instruction that commutes in a fixed order.
 fn report_without_order(before: [u8], after: [u8]) -> List<Text> {
-  found = comparison.compare(build.load(before), build.load(after))
+  found = compare_files(before, after)
   text = report.write(judge(found), true)
   text.lines().map(line => {
     var words = line.words().map(word => "{word.trim_suffix(",")}")
@@ -300,7 +294,8 @@ test "among swaps, a new read that renumbers the variables is the only step mark
   var program = loop_of_sums(edit rng)
   before = lay_out(edit rng, program)
   program.functions[0].blocks[0].lines.push(programs.Line { text: "store %{rng.below(3)}, r6, 0" })
-  text = listing.of_pair(compared(before, lay_out(edit rng, program)), 0, 1, false)
+  found = compare_files(before.file, lay_out(edit rng, program).file)
+  text = listing.of_pair(found, 0, 1, false)
   marked = text.lines().filter(line => line.starts_with("    -") or line.starts_with("    +"))
   expect marked is [line] and line.contains("store")
   expect text.count("edited block") == 1
@@ -380,7 +375,7 @@ test "twins pass as identical just when no run could use them in a new pattern" 
   versions = twins_that_come_into_use(edit rng)
   layouts = versions.map(version => lay_out(edit rng, version))
   all = outcomes(layouts[0], layouts[1])
-  found = compared(layouts[0], layouts[1])
+  found = compare_files(layouts[0].file, layouts[1].file)
   var at_risk = List<Outcome>()
   for side, version in versions {
     members = all.map(outcome => if side == 0 { outcome.olds } else { outcome.news })
@@ -444,7 +439,7 @@ test "one changed constant in code that can run is all that its listing marks" (
   (was, now) = (line.constant, programs.with_bit_flipped(edit rng, line.constant))
   line.constant = now
   after = lay_out(edit rng, program)
-  found = compared(before, after)
+  found = compare_files(before.file, after.file)
   text = listing.of_pair(found, found.roots.before, found.roots.after, false)
   marked = text.lines().filter(each => each.starts_with("    -") or each.starts_with("    +"))
   expect marked.map(each => "{Char(each[4])}{each.cut_last(',').1 else ""}")

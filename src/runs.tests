@@ -2,15 +2,13 @@
 // from their entry points. The runs don't use the matcher's pairs, so they'd show twins that it
 // mixed up.
 import random
-import ./build
-import ./comparison
 import ./interpreter { run_build }
 import ./judgment { judge }
 import ./programs { lay_out, program_of_twins, rewire }
-import ./samples { file_of }
+import ./samples { compare_files, file_of }
 
 fn is_said_to_differ(before: [u8], after: [u8]) -> Bool {
-  found = comparison.compare(build.load(before), build.load(after))
+  found = compare_files(before, after)
   judge(found).has_changes()
 }
 
