@@ -1,15 +1,16 @@
-// These tests run the real main on a simulated machine.
+// These tests run the real main on a simulated machine, to try its commands and exit codes. The
+// tests of each rule are in a file for its subject, and share the helpers here.
 import codec
 import server/scenarios { CommandResult, run_command }
 import ./samples { file_of }
 
-fn with_files(files: [(Str, [u8])], scene: fn()) {
+pub fn with_files(files: [(Str, [u8])], scene: fn()) {
   scenarios.run(main, autostart: false, files: files, scene)
 }
 
 // Runs `compare` on two builds, which are written as `file_of` takes them. If there's a `meant`,
 // it's the text of the file for --expect.
-fn run_compare(
+pub fn run_compare(
   before: Str,
   after: Str,
   meant: Str? = none,
@@ -29,7 +30,7 @@ fn run_compare(
   outcome
 }
 
-fn refusal(message: Str) -> CommandResult {
+pub fn refusal(message: Str) -> CommandResult {
   CommandResult { exit_code: 2, stderr: "builddiff: {message}\n" }
 }
 
@@ -302,294 +303,6 @@ test "a real majority wins against equal code" with scenarios {
   }
 }
 
-const old_rate = "function main/call tax/call debug/ret/function tax/muli r0, r0, 19/ret"
-  + "/function debug/store r0, r1, 0/ret/function .x/ret/function .y/ret"
-
-const new_rate = "function main/call tax/ret/function .x/ret"
-  + "/function tax/muli r0, r0, 20/ret/function .y/ret/data limit 9"
-
-test "a release with just the changes that were meant exits with 0" with scenarios {
-  meant = "; the new rate\nedited tax\n\nremoved debug\n  edited\t0x0\nadded limit\n"
-  expect run_compare(old_rate, new_rate, meant) == CommandResult {
-    stdout: """
-      line 5 allows: edited function 0x0000 <main> -> 0x0000 <main>, paired by its name
-        edited block 0x0000 -> 0x0000
-            0x0000  call 0x0018 <tax>
-          - 0x0008  call 0x0028 <debug>
-            0x0008  ret
-      line 2 allows: edited function 0x0018 <tax> -> 0x0018 <tax>, paired by its name
-        edited block 0x0018 -> 0x0018
-          - 0x0018  muli r0, r0, 19
-          + 0x0018  muli r0, r0, 20
-            0x0020  ret
-      line 4 allows: removed function 0x0028 <debug>
-      line 6 allows: added data 0x0030 <limit>
-
-      old functions: 5 = 0 unchanged + 2 edited + 1 removed + 2 ambiguous
-      new functions: 4 = 0 unchanged + 2 edited + 0 added + 2 ambiguous
-      old data: 0 = 0 unchanged + 0 edited + 0 removed + 0 ambiguous
-      new data: 1 = 0 unchanged + 0 edited + 1 added + 0 ambiguous
-      changes: 4 = 4 allowed + 0 unexpected
-      Everything is as expected.
-
-      """,
-  }
-}
-
-test "unexpected changes come first, and lines that matched nothing last" with scenarios {
-  meant =
-    "edited main\nremoved 0x0028\nedited   limit\nadded 0x0030\nedited 0x0020\nedited rounding\n"
-  expect run_compare(old_rate, new_rate, meant) == CommandResult {
-    exit_code: 1,
-    stdout: """
-      unexpected: edited function 0x0018 <tax> -> 0x0018 <tax>, paired by its name
-        edited block 0x0018 -> 0x0018
-          - 0x0018  muli r0, r0, 19
-          + 0x0018  muli r0, r0, 20
-            0x0020  ret
-      line 1 allows: edited function 0x0000 <main> -> 0x0000 <main>, paired by its name
-        edited block 0x0000 -> 0x0000
-            0x0000  call 0x0018 <tax>
-          - 0x0008  call 0x0028 <debug>
-            0x0008  ret
-      line 2 allows: removed function 0x0028 <debug>
-      line 4 allows: added data 0x0030 <limit>
-      line 3 matched nothing: edited limit
-      line 5 matched nothing: edited 0x0020
-      line 6 matched nothing: edited rounding
-
-      old functions: 5 = 0 unchanged + 2 edited + 1 removed + 2 ambiguous
-      new functions: 4 = 0 unchanged + 2 edited + 0 added + 2 ambiguous
-      old data: 0 = 0 unchanged + 0 edited + 0 removed + 0 ambiguous
-      new data: 1 = 0 unchanged + 0 edited + 1 added + 0 ambiguous
-      changes: 4 = 3 allowed + 1 unexpected
-      The builds aren't as expected.
-
-      """,
-  }
-}
-
-test "inside allows changes to helpers, whatever dead code calls them" with scenarios {
-  top = "function main/call parse/ret/call .f/function parse/call .f/ret"
-  helper = "function .g/addr r1, .f/addr r2, .d/shli r0, r0, 1/ret"
-  before = "{top}/function .f/call .g/ret/{helper}/data .d 1 2"
-  after = "{top}/function .f/call .g/call .h/ret/{helper.replace("r0, 1", "r0, 2")}"
-    + "/function .h/xor r0, r0, r1/ret/data .d 1 3"
-  meant = "inside parse\n"
-  expect run_compare(before, after, meant) == CommandResult {
-    stdout: """
-      line 1 allows: edited function 0x0028 -> 0x0028, paired by resemblance
-        edited block 0x0028 -> 0x0028
-            0x0028  call 0x0040
-          + 0x0030  call 0x0060
-            0x0038  ret
-      line 1 allows: edited function 0x0038 -> 0x0040, paired by its shape
-        edited block 0x0038 -> 0x0040
-            0x0040  addr r1, 0x0028
-            0x0048  addr r2, 0x0070
-          - 0x0048  shli r0, r0, 1
-          + 0x0050  shli r0, r0, 2
-            0x0058  ret
-      line 1 allows: edited data 0x0058 -> 0x0070, paired by its shape
-          - 1 byte at offset 1: 02
-          + 1 byte at offset 1: 03
-      line 1 allows: added function 0x0060
-
-      old functions: 4 = 2 unchanged + 2 edited + 0 removed + 0 ambiguous
-      new functions: 5 = 2 unchanged + 2 edited + 1 added + 0 ambiguous
-      old data: 1 = 0 unchanged + 1 edited + 0 removed + 0 ambiguous
-      new data: 1 = 0 unchanged + 1 edited + 0 added + 0 ambiguous
-      changes: 4 = 4 allowed + 0 unexpected
-      Everything is as expected.
-
-      """,
-  }
-}
-
-const sharers =
-  "function main/call a/call b/ret/function a/call .f/ret" + "/function b/set r0, 1/call .f/ret"
-
-const old_shared = sharers + "/function .f/addi r0, r0, 1/ret"
-const new_shared = sharers + "/function .f/addi r0, r0, 2/ret"
-
-test "what two lines' areas share is in neither" with scenarios {
-  meant = "inside a\ninside b\ninside main\n"
-  expect run_compare(old_shared, new_shared, meant) == CommandResult {
-    exit_code: 1,
-    stdout: """
-      unexpected: edited function 0x0040 -> 0x0040, paired by its shape and where it's used
-        edited block 0x0040 -> 0x0040
-          - 0x0040  addi r0, r0, 1
-          + 0x0040  addi r0, r0, 2
-            0x0048  ret
-      line 1 matched nothing: inside a
-      line 2 matched nothing: inside b
-      line 3 matched nothing: inside main
-
-      old functions: 4 = 3 unchanged + 1 edited + 0 removed + 0 ambiguous
-      new functions: 4 = 3 unchanged + 1 edited + 0 added + 0 ambiguous
-      changes: 1 = 0 allowed + 1 unexpected
-      The builds aren't as expected.
-
-      """,
-  }
-}
-
-test "one line can name all that share it, and --all lists the rest" with scenarios {
-  meant = "inside a b gone\nedited 0x0040\n"
-  expect run_compare(old_shared, new_shared, meant, lists_all: true) == CommandResult {
-    stdout: """
-      line 1 allows: edited function 0x0040 -> 0x0040, paired by its shape and where it's used
-        edited block 0x0040 -> 0x0040
-          - 0x0040  addi r0, r0, 1
-          + 0x0040  addi r0, r0, 2
-            0x0048  ret
-      unchanged function 0x0000 <main> -> 0x0000 <main>, paired by its name
-        unchanged block 0x0000 -> 0x0000
-      unchanged function 0x0018 <a> -> 0x0018 <a>, paired by its name
-        unchanged block 0x0018 -> 0x0018
-      unchanged function 0x0028 <b> -> 0x0028 <b>, paired by its name
-        unchanged block 0x0028 -> 0x0028
-
-      old functions: 4 = 3 unchanged + 1 edited + 0 removed + 0 ambiguous
-      new functions: 4 = 3 unchanged + 1 edited + 0 added + 0 ambiguous
-      changes: 1 = 1 allowed + 0 unexpected
-      Everything is as expected.
-
-      """,
-  }
-}
-
-test "a new use from outside is unexpected, and so is a new entry point" with scenarios {
-  top = "function a/call .f/ret/function b/set r0, 1"
-  before = "entry a/{top}/ret/function .f/load r0, r0, 0/addi r0, r0, 1/ret"
-  after = "entry b/{top}/addr r1, .f/ret/function .f/load r0, r0, 0/addi r0, r0, 2/ret"
-  meant = "inside a\nedited b\n"
-  expect run_compare(before, after, meant) == CommandResult {
-    exit_code: 1,
-    stdout: """
-      unexpected: edited function 0x0020 -> 0x0028, paired by its shape and where it's used
-        edited block 0x0020 -> 0x0028
-            0x0028  load r0, r0, 0
-          - 0x0028  addi r0, r0, 1
-          + 0x0030  addi r0, r0, 2
-            0x0038  ret
-      unexpected: the entry point was 0x0000 <a>, and is 0x0010 <b>
-      line 2 allows: edited function 0x0010 <b> -> 0x0010 <b>, paired by its name
-        edited block 0x0010 -> 0x0010
-            0x0010  set r0, 1
-          + 0x0018  addr r1, 0x0028
-            0x0020  ret
-      line 1 matched nothing: inside a
-
-      old functions: 3 = 1 unchanged + 2 edited + 0 removed + 0 ambiguous
-      new functions: 3 = 1 unchanged + 2 edited + 0 added + 0 ambiguous
-      changes: 3 = 1 allowed + 2 unexpected
-      The builds aren't as expected.
-
-      """,
-  }
-}
-
-test "only inside allows an ambiguous change" with scenarios {
-  before = "function main/call .f/call .f/ret/function .f/load r0, r0, 4/ret"
-  after = "function main/call .f/call .g/ret/function .f/load r0, r0, 8/ret"
-    + "/function .g/load r0, r0, 12/ret"
-  meant = "edited 0x0018\ninside main\n"
-  expect run_compare(before, after, meant) == CommandResult {
-    exit_code: 1,
-    stdout: """
-      line 2 allows: ambiguous function candidates, with a change among them
-        old 0x0018
-        new 0x0018
-        new 0x0028
-      line 1 matched nothing: edited 0x0018
-
-      old functions: 2 = 1 unchanged + 0 edited + 0 removed + 1 ambiguous
-      new functions: 3 = 1 unchanged + 0 edited + 0 added + 2 ambiguous
-      changes: 1 = 1 allowed + 0 unexpected
-      The builds aren't as expected.
-
-      """,
-  }
-}
-
-const calls_both = "function main/call a/call b/ret"
-const old_leaves = calls_both + "/function a/addi r0, r0, 1/ret/function b/shli r0, r0, 2/ret"
-const new_leaves = calls_both + "/function a/addi r0, r0, 3/ret/function b/shli r0, r0, 4/ret"
-
-test "a name in a comment allows nothing" with scenarios {
-  expect run_compare(old_leaves, new_leaves, meant: "inside a ; but not b\n") == CommandResult {
-    exit_code: 1,
-    stdout: """
-      unexpected: edited function 0x0028 <b> -> 0x0028 <b>, paired by its name
-        edited block 0x0028 -> 0x0028
-          - 0x0028  shli r0, r0, 2
-          + 0x0028  shli r0, r0, 4
-            0x0030  ret
-      line 1 allows: edited function 0x0018 <a> -> 0x0018 <a>, paired by its name
-        edited block 0x0018 -> 0x0018
-          - 0x0018  addi r0, r0, 1
-          + 0x0018  addi r0, r0, 3
-            0x0020  ret
-
-      old functions: 3 = 1 unchanged + 2 edited + 0 removed + 0 ambiguous
-      new functions: 3 = 1 unchanged + 2 edited + 0 added + 0 ambiguous
-      changes: 2 = 1 allowed + 1 unexpected
-      The builds aren't as expected.
-
-      """,
-  }
-}
-
-test "an empty file expects no changes" with scenarios {
-  expect run_compare(old_rate, new_rate, meant: "").exit_code == 1
-  expect run_compare(old_rate, old_rate, meant: "") == CommandResult {
-    stdout: """
-      old functions: 5 = 3 unchanged + 0 edited + 0 removed + 2 ambiguous
-      new functions: 5 = 3 unchanged + 0 edited + 0 added + 2 ambiguous
-      changes: 0 = 0 allowed + 0 unexpected
-      Everything is as expected.
-
-      """,
-  }
-}
-
-test "a file of expected changes that can't be used exits with 2, and no report" with scenarios {
-  expect run_compare(old_shared, new_shared, meant: "; the fix\ninside a b\nchanged a\n")
-    == refusal("meant: line 3: expected edited, removed, added or inside")
-
-  (old_file, new_file) = (file_of(old_shared), file_of(new_shared))
-  with_files([("old", old_file), ("new", new_file)], () => {
-    expect run_command("compare old new --expect lost") == refusal("lost: no such file or folder")
-  })
-}
-
-test "so does a second --expect" with scenarios {
-  file = file_of("function main/ret")
-  with_files([("build", file), ("meant", "edited main\n"), ("more", "; nothing else\n")], () => {
-    for second in ["--expect more", "--expect meant", "--all --expect=more"] {
-      expect run_command("compare build build --expect meant {second}")
-        == refusal("--expect was given twice (see --help)")
-    }
-
-    expect run_command("compare build build --all --expect more --all").exit_code == 0
-  })
-}
-
-test "so does a line whose names are all in its comment" with scenarios {
-  expect run_compare(old_leaves, new_leaves, meant: "inside a b; both\ninside ; a\n")
-    == refusal("meant: line 2: expected a name after inside")
-}
-
-test "so does a name that several things have" with scenarios {
-  file = file_of("function main/ret/data twin1 1/data twin2 2").replace("twin2", "twin1")
-  with_files([("build", file), ("meant", "edited main\ninside twin1")], () => {
-    expect run_command("compare build build --expect meant")
-      == refusal("meant: line 2: 2 things in the old build are named twin1")
-  })
-}
-
 test "registers that commute are swapped in every such instruction" with scenarios {
   before = "function main/add r0, r1, r2/mul r3, r3, r0/call .f/beq r0, r4, a/bne r5, r0, a"
     + "/set r0, 1/a:/ret/function .f/and r0, r0, r1/or r2, r4, r3/xor r0, r2, r0/ret"
@@ -795,7 +508,7 @@ test "twins that use nothing ambiguous don't stop it" with scenarios {
 test "a longer function is paired by its callers, and not with a new one of its old shape"
     with scenarios {
   callers = "function a/call .f/ret/function b/call .f/ret"
-  before = "{calls_both}/{callers}/function .f/load r0, r0, 4/ret"
+  before = "function main/call a/call b/ret/{callers}/function .f/load r0, r0, 4/ret"
   after = "function main/call a/call b/call .g/ret/{callers}"
     + "/function .f/load r0, r0, 4/addi r0, r0, 1/ret/function .g/load r0, r0, 64/ret"
   meant = "edited main\nedited 0x38\nadded 0x58\n"
@@ -824,7 +537,7 @@ test "a longer function is paired by its callers, and not with a new one of its 
 }
 
 test "the same fix in two copies is two edits" with scenarios {
-  before = "{calls_both}/function a/call .f/ret/function b/call .g/ret"
+  before = "function main/call a/call b/ret/function a/call .f/ret/function b/call .g/ret"
     + "/function .f/load r0, r0, 4/ret/function .g/load r0, r0, 4/ret"
   after = before.replace("r0, 4", "r0, 4/andi r0, r0, 127")
   expect run_compare(before, after, meant: "inside a\ninside b\n") == CommandResult {
