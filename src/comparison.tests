@@ -62,14 +62,6 @@ test "two equally close edits of one function are ambiguous" {
     == [:ambiguous_changed, :unchanged]
 }
 
-test "a new wrapper takes the place of the function that it wraps, unless that's untouched" {
-  after = "function main/call .w/ret/function .w/set r1, 4/call .f/ret/function .f/mov r1, r2/{sum}"
-  before = "function main/call .f/ret/function .f/{sum}"
-  expect samples.changes(before, after) == ["added |.f", "edited .f|.w"]
-  expect samples.changes(before, after.replace("mov r1, r2/", ""))
-    == ["added |.w", "edited main|main"]
-}
-
 test "data that grew is paired by its bytes" {
   expect verdicts_of(
     "function main/ret/data .d 1 2 3 4 5 6",

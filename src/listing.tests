@@ -1,3 +1,5 @@
+import server/scenarios { CommandResult }
+import ./main { run_compare }
 import ./samples { compare_files, file_of }
 
 // Lists the edit to the first symbol.
@@ -45,4 +47,77 @@ test "data is shown from its first difference to its last" {
     == "    - 2 bytes at offset 1: 0203\n    + 1 byte at offset 1: 09\n"
   expect of_bytes([7], List.filled(18, u8(7)))
     == "    + 17 bytes at offset 1: {"07".repeat(16)}...\n"
+}
+
+test "a new check at a function's start is listed as added blocks" with scenarios {
+  before = "function main/muli r0, r0, 3/ret"
+  after = "function main/beq r0, r1, a/muli r0, r0, 3/ret/a:/set r0, 0/ret"
+  expect run_compare(before, after) == CommandResult {
+    exit_code: 1,
+    stdout: """
+      edited function 0x0000 <main> -> 0x0000 <main>, paired by its name
+        now starts in another block, at 0x0000
+        added block 0x0000
+          + 0x0000  beq r0, r1, 0x0018
+          + goes to 0x0018 if equal, or else 0x0008
+        added block 0x0018
+          + 0x0018  set r0, 0
+          + 0x0020  ret
+
+      old functions: 1 = 0 unchanged + 1 edited + 0 removed + 0 ambiguous
+      new functions: 1 = 0 unchanged + 1 edited + 0 added + 0 ambiguous
+      The builds differ.
+
+      """,
+  }
+}
+
+test "an inverted test and an edit to code that never runs are both listed" with scenarios {
+  before = "function main/blt r0, r1, a/set r0, 1/ret/a:/ret/function f/ret/set r2, 8"
+  after = before.replace("blt", "bge").replace("r2, 8", "r2, 9")
+  expect run_compare(before, after) == CommandResult {
+    exit_code: 1,
+    stdout: """
+      edited function 0x0000 <main> -> 0x0000 <main>, paired by its name
+        edited block 0x0000 -> 0x0000
+          - goes to 0x0018 if less, or else 0x0008
+          + goes to 0x0008 if less, or else 0x0018
+      edited function 0x0020 <f> -> 0x0020 <f>, paired by its name
+        edited block (never runs) -> (never runs)
+          - 0x0028  set r2, 8
+          + 0x0028  set r2, 9
+
+      old functions: 2 = 0 unchanged + 2 edited + 0 removed + 0 ambiguous
+      new functions: 2 = 0 unchanged + 2 edited + 0 added + 0 ambiguous
+      The builds differ.
+
+      """,
+  }
+}
+
+test "a new offset into data is listed, and a long change of bytes is cut short" with scenarios {
+  before = "function main/addr r0, rates/ret"
+    + "/data rates 0 1 2 3 4 5 6 7 8 9 10 11 12 13 14 15 16 17 18 19"
+  after = "function main/addr r0, rates+2/ret"
+    + "/data rates 0 33 2 3 4 5 6 7 8 9 10 11 12 13 14 15 16 17 34 19"
+  expect run_compare(before, after) == CommandResult {
+    exit_code: 1,
+    stdout: """
+      edited function 0x0000 <main> -> 0x0000 <main>, paired by its name
+        edited block 0x0000 -> 0x0000
+          - 0x0000  addr r0, 0x0010 <rates>
+          + 0x0000  addr r0, 0x0012 <rates+2>
+            0x0008  ret
+      edited data 0x0010 <rates> -> 0x0010 <rates>, paired by its name
+          - 18 bytes at offset 1: 0102030405060708090a0b0c0d0e0f10...
+          + 18 bytes at offset 1: 2102030405060708090a0b0c0d0e0f10...
+
+      old functions: 1 = 0 unchanged + 1 edited + 0 removed + 0 ambiguous
+      new functions: 1 = 0 unchanged + 1 edited + 0 added + 0 ambiguous
+      old data: 1 = 0 unchanged + 1 edited + 0 removed + 0 ambiguous
+      new data: 1 = 0 unchanged + 1 edited + 0 added + 0 ambiguous
+      The builds differ.
+
+      """,
+  }
 }

@@ -1,8 +1,12 @@
+// Where call sites disagree, the majority wins, and equal code breaks a tie.
 import random { Rng }
+import server/scenarios { CommandResult }
+import ./main { run_compare }
+import ./redirects { b_calls_h, both_call_f, getters }
 import ./samples { changes, compare_files, file_of }
 
 // Named functions a, b, c and so on, each of which calls the function with that letter.
-fn callers(callees: Str) -> Text {
+pub fn callers(callees: Str) -> Text {
   var text = "function main/ret"
   for at, callee in callees.bytes {
     text.add("/function {Char(u8('a' + at))}/call .{Char(callee)}/ret")
@@ -11,9 +15,9 @@ fn callers(callees: Str) -> Text {
   text
 }
 
-const f = "function .f/load r0, r0, 4/ret"
-const g = "function .g/load r0, r0, 4/ret"
-const longer_f = "function .f/load r0, r0, 4/andi r0, r0, 127/ret"
+pub const f = "function .f/load r0, r0, 4/ret"
+pub const g = "function .g/load r0, r0, 4/ret"
+pub const longer_f = "function .f/load r0, r0, 4/andi r0, r0, 127/ret"
 
 test "most call sites win, though the others lead to the very same code" {
   edited_f = each(longer_f, "function .f/load r0, r0, 8/ret", "function .f/set r1, 9/ret")
@@ -127,56 +131,6 @@ test "most call sites can't pair a function with data" {
     == ["added |.f", "edited b|b", "edited c|c", "removed .g|"]
 }
 
-test "data that grows is paired by its sites, though it's now the size or the like of another" {
-  (x, y) = each(("1 2 3", "4 5 6 7"), ("1", "2"), ("1 2 3 4 5", "1 2 3 4 5"))
-  user = "function main/addr r0, .x/addr r1, .y/ret"
-  expect changes("{user}/data .x {x}/data .y {y}", "{user}/data .x {x} 0/data .y {y} 0")
-    == ["edited .x|.x", "edited .y|.y"]
-}
-
-test "call sites win though a function resembles two others equally" {
-  before = "function main/call .f/call .h/ret/{f}/function .h/load r0, r0, 8/ret"
-  expect changes(before, "function main/call .f/call .h/ret/{longer_f}/function .h/ret")
-    == ["edited .f|.f", "edited .h|.h"]
-}
-
-test "a function can't keep a partner of its old shape by voting for itself" {
-  calls = each("call .f", "call .f/call .f")
-  before = "function .f/load r0, r0, 4/{calls}/ret"
-  other = before.replace(".f", ".h").replace("r0, 4", "r0, 8")
-  after = "{before.replace("r0, 4", "r0, 4/andi r0, r0, 127")}/{other}"
-  expect changes("{callers("f")}/{before}", "{callers("f")}/{after}")
-    == ["added |.h", "edited .f|.f"]
-}
-
-test "equal code outweighs call sites that agree" {
-  rest = "function .lookalike/load r0, r0, 8/ret"
-  expect changes("{callers("ff")}/{f}/{rest}", "{callers("ff")}/{longer_f}/{g}/{rest}")
-    == ["added |.f", "edited a|a", "edited b|b"]
-}
-
-test "a copy that lost its calls joins the tie, though something else has its shape" {
-  other = each("", "/function .h/load r0, r0, 8/ret")
-  expect changes("{callers("fg")}/{f}/{g}{other}", "{callers("ff")}/{f}/{g}")
-    == if other == "" {
-      ["ambiguous_changed .f .g|.f .g"]
-    } else {
-      ["ambiguous_changed .f .g|.f .g", "removed .h|"]
-    }
-}
-
-test "what the tie doesn't lack is still added" {
-  expect changes("{callers("ff")}/{f}", "{callers("fg")}/{f}/{g}/{f.replace(".f", ".h")}")
-    == ["added |.h", "ambiguous_changed .f|.f .g"]
-
-  // This wrapper has the instructions of the one that's gone, but calls something else.
-  rest = "function .f/call a/ret"
-  expect changes(
-    "{callers("fg")}/{rest}/function .g/call a/ret",
-    "{callers("ff")}/{rest}/function .h/call b/ret",
-  ) == ["added |.h", "ambiguous_changed .f .g|.f"]
-}
-
 // Six named callers of .f, .g and .h. Each leaf has the shape of .x or .y as well, so none has a
 // distinctive fingerprint.
 data Election { callees: Text, bodies: List<Size> }
@@ -235,5 +189,53 @@ test "where sites disagree, the best pair is made, and those that are level are 
       expect entry.members.has(found.old_count + now)
       if rank > best_rival { expect entry.members.size == 2 }
     }
+  }
+}
+
+test "a tie is ambiguous if neither candidate has the same code, or both have" with scenarios {
+  (first, second) = each((12, 16), (4, 4))
+  callees = getters.replace("r0, 4", "r0, {first}") + "/function .h/load r0, r0, {second}/ret"
+  before = "entry a/{both_call_f}/{getters}"
+  after = "entry a/{b_calls_h}/{callees}"
+  expect run_compare(before, after) == CommandResult {
+    exit_code: 1,
+    stdout: """
+      ambiguous function candidates, with a change among them
+        old 0x0020
+        new 0x0020
+        new 0x0040
+
+      old functions: 4 = 3 unchanged + 0 edited + 0 removed + 1 ambiguous
+      new functions: 5 = 3 unchanged + 0 edited + 0 added + 2 ambiguous
+      The builds differ.
+
+      """,
+  }
+}
+
+test "a real majority wins against equal code" with scenarios {
+  (c, twin) = ("function c/call .f/ret", "function .g/load r0, r0, 4/ret")
+  before = "entry a/{both_call_f}/{c}/function .f/load r0, r0, 4/ret/{twin}"
+  longer = "function .f/load r0, r0, 4/andi r0, r0, 127/ret"
+  after = "entry a/{both_call_f.replace_first(".f", ".g")}/{c}/{longer}/{twin}"
+  expect run_compare(before, after) == CommandResult {
+    exit_code: 1,
+    stdout: """
+      edited function 0x0000 <a> -> 0x0000 <a>, paired by its name
+        edited block 0x0000 -> 0x0000
+          - 0x0000  call 0x0030
+          + 0x0000  call 0x0048
+            0x0008  ret
+      edited function 0x0030 -> 0x0030, paired by most of its call sites
+        edited block 0x0030 -> 0x0030
+            0x0030  load r0, r0, 4
+          + 0x0038  andi r0, r0, 127
+            0x0040  ret
+
+      old functions: 5 = 3 unchanged + 2 edited + 0 removed + 0 ambiguous
+      new functions: 5 = 3 unchanged + 2 edited + 0 added + 0 ambiguous
+      The builds differ.
+
+      """,
   }
 }

@@ -1,5 +1,7 @@
 // An edit to a caller mustn't make its untouched callees look changed, or hide a change to them.
 import random { Rng }
+import server/scenarios { CommandResult }
+import ./main { run_compare }
 import ./samples { changes }
 
 const getters = "function .f/load r0, r0, 4/ret/function .g/load r0, r0, 8/ret"
@@ -199,4 +201,27 @@ test "a call that's dropped isn't tied to one that's added in another block" (se
   rest = "function b/call .h/ret/function .h/muli r0, r0"
   expect changes("{before.text(offsets)}/{rest}, 3/ret", "{after.text(offsets)}/{rest}, 5/ret")
     == ["edited .h|.h", "edited main|main"]
+}
+
+test "one more call of a wrapper is the only edit" with scenarios {
+  before = "function main/call .a/call .b/ret/function .a/call lock/ret/function .b/call unlock/ret"
+    + "/function lock/set r0, 1/ret/function unlock/set r0, 0/ret"
+  after = before.replace("call .b", "call .b/call .a")
+  meant = "edited main\n"
+  expect run_compare(before, after, meant) == CommandResult {
+    stdout: """
+      line 1 allows: edited function 0x0000 <main> -> 0x0000 <main>, paired by its name
+        edited block 0x0000 -> 0x0000
+            0x0000  call 0x0020
+            0x0008  call 0x0030
+          + 0x0010  call 0x0020
+            0x0018  ret
+
+      old functions: 5 = 4 unchanged + 1 edited + 0 removed + 0 ambiguous
+      new functions: 5 = 4 unchanged + 1 edited + 0 added + 0 ambiguous
+      changes: 1 = 1 allowed + 0 unexpected
+      Everything is as expected.
+
+      """,
+  }
 }

@@ -1,9 +1,134 @@
-// Rule 8 in NOTES.md, tried on random fixes that only send one call to different code. The builds
-// are full of lookalikes, so that few functions have a distinctive fingerprint.
+// Rule 8 in NOTES.md: fixes that only send one call to different code. The random builds are full
+// of lookalikes, so that few functions have a distinctive fingerprint.
 import random { Rng }
+import server/scenarios { CommandResult }
 import ./assembler
 import ./judgment { judge }
+import ./main { run_compare }
 import ./samples { compare_files }
+
+pub const both_call_f = "function a/call .f/ret/function b/call .f/ret"
+pub const b_calls_h = "function a/call .f/ret/function b/call .h/ret"
+pub const getters = "function .f/load r0, r0, 4/ret/function .g/load r0, r0, 8/ret"
+const triple = "function .h/muli r0, r0, 3/ret"
+
+test "a caller is edited when one of a getter's two calls is sent to a new function"
+    with scenarios {
+  before = "entry a/{both_call_f}/{getters}"
+  after = "entry a/{b_calls_h}/{getters}/{triple}"
+  expect run_compare(before, after) == CommandResult {
+    exit_code: 1,
+    stdout: """
+      edited function 0x0010 <b> -> 0x0010 <b>, paired by its name
+        edited block 0x0010 -> 0x0010
+          - 0x0010  call 0x0020
+          + 0x0010  call 0x0040
+            0x0018  ret
+      added function 0x0040
+
+      old functions: 4 = 3 unchanged + 1 edited + 0 removed + 0 ambiguous
+      new functions: 5 = 3 unchanged + 1 edited + 1 added + 0 ambiguous
+      The builds differ.
+
+      """,
+  }
+}
+
+test "a caller is edited when its call is sent from a removed function to a getter" with scenarios {
+  before = "entry a/{b_calls_h}/{getters}/{triple}"
+  after = "entry a/{both_call_f}/{getters}"
+  expect run_compare(before, after) == CommandResult {
+    exit_code: 1,
+    stdout: """
+      edited function 0x0010 <b> -> 0x0010 <b>, paired by its name
+        edited block 0x0010 -> 0x0010
+          - 0x0010  call 0x0040
+          + 0x0010  call 0x0020
+            0x0018  ret
+      removed function 0x0040
+
+      old functions: 5 = 3 unchanged + 1 edited + 1 removed + 0 ambiguous
+      new functions: 4 = 3 unchanged + 1 edited + 0 added + 0 ambiguous
+      The builds differ.
+
+      """,
+  }
+}
+
+test "a redirected call is an edit, though its new callee has the old one's address"
+    with scenarios {
+  a_calls_h = "function a/call .h/ret/function b/call .f/ret"
+  moved = "function .g/load r0, r0, 8/ret/function .f/load r0, r0, 4/ret"
+  before = "entry a/{both_call_f}/{getters}"
+  after = "entry a/{a_calls_h}/{triple}/{moved}"
+  expect run_compare(before, after) == CommandResult {
+    exit_code: 1,
+    stdout: """
+      edited function 0x0000 <a> -> 0x0000 <a>, paired by its name
+        edited block 0x0000 -> 0x0000
+          - 0x0000  call 0x0020
+          + 0x0000  call 0x0020
+            0x0008  ret
+      added function 0x0020
+
+      old functions: 4 = 3 unchanged + 1 edited + 0 removed + 0 ambiguous
+      new functions: 5 = 3 unchanged + 1 edited + 1 added + 0 ambiguous
+      The builds differ.
+
+      """,
+  }
+}
+
+test "a call that's sent to a getter with a caller is an edit, though the getter's copy changed"
+    with scenarios {
+  leaves = "{triple}/function .i/muli r0, r0, 5/ret/function .f/load r0, r0, 4/ret"
+  before =
+    "entry a/function a/call .h/ret/function b/call .f/ret/{leaves}/function k/load r0, r0, 4/ret"
+  after = "entry a/{both_call_f}/{leaves}/function k/load r0, r0, 8/ret"
+  expect run_compare(before, after) == CommandResult {
+    exit_code: 1,
+    stdout: """
+      edited function 0x0000 <a> -> 0x0000 <a>, paired by its name
+        edited block 0x0000 -> 0x0000
+          - 0x0000  call 0x0020
+          + 0x0000  call 0x0040
+            0x0008  ret
+      edited function 0x0050 <k> -> 0x0050 <k>, paired by its name
+        edited block 0x0050 -> 0x0050
+          - 0x0050  load r0, r0, 4
+          + 0x0050  load r0, r0, 8
+            0x0058  ret
+
+      old functions: 6 = 4 unchanged + 2 edited + 0 removed + 0 ambiguous
+      new functions: 6 = 4 unchanged + 2 edited + 0 added + 0 ambiguous
+      The builds differ.
+
+      """,
+  }
+}
+
+test "a function is edited when one of two uses of some data is sent to new data" with scenarios {
+  before = "entry a/{both_call_f}/data .f 1/data .g 2".replace("call", "addr r0,")
+  after = "entry a/{b_calls_h}/data .f 1/data .g 2/data .h 3".replace("call", "addr r0,")
+  expect run_compare(before, after) == CommandResult {
+    exit_code: 1,
+    stdout: """
+      edited function 0x0010 <b> -> 0x0010 <b>, paired by its name
+        edited block 0x0010 -> 0x0010
+          - 0x0010  addr r0, 0x0020
+          + 0x0010  addr r0, 0x0022
+            0x0018  ret
+      added data 0x0022
+
+      old functions: 2 = 1 unchanged + 1 edited + 0 removed + 0 ambiguous
+      new functions: 2 = 1 unchanged + 1 edited + 0 added + 0 ambiguous
+      old data: 2 = 2 unchanged + 0 edited + 0 removed + 0 ambiguous
+      new data: 3 = 2 unchanged + 0 edited + 1 added + 0 ambiguous
+      The builds differ.
+
+      """,
+  }
+}
 
 // A function of one instruction and then its calls, or else one byte of data.
 data Piece { is_named: Bool = false, op: Text, constant: Int, callees: List<Size> }
