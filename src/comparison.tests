@@ -1,6 +1,4 @@
-import ./audit
 import ./judgment { judge }
-import ./reach
 import ./samples { compare_files, file_of }
 import ./verdicts { Verdict }
 
@@ -69,71 +67,14 @@ test "data that grew is paired by its bytes" {
   ) == [:edited, :unchanged]
 }
 
-// At each level, .a and .b can only be told apart by a search for twins, and only once the level
-// before has been. The matcher gives up on that, and the last pairs it makes call ambiguous twins.
-test "a tower of twins that nothing calls is the same as itself" {
-  var text = "function main/ret/function first/call .t0/ret"
-  for level in 0..each(1..9) {
-    for (top, twin, user) in [(".a", ".t", ".u"), (".b", ".s", ".v")] {
-      text.add("/function {twin}{level}/set r0, {level}/ret")
-      for copy_name in ["", "x"] {
-        text.add("/function {user}{copy_name}{level}/call {twin}{level}/ret")
-      }
-
-      if level > 0 {
-        text.add("/function {top}{level}/call {user}{level - 1}/call {twin}{level}/ret")
-      }
-    }
-  }
-
-  file = file_of(text)
-  found = compare_files(file, file)
-  expect not judge(found).has_changes()
-}
-
-test "a build gets to all that its entry point leads to, around loops too" {
-  file = file_of(
-    "function main/call .b/ret/function .a/call main/ret/function .b/call main/addr r0, .d/ret/{d}"
-  )
-  expect reach.live_nodes(compare_files(file, file))
-    == [true, false, true, true, true, false, true, true]
-}
-
 // A comparison with these entries, in place of the matcher's.
-fn mismatched(old_file: [u8], new_file: [u8], entries: [(List<Size>, ledger.Basis)]) -> Comparison {
+pub fn mismatched(
+  old_file: [u8],
+  new_file: [u8],
+  entries: [(List<Size>, ledger.Basis)],
+) -> Comparison {
   found = compare_files(old_file, new_file)
   var careless = Ledger.new(found.items.size)
   for (members, basis) in entries { careless.record(members, basis) }
   Comparison { ..found, ledger: careless }
-}
-
-// The matcher would find a conflict here, unless its hashes collided.
-test "twins that an unchanged function uses aren't passed as identical, whatever the matcher says" {
-  before = "function main/addr r0, .x/addr r1, .x/ret/data .x 0/data .y 0"
-  (old_file, new_file) = (file_of(before), file_of(before.replace("r1, .x", "r1, .y")))
-  found = mismatched(old_file, new_file, [([0, 3], :name), ([1, 2, 4, 5], :twins)])
-  expect judge(found).verdicts == [:unchanged, :ambiguous_changed]
-}
-
-test "builds that start in twins aren't the same, whatever the matcher says" {
-  twins = file_of("function main/ret/function .twin/ret")
-  found = mismatched(twins, twins, [([0, 1, 2, 3], :twins)])
-  expect judge(found).verdicts == [:ambiguous_identical]
-  expect judge(found).has_changes()
-
-  // Nor do they pass for a release with no changes.
-  checked = audit.check(judge(found), [])
-  expect checked.upset == :reachable_twins and not checked.passes(judge(found).verdicts)
-}
-
-test "constants that trade places in code that never runs are an edit" {
-  dead = each(
-    "addi r0, r0, A/muli r0, r0, 3/addi r0, r0, B/ret",
-    "addi r8, r8, A/addi r9, r10, B/ret",
-    "beq r0, r1, a/set r0, A/ret/a:/set r0, B/ret",
-    "a:/addi r0, r0, A/addi r0, r0, B/blt r0, r1, a/ret",
-  )
-  (before, after) =
-    (dead.replace("A", "1").replace("B", "2"), dead.replace("A", "2").replace("B", "1"))
-  expect verdicts_of("function main/ret/{before}", "function main/ret/{after}") == [:edited]
 }

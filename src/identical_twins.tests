@@ -1,6 +1,13 @@
 // Rule 14 in NOTES.md: when twins pass as identical, and when they count as a change.
+import random { Rng }
 import server/scenarios { CommandResult }
+import ./audit
+import ./comparison { mismatched }
+import ./judgment { judge }
 import ./main { run_compare }
+import ./outcomes { Outcome, outcomes }
+import ./programs { Program, lay_out }
+import ./samples { compare_files, file_of }
 
 test "twins are listed as ambiguous, and only count as a change if one of them changed"
     with scenarios {
@@ -114,5 +121,107 @@ test "inside allows untouched twins that are in doubt" with scenarios {
       Everything is as expected.
 
       """,
+  }
+}
+
+// At each level, .a and .b can only be told apart by a search for twins, and only once the level
+// before has been. The matcher gives up on that, and the last pairs it makes call ambiguous twins.
+test "a tower of twins that nothing calls is the same as itself" {
+  var text = "function main/ret/function first/call .t0/ret"
+  for level in 0..each(1..9) {
+    for (top, twin, user) in [(".a", ".t", ".u"), (".b", ".s", ".v")] {
+      text.add("/function {twin}{level}/set r0, {level}/ret")
+      for copy_name in ["", "x"] {
+        text.add("/function {user}{copy_name}{level}/call {twin}{level}/ret")
+      }
+
+      if level > 0 {
+        text.add("/function {top}{level}/call {user}{level - 1}/call {twin}{level}/ret")
+      }
+    }
+  }
+
+  file = file_of(text)
+  found = compare_files(file, file)
+  expect not judge(found).has_changes()
+}
+
+// The matcher would find a conflict here, unless its hashes collided.
+test "twins that an unchanged function uses aren't passed as identical, whatever the matcher says" {
+  before = "function main/addr r0, .x/addr r1, .x/ret/data .x 0/data .y 0"
+  (old_file, new_file) = (file_of(before), file_of(before.replace("r1, .x", "r1, .y")))
+  found = mismatched(old_file, new_file, [([0, 3], :name), ([1, 2, 4, 5], :twins)])
+  expect judge(found).verdicts == [:unchanged, :ambiguous_changed]
+}
+
+test "builds that start in twins aren't the same, whatever the matcher says" {
+  twins = file_of("function main/ret/function .twin/ret")
+  found = mismatched(twins, twins, [([0, 1, 2, 3], :twins)])
+  expect judge(found).verdicts == [:ambiguous_identical]
+  expect judge(found).has_changes()
+
+  // Nor do they pass for a release with no changes.
+  checked = audit.check(judge(found), [])
+  expect checked.upset == :reachable_twins and not checked.passes(judge(found).verdicts)
+}
+
+// The symbols that a function calls or addresses. These programs have no code that never runs.
+fn used_by(program: Program, symbol: Size) -> List<Size> {
+  function = program.functions.get(symbol) else return []
+  count = program.functions.size
+  all: List<Size> = List.filled_by(count + program.variables.size, number => number)
+  all.filter(number => {
+    label = if number < count { "$f{number}$" } else { ".d{number - count}" }
+    function.blocks[0].lines.any(line => line.text.contains(label))
+  })
+}
+
+fn reachable(program: Program) -> Set<Size> {
+  var found = Set<Size>(), pending: List<Size> = [0]
+  while pending.pop() is some(symbol) {
+    if not found.has(symbol) { pending.append(used_by(program, symbol)) }
+    found.add(symbol)
+  }
+
+  found
+}
+
+// Copies of two functions, which the entry point starts to call, or stops calling.
+fn twins_that_come_into_use(edit rng: Rng) -> [Program; 2] {
+  var busy = programs.program_of_twins(edit rng)
+  busy.functions[0].is_named = true
+  var idle = busy
+  idle.functions[0].blocks[0].lines.clear()
+  if rng.chance(0.5) { programs.rewire(edit rng, edit busy) }
+  if rng.chance(0.5) { [idle, busy] } else { [busy, idle] }
+}
+
+test "twins pass as identical just when no run could use them in a new pattern" (seed: u32) {
+  var rng = random.new(seed)
+  versions = twins_that_come_into_use(edit rng)
+  layouts = versions.map(version => lay_out(edit rng, version))
+  all = outcomes(layouts[0], layouts[1])
+  found = compare_files(layouts[0].file, layouts[1].file)
+  var at_risk = List<Outcome>()
+  for side, version in versions {
+    members = all.map(outcome => if side == 0 { outcome.olds } else { outcome.news })
+    for symbol in reachable(version) {
+      user = all[members.find_where(each => each.has(symbol)) else panic("it has an entry")]
+      for target in used_by(version, symbol) {
+        used = all[members.find_where(each => each.has(target)) else panic("it has an entry")]
+        if used.verdict is not :ambiguous_changed | :ambiguous_identical { continue }
+        expect user.verdict is not :ambiguous_identical
+        expect user.verdict.is_change or used.verdict.is_change
+        at_risk.push(user)
+        if user.verdict is :unchanged { at_risk.push(used) }
+      }
+    }
+  }
+
+  verdicts = judge(found).verdicts
+  for number, entry in found.ledger.entries {
+    if entry.basis is :twins and verdicts[number] is :ambiguous_changed {
+      expect at_risk.any(outcome => outcome.olds.has(layouts[0].symbols[entry.members[0]]))
+    }
   }
 }

@@ -1,5 +1,9 @@
+import random
 import server/scenarios { CommandResult }
+import ./blocks
+import ./judgment { judge }
 import ./main { run_compare }
+import ./programs { lay_out, two_versions }
 import ./samples { compare_files, file_of }
 
 // Lists the edit to the first symbol.
@@ -119,5 +123,24 @@ test "a new offset into data is listed, and a long change of bytes is cut short"
       The builds differ.
 
       """,
+  }
+}
+
+test "a pair's listing shows a difference just when it was edited, and has every block" (
+  seed: u32,
+) {
+  var rng = random.new(seed)
+  (before, after) = two_versions(edit rng)
+  found = compare_files(lay_out(edit rng, before).file, lay_out(edit rng, after).file)
+  verdicts = judge(found).verdicts
+  for number, entry in found.ledger.entries {
+    [old_node, new_node] = entry.members else continue
+    expect of_pair(found, old_node, new_node, false).is_empty() == (verdicts[number] is :unchanged)
+
+    (old_body, new_body) = (found.items[old_node].body, found.items[new_node].body)
+    pairs = blocks.pair_up(old_body, new_body)
+    expect pairs.filter_map(pair => pair.before).sorted()
+      == List.filled_by(old_body.blocks.size, n => n)
+    expect pairs.filter_map(pair => pair.after) == List.filled_by(new_body.blocks.size, n => n)
   }
 }

@@ -1,6 +1,11 @@
 // Rule 4 in NOTES.md: moving code and renaming registers is never an edit.
+import random
 import server/scenarios { CommandResult }
+import ./judgment { judge }
 import ./main { run_compare }
+import ./outcomes { outcomes }
+import ./programs { lay_out, random_program }
+import ./samples { compare_files }
 
 test "--all shows where each moved block went" with scenarios {
   before = "function main/set r8, 5/blt r0, r8, a/call .f/ret/a:/set r0, 1/ret"
@@ -22,4 +27,13 @@ test "--all shows where each moved block went" with scenarios {
 
       """,
   }
+}
+
+test "moving and renaming is never an edit, and no function gets the wrong partner" (seed: u32) {
+  var rng = random.new(seed)
+  program = random_program(edit rng)
+  (before, after) = (lay_out(edit rng, program), lay_out(edit rng, program))
+  found = compare_files(before.file, after.file)
+  expect not judge(found).has_changes()
+  expect outcomes(before, after).all(outcome => outcome.olds == outcome.news)
 }

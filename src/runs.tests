@@ -2,9 +2,10 @@
 // from their entry points. The runs don't use the matcher's pairs, so they'd show twins that it
 // mixed up.
 import random
+import ./comparison { Comparison }
 import ./interpreter { run_build }
 import ./judgment { judge }
-import ./programs { lay_out, program_of_twins, rewire }
+import ./programs { lay_out, program_of_twins, rewire, two_versions }
 import ./samples { compare_files, file_of }
 
 fn is_said_to_differ(before: [u8], after: [u8]) -> Bool {
@@ -56,7 +57,7 @@ test "builds whose twins were rewired run alike, or are said to differ" (seed: u
 
 test "edited builds run alike, or are said to differ" (seed: u32) {
   var rng = random.new(seed)
-  (before, after) = programs.two_versions(edit rng)
+  (before, after) = two_versions(edit rng)
   (old_file, new_file) = (lay_out(edit rng, before).file, lay_out(edit rng, after).file)
   expect is_said_to_differ(old_file, new_file) or run_alike(old_file, new_file)
 }
@@ -83,4 +84,36 @@ test "two layouts of a program are said to be the same, and do run alike" (seed:
 
   (before, after) = (lay_out(edit rng, program).file, lay_out(edit rng, program).file)
   expect not is_said_to_differ(before, after) and run_alike(before, after)
+}
+
+// What a function does, where whatever it uses is known only by its entry.
+fn behavior(found: Comparison, node: Size, seed: u64) -> List<u64> {
+  (first, end) = if node < found.old_count {
+    (0, found.old_count)
+  } else {
+    (found.old_count, found.items.size)
+  }
+
+  interpreter.run(found.items[node].symbol, seed, address => {
+    at = found.items[first..end].find_last_where(item => item.symbol.address <= address)
+      else panic("these programs only refer to their symbols")
+    entry = found.ledger.entry_of[first + at] else panic("each node has an entry")
+    u64((entry << 32) + address - found.items[first + at].symbol.address)
+  })
+}
+
+test "functions that are reported as the same behave alike" (seed: u32) {
+  var rng = random.new(seed)
+  (before, after) = two_versions(edit rng)
+  found = compare_files(lay_out(edit rng, before).file, lay_out(edit rng, after).file)
+  verdicts = judge(found).verdicts
+  for number, entry in found.ledger.entries {
+    first = entry.members[0]
+    if verdicts[number].is_change or found.items[first].symbol.kind is :data { continue }
+    for member in entry.members[1..] {
+      for input in 0..4 {
+        expect behavior(found, member, u64(input)) == behavior(found, first, u64(input))
+      }
+    }
+  }
 }

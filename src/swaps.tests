@@ -1,7 +1,13 @@
 // Rules 12 and 13 in NOTES.md: the order of two registers only matters where the instruction
 // doesn't commute. body.tests tries that on normal forms.
+import random { Rng }
 import server/scenarios { CommandResult }
+import ./judgment { judge }
+import ./listing
 import ./main { run_compare }
+import ./programs { Program, lay_out, two_versions, with_swaps }
+import ./report
+import ./samples { compare_files }
 
 test "swapping the registers of every instruction that commutes changes nothing" with scenarios {
   before = "function main/add r0, r1, r2/mul r3, r3, r0/call .f/beq r0, r4, a/bne r5, r0, a"
@@ -148,4 +154,76 @@ test "a line that expects a swap matches nothing, and is shown without its comme
 
       """,
   }
+}
+
+// Makes sums far commoner, and some of them read registers that nothing has written.
+fn with_more_sums(take program: Program) -> Program {
+  for edit function in program.functions {
+    for edit block in function.blocks {
+      for edit line in block.lines {
+        if line.text.starts_with("addi") and line.constant == 0 {
+          line.text = line.text.replace("addi", "add").replace("#", "%2")
+        }
+
+        line.text = line.text.replace("sub", "mul")
+      }
+    }
+  }
+
+  program
+}
+
+// The report with --all, with the words of each instruction that commutes in a fixed order.
+fn report_without_order(before: [u8], after: [u8]) -> List<Text> {
+  found = compare_files(before, after)
+  text = report.write(judge(found), true)
+  text.lines().map(line => {
+    var words = line.words().map(word => "{word.trim_suffix(",")}")
+    if words.any(word => word is "add" | "mul" | "and" | "or" | "xor")
+        and line.starts_with("    ") {
+      words[words.size - 2..].sort()
+    } else if words.any(word => word is "beq" | "bne") {
+      words[words.size - 3..words.size - 1].sort()
+    }
+
+    words.join(" ")
+  })
+}
+
+test "swaps change nothing in a report but how those instructions are printed" (seed: u32) {
+  var rng = random.new(seed)
+  (before, after) = two_versions(edit rng)
+  old_file = lay_out(edit rng, with_more_sums(before)).file
+  new_file = lay_out(edit rng, with_more_sums(after)).file
+  expect report_without_order(with_swaps(edit rng, old_file), with_swaps(edit rng, new_file))
+    == report_without_order(old_file, new_file)
+}
+
+// A loop of sums and differences, so that variables are often read before they're written.
+fn loop_of_sums(edit rng: Rng) -> Program {
+  lines = List.filled_by(rng.between(2, 8), _ => {
+    op = ["add", "add", "mul", "sub"][rng.below(4)]
+    target = if rng.chance(0.5) { "r0" } else { "%{rng.below(3)}" }
+    programs.Line { text: "{op} {target}, %{rng.below(3)}, %{rng.below(3)}" }
+  })
+
+  blocks: List<programs.Block> = [
+    programs.Block { lines: [programs.Line { text: "set r6, 0" }], ending: :goes(1) },
+    programs.Block { lines, ending: :forks(false, "%0, %1", 1, 2) },
+    programs.Block { lines: [], ending: :returns },
+  ]
+
+  Program { functions: [programs.Function { is_named: true, blocks }], variables: [] }
+}
+
+test "among swaps, a new read that renumbers the variables is the only step marked" (seed: u32) {
+  var rng = random.new(seed)
+  var program = loop_of_sums(edit rng)
+  before = lay_out(edit rng, program)
+  program.functions[0].blocks[0].lines.push(programs.Line { text: "store %{rng.below(3)}, r6, 0" })
+  found = compare_files(before.file, lay_out(edit rng, program).file)
+  text = listing.of_pair(found, 0, 1, false)
+  marked = text.lines().filter(line => line.starts_with("    -") or line.starts_with("    +"))
+  expect marked is [line] and line.contains("store")
+  expect text.count("edited block") == 1
 }
