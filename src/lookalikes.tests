@@ -1,53 +1,27 @@
 // Known fixes to builds that are full of lookalikes. Each report has to list just what was done.
 import random { Rng }
+import ./pieces { Kind, Piece, label, text_of }
 import ./samples { changes }
 
-// A function of some steps and then its uses of other pieces, or else some bytes of data.
-data Piece {
-  is_data: Bool = false,
-  is_named: Bool = false,
-  steps: List<Int>,
-  uses: List<Size> = [],
-}
+fn empty_main() -> Piece { Piece { is_named: true, constants: [] } }
 
-// The first piece is the entry point.
-fn label(pieces: [Piece], number: Size) -> Text {
-  if number == 0 { "main" } else if pieces[number].is_named { "p{number}" } else { ".p{number}" }
-}
-
-fn text_of(pieces: [Piece]) -> Text {
-  var lines = List<Text>()
-  for number, piece in pieces {
-    if piece.is_data {
-      lines.push("data {label(pieces, number)} {piece.steps.map(byte => "{byte}").join(" ")}")
-      continue
-    }
-
-    lines.push("function {label(pieces, number)}")
-    for step in piece.steps { lines.push("load r0, r0, {step}") }
-    for used in piece.uses {
-      lines.push("{if pieces[used].is_data { "addr r1," } else { "call" }} {label(pieces, used)}")
-    }
-
-    lines.push("ret")
-  }
-
-  lines.join("/")
+fn random_kind(edit rng: Rng, data_chance: F64) -> Kind {
+  if rng.chance(data_chance) { :data } else { :load }
 }
 
 // Each piece is used by an earlier one, often the one just before, so that there are long chains.
 fn random_pieces(edit rng: Rng) -> List<Piece> {
-  var pieces: List<Piece> = [Piece { steps: [] }], functions: List<Size> = [0]
+  var pieces: List<Piece> = [empty_main()], functions: List<Size> = [0]
   for number in 1..rng.between(3, 14) {
     for _ in 0..if rng.chance(0.2) { 2 } else { 1 } {
       user = functions[if rng.chance(0.5) { functions.size - 1 } else { rng.below(functions.size) }]
       pieces[user].uses.push(number)
     }
 
-    is_data = rng.chance(0.25)
-    steps = List.filled_by(rng.between(1, 3), _ => rng.below(2))
-    pieces.push(Piece { is_data, is_named: rng.chance(0.1), steps })
-    if not is_data { functions.push(number) }
+    kind = random_kind(edit rng, 0.25)
+    constants = List.filled_by(rng.between(1, 3), _ => rng.below(2))
+    pieces.push(Piece { kind, is_named: rng.chance(0.1), constants })
+    if kind is not :data { functions.push(number) }
   }
 
   pieces
@@ -63,16 +37,16 @@ test "what's used at the same sites is paired, whatever else has its shape or is
   var after = copy before, expected = List<Text>()
   for number in 1..before.size {
     if rng.chance(0.4) {
-      before[number].steps[0] = 40 + number
-      after[number].steps[0] = 40 + number
+      before[number].constants[0] = 40 + number
+      after[number].constants[0] = 40 + number
       continue
     }
 
     expected.push("edited {label(before, number)}|{label(before, number)}")
-    if rng.chance(0.8) { after[number].steps.push(7) } else { after[number].steps[0] = 8 }
+    if rng.chance(0.8) { after[number].constants.push(7) } else { after[number].constants[0] = 8 }
     if rng.chance(0.7) { continue }
     var stranger = Piece { ..before[number], is_named: false }
-    stranger.steps[0] = 10 + number
+    stranger.constants[0] = 10 + number
     for edit used in stranger.uses {
       if rng.chance(0.5) { used = rng.between(1, after.size - 1) }
     }
@@ -85,17 +59,17 @@ test "what's used at the same sites is paired, whatever else has its shape or is
 }
 
 test "the same fix is found all the way down two equal chains" {
-  var before: List<Piece> = [Piece { steps: [], uses: [1, 2] }]
+  var before: List<Piece> = [Piece { ..empty_main(), uses: [1, 2] }]
   for number in 1..=40 {
     uses: List<Size> = if number <= 38 { [number + 2] } else { [] }
     level = (number + 1) / 2
-    before.push(Piece { steps: List.filled_by(2 * level, at => 100 * level + at), uses })
+    before.push(Piece { constants: List.filled_by(2 * level, at => 100 * level + at), uses })
   }
 
   var after = copy before, expected = List<Text>()
   for number in 1..=40 {
     if number % 6 is 3 | 4 { continue }
-    after[number].steps.push(7)
+    after[number].constants.push(7)
     expected.push("edited .p{number}|.p{number}")
   }
 
@@ -106,18 +80,18 @@ test "the same fix is found all the way down two equal chains" {
 fn add_wrapped(edit rng: Rng, edit pieces: List<Piece>) -> Size {
   number = pieces.size
   match rng.below(3) {
-    0 => pieces.push(Piece { is_data: rng.chance(0.5), is_named: true, steps: [0] })
-    1 => pieces.push(Piece { is_data: rng.chance(0.5), steps: [number] })
+    0 => pieces.push(Piece { kind: random_kind(edit rng, 0.5), is_named: true, constants: [0] })
+    1 => pieces.push(Piece { kind: random_kind(edit rng, 0.5), constants: [number] })
     else => {
       // Only its named user tells this data from the rest.
-      pieces.push(Piece { is_data: true, steps: [0, 0] })
-      pieces.push(Piece { is_named: true, steps: [1], uses: [number] })
+      pieces.push(Piece { kind: :data, constants: [0, 0] })
+      pieces.push(Piece { is_named: true, constants: [1], uses: [number] })
     }
   }
 
   var wrapped = number
   for _ in 0..rng.between(1, 3) {
-    pieces.push(Piece { steps: [], uses: [wrapped] })
+    pieces.push(Piece { constants: [], uses: [wrapped] })
     wrapped = pieces.size - 1
   }
 
@@ -125,7 +99,7 @@ fn add_wrapped(edit rng: Rng, edit pieces: List<Piece>) -> Size {
 }
 
 test "a call that's added or dropped is the only edit, whatever its neighbors wrap" (seed: u32) {
-  var rng = random.new(seed), before: List<Piece> = [Piece { steps: [] }]
+  var rng = random.new(seed), before: List<Piece> = [empty_main()]
   wrappers = List.filled_by(rng.between(2, 4), _ => add_wrapped(edit rng, edit before))
   before[0].uses = List.filled_by(rng.between(1, 6), _ => wrappers[rng.below(wrappers.size)])
   var after = copy before
@@ -137,32 +111,32 @@ test "a call that's added or dropped is the only edit, whatever its neighbors wr
 // Adds two to four equal copies of something, and returns them. Those that have data of their own
 // get a shape of their own too, for the limit on spare copies in NOTES.md.
 fn add_copies(edit rng: Rng, edit pieces: List<Piece>) -> List<Size> {
-  (kind, constant) = (rng.below(5), pieces.size)
-  steps = List.filled(if kind == 4 { constant } else { 1 }, Int(constant))
+  (sort, constant) = (rng.below(5), pieces.size)
+  constants = List.filled(if sort == 4 { constant } else { 1 }, Int(constant))
   List.filled_by(rng.between(2, 4), _ => {
-    if kind == 4 { pieces.push(Piece { is_data: true, steps: [constant] }) }
+    if sort == 4 { pieces.push(Piece { kind: :data, constants: [constant] }) }
     number = pieces.size
-    uses: List<Size> = match kind {
+    uses: List<Size> = match sort {
       2 => [0]
       3 => [number]
       4 => [number - 1]
       else => []
     }
 
-    pieces.push(Piece { is_data: kind == 0, steps, uses })
+    pieces.push(Piece { kind: if sort == 0 { :data } else { :load }, constants, uses })
     number
   })
 }
 
 test "when uses move among equal copies, none of those is added, removed or edited" (seed: u32) {
-  var rng = random.new(seed), before: List<Piece> = [Piece { steps: [] }]
+  var rng = random.new(seed), before: List<Piece> = [empty_main()]
   families = List.filled_by(rng.between(1, 3), _ => add_copies(edit rng, edit before))
   var after = copy before
   for _ in 0..rng.between(2, 6) {
     copies = families[rng.below(families.size)]
     (was, now) = (copies[rng.below(copies.size)], copies[rng.below(copies.size)])
-    before.push(Piece { is_named: true, steps: [], uses: [was] })
-    after.push(Piece { is_named: true, steps: [], uses: [now] })
+    before.push(Piece { is_named: true, constants: [], uses: [was] })
+    after.push(Piece { is_named: true, constants: [], uses: [now] })
   }
 
   for change in changes(text_of(before), text_of(after)) {
@@ -174,23 +148,23 @@ test "when uses move among equal copies, none of those is added, removed or edit
 // one of the matcher's last pairs, and the data that it addresses is left ambiguous.
 test "twins aren't passed as identical once an unchanged function that uses them can run" {
   before: List<Piece> = [
-    Piece { steps: [] },
-    Piece { steps: [0], uses: [12] },
-    Piece { is_data: true, steps: [0] },
-    Piece { steps: [0], uses: [5] },
-    Piece { steps: [1], uses: [11] },
-    Piece { is_data: true, steps: [0] },
-    Piece { steps: [0], uses: [9, 7] },
-    Piece { steps: [0], uses: [5] },
-    Piece { steps: [0] },
-    Piece { steps: [1], uses: [7] },
-    Piece { steps: [1], uses: [1] },
-    Piece { steps: [0], uses: [5] },
-    Piece { is_data: true, steps: [0] },
+    empty_main(),
+    Piece { constants: [0], uses: [12] },
+    Piece { kind: :data, constants: [0] },
+    Piece { constants: [0], uses: [5] },
+    Piece { constants: [1], uses: [11] },
+    Piece { kind: :data, constants: [0] },
+    Piece { constants: [0], uses: [9, 7] },
+    Piece { constants: [0], uses: [5] },
+    Piece { constants: [0] },
+    Piece { constants: [1], uses: [7] },
+    Piece { constants: [1], uses: [1] },
+    Piece { constants: [0], uses: [5] },
+    Piece { kind: :data, constants: [0] },
   ]
 
   var after = copy before
-  for edited in [7, 8] { after[edited].steps.insert(0, 7) }
+  for edited in [7, 8] { after[edited].constants.insert(0, 7) }
   expect changes(text_of(before), text_of(after)).has("ambiguous_identical .p2 .p12|.p2 .p12")
   after[0].uses = [1, 6, 2]
   expect changes(text_of(before), text_of(after)).has("ambiguous_changed .p2 .p12|.p2 .p12")

@@ -2,10 +2,10 @@
 // of lookalikes, so that few functions have a distinctive fingerprint.
 import random { Rng }
 import server/scenarios { CommandResult }
-import ./assembler
 import ./judgment { judge }
 import ./main { run_compare }
-import ./samples { compare_files }
+import ./pieces { Kind, Piece, text_in_order }
+import ./samples { compare_files, file_of }
 
 pub const both_call_f = "function a/call .f/ret/function b/call .f/ret"
 pub const b_calls_h = "function a/call .f/ret/function b/call .h/ret"
@@ -130,17 +130,15 @@ test "a function is edited when one of two uses of some data is sent to new data
   }
 }
 
-// A function of one instruction and then its calls, or else one byte of data.
-data Piece { is_named: Bool = false, op: Text, constant: Int, callees: List<Size> }
-
 // `after` is `before` with one of `caller`'s callees replaced, and perhaps some new pieces.
 // `keepers` are the functions that still call the old callee.
 data Fix { before: List<Piece>, after: List<Piece>, caller: Size, keepers: List<Int> }
 
+// A function of one instruction and then its calls, or else one byte of data.
 fn random_piece(edit rng: Rng, count: Size) -> Piece {
-  op = ["load", "load", "load", "muli", "data"][rng.below(5)]
-  call_count = if op == "data" { 0 } else { [0, 0, 1, 1, 1, 2][rng.below(6)] }
-  Piece { op, constant: rng.below(3), callees: List.filled_by(call_count, _ => rng.below(count)) }
+  kind = [Kind.load, :load, :load, :muli, :data][rng.below(5)]
+  call_count = if kind is :data { 0 } else { [0, 0, 1, 1, 1, 2][rng.below(6)] }
+  Piece { kind, constants: [rng.below(3)], uses: List.filled_by(call_count, _ => rng.below(count)) }
 }
 
 // Returns a piece that's there already, or adds one: an unrelated one, or a variant of `original`
@@ -151,10 +149,10 @@ fn pick_new_callee(edit rng: Rng, edit pieces: List<Piece>, original: Size) -> S
   match rng.below(4) {
     0 => return rng.below(count)
     1 => variant = random_piece(edit rng, count + 1)
-    2 => for edit callee in variant.callees { callee = rng.below(count + 1) }
+    2 => for edit callee in variant.uses { callee = rng.below(count + 1) }
     else => {
-      variant.constant = rng.below(4)
-      for edit callee in variant.callees {
+      variant.constants = [rng.below(4)]
+      for edit callee in variant.uses {
         if callee == original { callee = count }
       }
     }
@@ -171,9 +169,9 @@ fn is_same_code(pieces: [Piece], first: Size, second: Size) -> Bool {
     if seen.has(pair) { continue }
     seen.add(pair)
     (one, other) = (pieces[pair.0], pieces[pair.1])
-    if one.op != other.op or one.constant != other.constant { return false }
-    if one.callees.size != other.callees.size { return false }
-    for slot, callee in one.callees { pending.push((callee, other.callees[slot])) }
+    if one.kind != other.kind or one.constants != other.constants { return false }
+    if one.uses.size != other.uses.size { return false }
+    for slot, callee in one.uses { pending.push((callee, other.uses[slot])) }
   }
 
   true
@@ -182,23 +180,23 @@ fn is_same_code(pieces: [Piece], first: Size, second: Size) -> Bool {
 fn random_fix(edit rng: Rng) -> Fix? {
   count = rng.between(3, 10)
   var before = List.filled_by(count, _ => random_piece(edit rng, count))
-  before[0].op = "load"  // The program starts here, so it can't be data.
+  before[0].kind = :load  // The program starts here, so it can't be data.
   for edit piece in before { piece.is_named = rng.chance(0.3) }
 
   caller = rng.below(count)
-  if before[caller].callees.is_empty() { return none }
-  slot = rng.below(before[caller].callees.size)
-  old_callee = before[caller].callees[slot]
+  if before[caller].uses.is_empty() { return none }
+  slot = rng.below(before[caller].uses.size)
+  old_callee = before[caller].uses[slot]
   var after = before
   new_callee = pick_new_callee(edit rng, edit after, old_callee)
   if old_callee == caller or is_same_code(after, old_callee, new_callee) { return none }
-  after[caller].callees[slot] = new_callee
+  after[caller].uses[slot] = new_callee
 
   // The callees may lead back to the caller, and then the fix can make them the same.
   if is_same_code(after, old_callee, new_callee) { return none }
 
   keepers =
-    List.filled_by(count, number => number).filter(number => after[number].callees.has(old_callee))
+    List.filled_by(count, number => number).filter(number => after[number].uses.has(old_callee))
   Fix { before, after, caller, keepers }
 }
 
@@ -206,23 +204,9 @@ fn random_fix(edit rng: Rng) -> Fix? {
 fn shuffled_file(edit rng: Rng, pieces: [Piece]) -> (List<u8>, List<Size>) {
   var order: List<Size> = List.filled_by(pieces.size, number => number)
   rng.shuffle(edit order)
-  labels = List.filled_by(pieces.size, n => if pieces[n].is_named { "p{n}" } else { ".p{n}" })
-  var text = "entry {labels[0]}\n", positions: List<Size> = List.filled(pieces.size, 0)
-  for position, number in order {
-    positions[number] = position
-    piece = pieces[number]
-    if piece.op == "data" {
-      text.add("data {labels[number]} {piece.constant}\n")
-      continue
-    }
-
-    // Data can't be called, so every callee is reached by its address.
-    text.add("function {labels[number]}\n{piece.op} r0, r0, {piece.constant}\n")
-    for callee in piece.callees { text.add("addr r1, {labels[callee]}\ncallr r1\n") }
-    text.add("ret\n")
-  }
-
-  (assembler.assemble(text) catch e { panic("{e}") }, positions)
+  var positions: List<Size> = List.filled(pieces.size, 0)
+  for position, number in order { positions[number] = position }
+  (file_of(text_in_order(pieces, order, :by_address)), positions)
 }
 
 fn expect_edit_is_kept(edit rng: Rng, first: [Piece], second: [Piece], fix: Fix) {
@@ -252,18 +236,18 @@ test "a redirected call is an edit, if a paired function still calls the old cal
 // The wrong pair of 7 and 9 votes for 1 and 6, whose only rival is a site that has no vote.
 test "a wrong pair's vote for equal code isn't taken on trust" {
   before = [
-    Piece { op: "load", constant: 2, callees: [7] },
-    Piece { op: "muli", constant: 1, callees: [8] },
-    Piece { op: "muli", constant: 2, callees: [] },
-    Piece { op: "load", constant: 2, callees: [4] },
-    Piece { op: "load", constant: 1, callees: [7, 5] },
-    Piece { op: "muli", constant: 0, callees: [] },
-    Piece { op: "muli", constant: 1, callees: [6] },
-    Piece { op: "load", constant: 0, callees: [1] },
-    Piece { op: "muli", constant: 2, callees: [4] },
+    Piece { constants: [2], uses: [7] },
+    Piece { kind: :muli, constants: [1], uses: [8] },
+    Piece { kind: :muli, constants: [2] },
+    Piece { constants: [2], uses: [4] },
+    Piece { constants: [1], uses: [7, 5] },
+    Piece { kind: :muli, constants: [0] },
+    Piece { kind: :muli, constants: [1], uses: [6] },
+    Piece { constants: [0], uses: [1] },
+    Piece { kind: :muli, constants: [2], uses: [4] },
   ].list()
-  var after = before + [Piece { op: "load", constant: 0, callees: [6] }], rng = random.new(1)
-  after[4].callees[0] = 9
+  var after = before + [Piece { constants: [0], uses: [6] }], rng = random.new(1)
+  after[4].uses[0] = 9
   expect_edit_is_kept(edit rng, before, after, Fix { before, after, caller: 4, keepers: [0] })
 }
 
@@ -271,13 +255,13 @@ test "a wrong pair's vote for equal code isn't taken on trust" {
 // votes for 2 and 4 again.
 test "a wrong pair's vote doesn't outlive it" {
   before = [
-    Piece { is_named: true, op: "load", constant: 2, callees: [2] },
-    Piece { op: "load", constant: 2, callees: [2] },
-    Piece { op: "load", constant: 0, callees: [1] },
-    Piece { op: "load", constant: 0, callees: [2] },
+    Piece { is_named: true, constants: [2], uses: [2] },
+    Piece { constants: [2], uses: [2] },
+    Piece { constants: [0], uses: [1] },
+    Piece { constants: [0], uses: [2] },
   ].list()
-  var after = before + [Piece { op: "load", constant: 2, callees: [4] }], rng = random.new(1)
-  after[0].callees[0] = 4
+  var after = before + [Piece { constants: [2], uses: [4] }], rng = random.new(1)
+  after[0].uses[0] = 4
   expect_edit_is_kept(edit rng, before, after, Fix { before, after, caller: 0, keepers: [1, 3] })
 }
 
@@ -285,15 +269,15 @@ test "a wrong pair's vote doesn't outlive it" {
 // of 6.
 test "a shorter chain of wrappers isn't taken for the old one" {
   before = [
-    Piece { op: "load", constant: 2, callees: [5] },
-    Piece { op: "load", constant: 0, callees: [0] },
-    Piece { op: "load", constant: 0, callees: [1] },
-    Piece { op: "load", constant: 0, callees: [2] },
-    Piece { op: "load", constant: 1, callees: [3] },
-    Piece { is_named: true, op: "load", constant: 0, callees: [3] },
+    Piece { constants: [2], uses: [5] },
+    Piece { constants: [0], uses: [0] },
+    Piece { constants: [0], uses: [1] },
+    Piece { constants: [0], uses: [2] },
+    Piece { constants: [1], uses: [3] },
+    Piece { is_named: true, constants: [0], uses: [3] },
   ].list()
-  var after = before + [Piece { op: "load", constant: 0, callees: [1] }], rng = random.new(1)
-  after[5].callees[0] = 6
+  var after = before + [Piece { constants: [0], uses: [1] }], rng = random.new(1)
+  after[5].uses[0] = 6
   expect_edit_is_kept(edit rng, before, after, Fix { before, after, caller: 5, keepers: [4] })
 }
 
@@ -302,18 +286,18 @@ test "no redirected call is lost, in any small build of wrappers" {
   var rng = random.new(1)
   wiring = each(0..64)
   for constants in 0..16 {
-    var before: List<Piece> = [Piece { is_named: true, op: "load", constant: 0, callees: [1] }]
+    var before: List<Piece> = [Piece { is_named: true, constants: [0], uses: [1] }]
     for at in 0..3 {
       callee = (wiring >> (2 * at)) & 3
-      before.push(Piece { op: "load", constant: (constants >> at) & 1, callees: [callee] })
+      before.push(Piece { constants: [(constants >> at) & 1], uses: [callee] })
     }
 
-    keepers = [1, 2, 3].filter(number => before[number].callees == [1])
+    keepers = [1, 2, 3].filter(number => before[number].uses == [1])
     if keepers.is_empty() { continue }
     for callee in 0..5 {
-      var after = before + [Piece { op: "load", constant: constants >> 3, callees: [callee] }]
+      var after = before + [Piece { constants: [constants >> 3], uses: [callee] }]
       if is_same_code(after, 1, 4) { continue }
-      after[0].callees[0] = 4
+      after[0].uses[0] = 4
       if is_same_code(after, 1, 4) { continue }
       expect_edit_is_kept(edit rng, before, after, Fix { before, after, caller: 0, keepers })
     }
