@@ -14,6 +14,7 @@ import subprocess
 import time
 
 COUNT = 50_000
+HUB = 5  # the function that most of the ordinary program calls
 RET, SET, MOV, SUB, ADDI, MULI, STORE, CALL, BEQ, BLT = 1, 2, 3, 5, 10, 11, 16, 18, 21, 23
 ADD, MUL, AND, OR, XOR, BNE = 4, 6, 7, 8, 9, 22
 OPERANDS = list(itertools.product((0, 1, 2, 8, 9, 10, 11, 12), repeat=3))
@@ -166,12 +167,16 @@ def with_swaps(code, share):
     return swapped
 
 
+def is_lookalike(n):
+    return n > COUNT // 2 and n % 3 == 0
+
+
 # Function n calls 2n + 1, 2n + 2 and a hub. A third of those at the bottom are small lookalikes.
 @functools.cache
 def ordinary_program():
     return [
-        leaf(n % 7) if n > COUNT // 2 and n % 3 == 0
-        else random_function(rng.randint(10, 70), [m for m in (2 * n + 1, 2 * n + 2, 5) if m < COUNT])
+        leaf(n % 7) if is_lookalike(n)
+        else random_function(rng.randint(10, 70), [m for m in (2 * n + 1, 2 * n + 2, HUB) if m < COUNT])
         for n in range(COUNT)
     ]
 
@@ -198,7 +203,7 @@ def test_ordinary_edits():
     edited = rng.sample(range(COUNT), 200)
     for at, n in enumerate(edited):
         fixed[n] = (with_new_constant, with_new_step)[at % 2](program[n])
-    gone, fresh = random_function(30, [5]), random_function(30, [5])
+    gone, fresh = random_function(30, [HUB]), random_function(30, [HUB])
     check("a small fix", program + [gone], fixed + [fresh], edited, [COUNT], [COUNT])
     check("every function edited", program, list(map(with_new_step, program)), range(COUNT))
 
@@ -296,7 +301,7 @@ def test_spare_copies():
 # Each name has a subtree of helpers, with one edit in it. The hub is in no area.
 def test_separate_areas():
     program, tops = ordinary_program(), range(1000, 1500)
-    fixed = with_edits(program, {5, *(4 * n + 3 for n in tops)})
+    fixed = with_edits(program, {HUB, *(4 * n + 3 for n in tops)})
     check_release("500 areas", program, fixed, tops, [f"inside f{n}" for n in tops], 500, unexpected=1)
 
 
