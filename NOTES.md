@@ -18,54 +18,47 @@
 15. If a function's only edit is one constant in code that can run, its listing marks that instruction alone.
 
 ## Other rules
-- The machine and its files are this project's own, and README.md defines them.
-- Data is compared too.
-- A name that's unique in both builds always makes a pair, unless it passed between a function and data. Gaining, losing or changing a name isn't an edit, within the limits below.
-- Two functions with different names are only paired if they have the same shape.
-- Calling something other than the old callee's partner is an edit. An edit to a callee isn't one to its callers.
-- Starting the program in a different function is a change.
-- Nops, jumps, and a branch that's inverted along with its arms are layout. Reordering other instructions that can run, or regrouping a sum, is an edit.
-- In an edited function, an instruction that only had its registers swapped as in rule 12 gets no `-` and `+`, and doesn't make its block edited, within the limits below. Each line is printed as its own build has it, and an unmarked one comes from the new build.
-- Code that can't be reached from its function's start is compared by its instructions and their constants, and by which constant is where. Its private registers, and where its calls and addresses lead, aren't compared. Reordering it is only sure to be an edit if that exchanges two constants.
-- Ambiguous candidates count as a change if they differ, if their number changed, or if the evidence about them conflicts. So do twins that the program can get to, in either build, and that call or address anything ambiguous, themselves included. So do twins that a pair calls or addresses, if it's unchanged and the program can get to it, as rule 14 needs. Otherwise they're identical twins, which don't stop a release, unless the program can get to them from its entry point and no other change was found. Rule 6 needs that, so with `--expect` it's a change that no line allows.
-- If two unnamed functions differ only in a constant, swapping their constants is the same as swapping them and their calls. It's reported as two edited functions if a paired function calls them, and may pass for a move if none does.
-- In a caller that was edited, a call is known by its position. If calls were added, dropped or moved, it's known by its callee's code and the steps on one side of it, or else by the steps alone. Callees with the same code, such as wrappers, are first told apart by all the other evidence.
-- When call sites disagree about a function's partner, the majority wins, even if the others lead to the very same code. Only a name or a distinctive fingerprint outweighs them. The sites that vote are those in paired callers, and taking an address counts as one.
-- Call sites that agree, even if there's just one, beat shape, size and resemblance, but not a name, a distinctive fingerprint or equal code. So an edited function whose only call was sent to a new function is paired with that one.
-- A site has no such say where a call was added or dropped beside it, and the callee's lookalike is called next to the same steps. Nor has a function's call of itself.
-- When call sites tie, those that lead to the very same code, constants included, beat those that don't, whichever build is given first. For data, that means the same bytes. If none of the tied candidates has the same code, they're ambiguous, and if several have, those are.
-- Where several tied candidates have the same instructions, those whose calls lead to partners, or to the same code with no name or distinctive fingerprint, beat the rest. One that's alone in having the same instructions wins wherever its calls lead.
-- If candidates that tie have more copies of something in one build, its spare copies in the other are candidates too. A spare is one that would be added, removed, or paired by its looks alone, so copies that are ambiguous among themselves stay a group of their own. It's a copy if its calls and addresses lead to the same things as well. Ties that lack the same spares become one group. A spare that nothing uses is in no area, so `inside` can't allow that group.
-- Where call sites disagree, a call that moved between two different functions, whose code both builds have equally often, is an edit to its caller and has no vote. A site that still leads to the same code then wins unopposed.
-- Where equal code is a candidate, the sites are first counted with the disputed functions unpaired, so that a recursive one can't vote itself in.
-- Where a function wins a tie with the same code all the way down, it's paired first, and the other disputes are counted again.
-- Once a majority has paired a function, its own call sites vote too. That's followed for up to four recounts, and then the last match stands. Sites that agree are followed down a chain of any length. Overruling one pair can leave another to overrule, and that's followed up to eight times.
-- Resemblance takes half of the sampled features in common, and one that at most four candidates on each side have. A function with no such evidence, and no other, is listed as removed or added.
+README.md explains the words *site*, *twins* and *ambiguous*.
+
+What counts as a change:
+- **Layout.** Nops, jumps, and a branch that's inverted along with its arms are layout. Reordering other instructions that can run is an edit.
+- **Calls.** Calling something other than the old callee's partner is an edit, but an edit to a callee isn't one to its callers. Starting the program in a different function is a change.
+- **Code that never runs** is code that can't be reached from its function's start. It's compared by its instructions and their constants, and by which constant is where. Its private registers, and where its calls and addresses lead, aren't compared, since a linker may leave stale addresses there. Reordering it is only sure to be an edit if that exchanges two constants.
+- **Ambiguous candidates** are a change if they differ, if their number changed, or if the evidence about them conflicts. So are twins that the program can get to, in either build, and that call or address anything ambiguous, themselves included. So are twins that an unchanged pair calls or addresses, if the program can get to that pair (rule 14). Any others are identical twins. Those don't stop a release, unless the program can get to them and no other change was found (rule 6). With `--expect`, that's a change that no line allows.
+
+What gets paired:
+- **Names.** A name that's unique in both builds always makes a pair, unless it passed between a function and data. Two functions with different names are only paired if they have the same shape. Gaining, losing or changing a name isn't an edit.
+- **Call sites.** The sites in paired callers vote on a function's partner, and only a name or a distinctive fingerprint always outweighs them. If they disagree, the majority wins, even if the others lead to the very same code. A call that moved between two different functions, whose code both builds have equally often, then has no vote and is an edit to its caller, so a site that still leads to the same code wins unopposed. If they agree, even a single site beats shape, size and resemblance, but not equal code. A function's call of itself has no such say. Nor has a site beside which a call was added or dropped, if the callee's lookalike is called next to the same steps.
+- **Which call is which.** In an edited caller, a call is known by its position. If calls were added, dropped or moved, it's known by its callee's code and the steps on one side of it, or else by the steps alone. Callees with the same code, such as wrappers, are first told apart by all the other evidence.
+- **Ties.** When call sites tie, a candidate with the very same code, constants included, beats the rest wherever its calls lead, and whichever build is given first. For data, that means the same bytes. If several have it, the best are those whose calls lead to partners, or to the same code with no name or distinctive fingerprint. Candidates that are still level are ambiguous. If they have more copies of something in one build, its spare copies in the other join them, and ties that lack the same spares become one group. A copy's calls and addresses lead to the same things too. It's spare if it would be added, removed, or paired by its looks alone, so copies that are ambiguous among themselves stay a group of their own.
+- **Recounts.** Where equal code is a candidate, the sites are first counted with the disputed functions unpaired, so that a recursive one can't vote itself in. A function that wins a tie with the same code all the way down is paired first, and the other disputes are counted again. Once a majority has paired a function, its own sites vote too, for up to four recounts, and then the last match stands. Sites that agree are followed down a chain of any length. Overruling one pair can leave another to overrule, and that's followed up to eight times.
+- **Resemblance** takes half of the sampled features in common, and one that at most four candidates on each side have. A function with no such evidence, and no other, is listed as removed or added.
+
+What's printed or refused:
+- In an edited function, an instruction that only had its registers swapped as in rule 12 gets no `-` and `+`, and doesn't make its block edited. Each line is printed as its own build has it, and an unmarked one comes from the new build.
 - Blocks that can't be told apart are shown paired in order. That doesn't affect a function's verdict.
 - A build is refused if it has an invalid instruction, a jump out of its function, or code that can run and that falls off its function's end or refers to no symbol.
 
 With `--expect`:
-- A function that nothing calls still uses what it calls, and so keeps that out of an area.
+- A function that nothing calls still uses what it calls, and so keeps that out of an area. A spare copy that nothing uses is in no area, so `inside` can't allow the group that it joins.
 - A word is an address if it's `0x` and then hex digits in either case, however many. Any other word is a name, even `0x` or `0X10`. So a function whose name looks like an address can only be given by its address.
-- A `;` begins a comment even in the middle of a word, and the comment isn't printed after `matched nothing:`.
-- Lines end with LF or CR LF, and any Unicode white space parts words. A byte-order mark is skipped, and bytes that aren't UTF-8 are read as U+FFFD, which no name has.
+- Lines end with LF or CR LF, and any Unicode white space parts words. A byte-order mark is skipped, and bytes that aren't UTF-8 are read as U+FFFD, which no name has. A line's comment isn't printed after `matched nothing:`.
 - Only one fault is reported. A wrong command line comes first, then trouble with the builds, then the first line that has none of the forms, and then the first with a name that several things have.
 
-Other limits. Those with a number or a letter are the findings in REVIEWS.md that remain, and it has an input for each.
-- A step that's inserted beside others just like it, such as one more `set` to zero, can be taken for one of them. Untouched steps that use those registers are then marked, even a swapped `add`. The function's verdict is right (2).
-- If a step is edited in more than its constant or callee, and the register that it writes is renamed too, later steps that read it can be marked (what's left of 3).
-- With several edits in a function, an edited block can be paired with another of its old shape, which marks more than was changed.
-- A name that's repeated in a build still makes a pair once its other holders are paired. So changing only such names can be listed as edits (6).
-- A swapped `sub` isn't marked if the steps that write both of its inputs were edited too (B).
-- `inside` accepts a name that neither build has, so it doesn't catch a misspelling, or a `#` or `//` that was meant as a comment (C).
-- Unused data is paired by its size alone, even under different names. So `edited key` passes if `key` is gone and other data of its size has come (D).
-- Two paths of code that never runs can trade constants unnoticed if they begin alike and then join (F).
-- Spare copies can be missed if two ties lack them in opposite builds, and the two spares have one shape and data of their own. They're then paired with each other. The ties are still listed as changes.
+## Limits
+The rules above hold within these limits. The last four only affect which lines of an edited function are marked, and never its verdict.
 
-Limits that the owner has accepted:
-- In rule 8, a function counts as paired if the report pairs it with itself. An unnamed function among lookalikes may be ambiguous or paired with one of them, and then it doesn't vouch for the old callee. An edited caller like that can also be taken for its lookalike, as when the new callee is a copy of what the caller was. The builds are still said to differ.
+- An edited function whose only call was sent to a new function is paired with that one, even if it's a new wrapper that calls the edited function. The function's new version is then listed as added, and the caller as unchanged. A function that's untouched or named keeps its partner.
+- If two unnamed functions differ only in a constant, trading their constants is the same as trading their calls. So if their calls are swapped, or one's only call moves to the other, which was unused, both are listed as edited and the caller as unchanged. If no paired function calls them, trading their constants may pass for a move.
+- A name that's repeated in a build still makes a pair once its other holders are paired. So changing only names can be listed as edits, if one of them is repeated.
+- Unused data is paired by its size alone, even under different names. So `edited key` passes if `key` is gone and other data of its size has come.
+- Spare copies can be missed if two ties lack them in opposite builds, and the two spares have one shape and data of their own. They're then paired with each other. The ties are still listed as changes.
+- Five or more identical functions that nothing calls, and that all got the same new instruction, are listed as removed and added, since they have no rare feature for resemblance to go by. Up to four are ambiguous.
+- In rule 8, a function only counts as paired if the report pairs it with itself. An unnamed function among lookalikes may be ambiguous or paired with one of them, and then it doesn't vouch for the old callee. An edited caller like that can also be taken for its lookalike, as when the new callee is a copy of what the caller was. The builds are still said to differ.
 - Rule 8 is broken by about 1 in 400,000 random fixes to small builds of unnamed lookalikes, and 1 in 40,000 if the new callee brings lookalikes of its own. In those that were traced, the lookalikes call one another in a cycle. The builds are still said to differ, but the old callee is listed as edited or ambiguous, in place of the caller. Here's one, where `a` is the entry and each function is a `load` of that offset and then its calls: `a` 0 calls `f`, `f` 0 calls `a` and `x`, `k` 2 calls `f`, `j` 1 calls `k`, and `x` 2 calls nothing. Then `a` is sent to a new `h` 0, which calls a new copy of `x` twice.
-- A call in code that never runs can be sent elsewhere unnoticed, despite rule 8, since a linker may leave stale addresses there. And two parts of such code that are alike but for their constants may trade those and pass for a move, if nothing leads to either, or if they repeat in a loop that nothing leads into. Neither can change what the program does.
-- If a function's only call moves to an unused lookalike, that's the same as the two trading constants. So both are listed as edited, and the caller as unchanged. The same goes for swapping two calls of lookalikes.
-- Five or more identical functions that nothing calls, and that all got the same new instruction, are listed as removed and added, since resemblance only compares those with a rare feature. Up to four are ambiguous.
-- A new wrapper that takes over the only call of an edited function is paired with that function. The function's new version is then listed as added, and the caller as unchanged. If the function is untouched or named, it keeps its partner.
+- In code that never runs, a call can be sent elsewhere unnoticed, despite rule 8. Two parts of such code can also trade constants unnoticed, if they begin alike and then join. So can two that are alike but for their constants, if nothing leads to either, or if they repeat in a loop that nothing leads into. None of this can change what the program does.
+- `inside` accepts a name that neither build has, so it doesn't catch a misspelling, or a `#` or `//` that was meant as a comment.
+- A step that's inserted beside others just like it, such as one more `set` to zero, can be taken for one of them. Untouched steps that use those registers are then marked, even a swapped `add`.
+- If a step is edited in more than its constant or callee, and the register that it writes is renamed too, later steps that read it can be marked.
+- With several edits in a function, an edited block can be paired with another of its old shape, which marks more than was changed.
+- A `sub` whose registers were swapped isn't marked if the steps that write both of them were edited too.
