@@ -121,13 +121,24 @@ test "a build whose code runs off the end of a function exits with 2" with scena
 
 const old_example: [u8] = embed "../examples/old.s"
 const new_example: [u8] = embed "../examples/new.s"
+const example_meant: [u8] = embed "../examples/meant.txt"
+const readme: [u8] = embed "../README.md"
 const example_report: [u8] = embed "../examples/report.txt"
+
+// As README.md shows it, with each line indented.
+fn as_sample(lines: [Str]) -> Text {
+  "\n\n" + lines.map(line => if line.is_empty() { "\n" } else { "    {line}\n" }).join("") + "\n"
+}
 
 test "the example in the README" with scenarios {
   old_file = assembler.assemble(old_example.utf8_lossy())
   new_file = assembler.assemble(new_example.utf8_lossy())
-  with_files([("old", old_file), ("new", new_file)], () => {
-    expect run_command("compare old new")
-      == CommandResult { exit_code: 1, stdout: example_report.utf8_lossy() }
+  with_files([("old", old_file), ("new", new_file), ("meant", example_meant)], () => {
+    report_text = example_report.utf8_lossy()
+    expect run_command("compare old new") == CommandResult { exit_code: 1, stdout: report_text }
+    expect readme.contains(as_sample(report_text.lines()))
+
+    checked = run_command("compare old new --expect meant").stdout
+    expect readme.contains(as_sample(checked.lines().filter(line => not line.starts_with(" "))))
   })
 }
