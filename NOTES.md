@@ -48,7 +48,7 @@ With `--expect`:
 ## Limits
 The rules above hold within these limits. The last four only affect which lines of an edited function are marked, and never its verdict.
 
-- An edited function whose only call was sent to a new function is paired with that one, even if it's a new wrapper that calls the edited function. The function's new version is then listed as added, and the caller as unchanged. A function that's untouched or named keeps its partner.
+- A new wrapper that takes over the only call of an edited function is paired with that function, as any other new function would be. The edited function's new version is then listed as added, and the caller as unchanged. A function that's untouched or named keeps its partner.
 - If two unnamed functions differ only in a constant, trading their constants is the same as trading their calls. So if their calls are swapped, or one's only call moves to the other, which was unused, both are listed as edited and the caller as unchanged. If no paired function calls them, trading their constants may pass for a move.
 - A name that's repeated in a build still makes a pair once its other holders are paired. So changing only names can be listed as edits, if one of them is repeated.
 - Unused data is paired by its size alone, even under different names. So `edited key` passes if `key` is gone and other data of its size has come.

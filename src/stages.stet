@@ -1,6 +1,6 @@
 // Matches two builds in stages. One match acts on the first clue that it finds, so some of its
-// mistakes only show once it's finished. Each stage looks for one kind of mistake, and does nothing
-// more if it finds none.
+// mistakes only show once it's finished. Each stage after the first looks for one kind of mistake,
+// and does nothing more if it finds none.
 
 import ./ledger { Ledger }
 import ./majority
