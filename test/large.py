@@ -174,9 +174,11 @@ def is_lookalike(n):
 # Function n calls 2n + 1, 2n + 2 and a hub. A third of those at the bottom are small lookalikes.
 @functools.cache
 def ordinary_program():
+    def callees(n):
+        return [m for m in (2 * n + 1, 2 * n + 2, HUB) if m < COUNT]
+
     return [
-        leaf(n % 7) if is_lookalike(n)
-        else random_function(rng.randint(10, 70), [m for m in (2 * n + 1, 2 * n + 2, HUB) if m < COUNT])
+        leaf(n % 7) if is_lookalike(n) else random_function(rng.randint(10, 70), callees(n))
         for n in range(COUNT)
     ]
 
@@ -302,7 +304,8 @@ def test_spare_copies():
 def test_separate_areas():
     program, tops = ordinary_program(), range(1000, 1500)
     fixed = with_edits(program, {HUB, *(4 * n + 3 for n in tops)})
-    check_release("500 areas", program, fixed, tops, [f"inside f{n}" for n in tops], 500, unexpected=1)
+    lines = [f"inside f{n}" for n in tops]
+    check_release("500 areas", program, fixed, tops, lines, 500, unexpected=1)
 
 
 # Each name leads to everything, and only the last line has them all.
@@ -321,7 +324,8 @@ def test_shared_helpers():
 def test_everything_allowed():
     chain = chain_of_twins()
     fixed = with_edits(chain, range(COUNT))
-    check_release("500 lines that each allow everything", chain, fixed, [0], ["inside f0"] * 500, COUNT)
+    lines = ["inside f0"] * 500
+    check_release("500 lines that each allow everything", chain, fixed, [0], lines, COUNT)
     lines = [f"edited f{n}" for n in range(COUNT)]
     check_release("a line for each function", chain, fixed, range(COUNT), lines, COUNT)
 

@@ -13,7 +13,7 @@ def with_last_call(code):
     return [*code[:-1], call(rng.randrange(COUNT)), code[-1]]
 
 
-# The hub has callers enough to keep its partner. A lookalike has no call to change, so it gains one.
+# The hub has callers enough to keep its partner. A lookalike has no call, so it gains one.
 def with_other_call(code):
     if call(HUB) not in code:
         return with_last_call(code)
@@ -24,8 +24,8 @@ def with_changed_call(code):
     return rng.choice((with_first_call, with_last_call, with_other_call))(code)
 
 
-# Returns the processor time. An edited lookalike may be ambiguous if its caller's calls changed too,
-# so only the other functions have an exact answer.
+# Returns the processor time. An edited lookalike may be ambiguous if its caller's calls changed
+# too, so only the other functions have an exact answer.
 def check_mixed_edits(count):
     program = ordinary_program()
     fixed, edited = list(program), rng.sample(range(COUNT), count)
